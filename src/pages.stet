@@ -1,0 +1,36 @@
+// An image is divided into pages of one size, numbered from 0. The last page may be shorter.
+
+pub type PageSize = Size where it >= 1
+
+pub fn count(image_size: Size, page_size: PageSize) -> Size { image_size.ceil_div(page_size) }
+
+pub fn page(image: [u8], index: Int, page_size: PageSize) -> [u8] {
+  require 0 <= index < count(image.size, page_size)
+
+  start = index * page_size
+  image[start..min(start + page_size, image.size)]
+}
+
+// Returns the indices of the pages whose bytes differ, in increasing order.
+pub fn changed(a: [u8], b: [u8], page_size: PageSize) -> List<Int> {
+  require a.size == b.size
+
+  // This is stated byte by byte, so that it doesn't rely on `page` or `count`.
+  claim every at in 0..a.size {
+    if a[at] != b[at] { result.has(at / page_size) }
+  }
+
+  claim every index in result {
+    any at in 0..a.size { at / page_size == index and a[at] != b[at] }
+  }
+
+  claim every i in 1..result.size { result[i - 1] < result[i] }
+  claim if a == b { result.is_empty() }
+
+  var indices = List<Int>()
+  for index in 0..count(a.size, page_size) {
+    if page(a, index, page_size) != page(b, index, page_size) { indices.push(index) }
+  }
+
+  indices
+}
