@@ -1,0 +1,125 @@
+// Moves one device to the new layout.
+import ./layout { Hex, Layout }
+import ./migration { Migration }
+import ./pages
+
+// A provider does its own pacing and retries, so `:failed` means that it has given up.
+pub port Gateway {
+  read_image(device: Str) readonly within forever -> image(List<u8>) | failed(reason: Text)
+  write_page(device: Str, index: Int, bytes: [u8]) within forever
+    -> acknowledged | failed(reason: Text)
+}
+
+pub type Outcome = updated(page_count: Int) | up_to_date
+
+pub type Problem =
+  | unreadable(reason: Text)
+  | wrong_size(actual: Int, expected: Int)
+  | unknown_marker(Hex)
+  | unacknowledged(Stall)
+
+// How far a push got before `page` went unacknowledged. That page may still have been written.
+pub data Stall { page: Int, reason: Text, acknowledged_count: Int, changed_count: Int }
+
+const interrupted = "the call was interrupted"
+
+pub fn push(device: Str, migration: Migration) -> Outcome {
+  claim never uses Gateway.write_page except [send_changes]
+  claim if succeeds and result is :updated(_) {
+    Gateway.write_page(device, migration.to.marker_page()) returned :acknowledged
+  }
+
+  current = read_image(device, migration.from.image_size)
+  marker = migration.from.marker_of(current)
+  if marker == migration.to.marker.value { return :up_to_date }
+  if marker != migration.from.marker.value { fail Problem.unknown_marker(marker) }
+
+  target = migration.convert(current)
+  proof marker_page_differs(current, target, migration.to)
+  :updated(send_changes(device, current, target, migration.to))
+}
+
+proof fn marker_page_differs(a: [u8], b: [u8], layout: Layout) {
+  require a.size == b.size == layout.image_size
+  require any at in layout.marker.offset..layout.marker.span().end { a[at] != b[at] }
+  claim pages.changed(a, b, layout.page_size).has(layout.marker_page())
+}
+
+fn read_image(device: Str, size: Int) -> List<u8> {
+  image = match Gateway.read_image(device) {
+    :image(image) => image
+    :failed(reason) => fail Problem.unreadable(reason)
+    :timed_out | :canceled | :malformed => fail Problem.unreadable(interrupted)
+  }
+
+  if image.size != size { fail Problem.wrong_size(actual: image.size, expected: size) }
+  image
+}
+
+// Sends the pages of `target` that differ from `current`, and returns how many there were. Stops at
+// the first one that isn't acknowledged.
+fn send_changes(device: Str, current: [u8], target: [u8], layout: Layout) -> Int {
+  require current.size == target.size
+  spec changed = pages.changed(current, target, layout.page_size)
+  spec marker_page = layout.marker.offset / layout.page_size
+
+  // Only changed pages are sent, each with its new bytes.
+  claim before Gateway.write_page(id, index, bytes) {
+    id == device and changed.has(index) and bytes == pages.page(target, index, layout.page_size)
+  }
+
+  // The marker page waits until all the others have been acknowledged, and nothing follows it.
+  claim before Gateway.write_page(_, index, _) {
+    index != marker_page or every other in changed {
+      other == marker_page or Gateway.write_page(device, other) returned :acknowledged
+    }
+  }
+
+  claim before Gateway.write_page(_, _, _) { Gateway.write_page(index: marker_page) never called }
+
+  // It succeeds only if every changed page was acknowledged, and fails only if one wasn't.
+  claim if succeeds {
+    result == changed.size
+      and every index in changed { Gateway.write_page(device, index) returned :acknowledged }
+  }
+
+  claim if fails {
+    any Gateway.write_page(_, _, _) returned answer { answer is not :acknowledged }
+  }
+
+  order = with_last(pages.changed(current, target, layout.page_size), layout.marker_page())
+  for acknowledged_count, page in order {
+    invariant every at in 0..acknowledged_count {
+      Gateway.write_page(device, order[at]) returned :acknowledged
+    }
+
+    reason = match Gateway.write_page(device, page, pages.page(target, page, layout.page_size)) {
+      :acknowledged => continue
+      :failed(reason) => reason
+      :timed_out | :canceled | :malformed => interrupted
+    }
+
+    fail Problem.unacknowledged(Stall {
+      page,
+      reason,
+      acknowledged_count,
+      changed_count: order.size,
+    })
+  }
+
+  order.size
+}
+
+// Moves `last` to the end, if it's there.
+fn with_last(take indices: List<Int>, last: Int) -> List<Int> {
+  require every i in 1..indices.size { indices[i - 1] < indices[i] }
+  claim is_permutation(result, old indices)
+  claim every at in 0..result.size - 1 { result[at] != last }
+
+  if indices.find(last) is some(at) {
+    _ = indices.remove(at)
+    indices.push(last)
+  }
+
+  indices
+}
