@@ -34,3 +34,11 @@ pub fn changed(a: [u8], b: [u8], page_size: PageSize) -> List<Int> {
 
   indices
 }
+
+// Returns true if each page of `image` is the same as in `a` or as in `b`.
+pub fn is_mix_of(image: [u8], a: [u8], b: [u8], page_size: PageSize) -> Bool {
+  require image.size == a.size == b.size
+
+  changed(image, a, page_size)
+    .all(index => { page(image, index, page_size) == page(b, index, page_size) })
+}

@@ -2,6 +2,9 @@ expect changed("aabbcc", "aabbcc", 2).is_empty()
 expect changed("aabbcc", "xabbcx", 2) == [0, 2]
 expect changed("", "", 4).is_empty()
 
+expect is_mix_of("aaBBcc", "aabbcc", "AABBCC", 2)
+expect not is_mix_of("aaBbcc", "aabbcc", "AABBCC", 2)
+
 test "the last page may be short" {
   expect count(5, 2) == 3
   expect page("aabbc", 2, 2) == "c".bytes

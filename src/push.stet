@@ -1,6 +1,8 @@
 // Moves one device to the new layout.
+import io
 import ./layout { Hex, Layout }
 import ./migration { Migration }
+import ./originals { Originals }
 import ./pages
 
 // A provider does its own pacing and retries, so `:failed` means that it has given up.
@@ -17,26 +19,80 @@ pub type Problem =
   | wrong_size(actual: Int, expected: Int)
   | unknown_marker(Hex)
   | unacknowledged(Stall)
+  | storage(io.Error)
+  | differs_from_original  // The device isn't partway between its saved original and the target.
+  | other_push_unfinished
 
 // How far a push got before `page` went unacknowledged. That page may still have been written.
 pub data Stall { page: Int, reason: Text, acknowledged_count: Int, changed_count: Int }
 
 const interrupted = "the call was interrupted"
 
-pub fn push(device: Str, migration: Migration) -> Outcome {
+pub fn push(device: Str, migration: Migration, originals: Originals) -> Outcome {
   claim never uses Gateway.write_page except [send_changes]
   claim if succeeds and result is :updated(_) {
     Gateway.write_page(device, migration.to.marker_page()) returned :acknowledged
   }
 
+  // What's sent is the difference between the device's image and the conversion of its original,
+  // which is safely saved by then.
+  claim before send_changes(id, image, target, layout) {
+    id == device
+      and identical(layout, migration.to)
+      and Gateway.read_image(device) returned :image(image)
+      and any Originals.save(_, saved_id, original) returned _ {
+        saved_id == device
+          and target == migration.convert(original)
+          and (original == image or Originals.load(device: device) returned some(original))
+      }
+  }
+
   current = read_image(device, migration.from.image_size)
   marker = migration.from.marker_of(current)
-  if marker == migration.to.marker.value { return :up_to_date }
-  if marker != migration.from.marker.value { fail Problem.unknown_marker(marker) }
+  if marker != migration.from.marker.value and marker != migration.to.marker.value {
+    fail Problem.unknown_marker(marker)
+  }
 
-  target = migration.convert(current)
+  unfinished = unfinished_original(device, current, migration.from, originals)
+  if marker == migration.to.marker.value {
+    // A push away from this layout has begun, so the marker doesn't describe the other pages.
+    if unfinished is not none { fail Problem.other_push_unfinished }
+    forget_original(device, originals)
+    return :up_to_date
+  }
+
+  original = unfinished else current
+  target = migration.convert(original)
+  if not pages.is_mix_of(current, original, target, migration.to.page_size) {
+    fail Problem.differs_from_original
+  }
+
+  // A loaded original is saved again, since its run may have been killed before the file was
+  // synced.
+  originals.save(device, original) catch e { fail Problem.storage(e) }
+
   proof marker_page_differs(current, target, migration.to)
-  :updated(send_changes(device, current, target, migration.to))
+  page_count = send_changes(device, current, target, migration.to)
+  forget_original(device, originals)
+  :updated(page_count)
+}
+
+// Returns the image that an unfinished push began with. The marker is written last, so if the
+// device's has changed since an image was saved, that push has finished.
+fn unfinished_original(
+  device: Str,
+  current: [u8],
+  layout: Layout,
+  originals: Originals,
+) -> List<u8>? {
+  original = try (originals.load(device) catch e { fail Problem.storage(e) })
+  if original.size != current.size { fail Problem.differs_from_original }
+  if layout.marker_of(original) == layout.marker_of(current) { original } else { none }
+}
+
+// The device is in the new layout even if this fails, and a later run ignores the file.
+fn forget_original(device: Str, originals: Originals) {
+  originals.remove(device) catch e { Log.line("{device}: can't remove its saved original: {e}") }
 }
 
 proof fn marker_page_differs(a: [u8], b: [u8], layout: Layout) {

@@ -1,7 +1,8 @@
-import ./helpers { image_v1, image_v2, v1_to_v2 }
+import system { FakeDisk }
+import ./helpers { image_v1, image_v2, layout_v1, v1_to_v2 }
 
 // One device. Its gateway gives up on `bad_page`.
-type FakeGateway { image: List<u8> = image_v1.bytes, bad_page: Int? = none }
+shared type FakeGateway { image: List<u8> = image_v1.bytes, bad_page: Int? = none }
 
 FakeGateway is Gateway {
   fn read_image(self, _device: Str) -> Gateway.read_image { :image(@image) }
@@ -13,7 +14,11 @@ FakeGateway is Gateway {
   }
 }
 
-with Gateway = FakeGateway {}
+with Gateway = FakeGateway {}, Fs, Disk, FileInfo, FileControl = FakeDisk.new()
+
+fn push_v2() -> Outcome { push("a", v1_to_v2(), Originals.open("state")) }
+
+fn saved_original() -> List<u8>? { Originals.open("state").load("a") }
 
 const marker_page = 1
 
@@ -28,7 +33,7 @@ fn expect_marker_last() {
 }
 
 test "only the changed pages are written, and the marker page is last" {
-  expect push("a", v1_to_v2()) == :updated(3)
+  expect push_v2() == :updated(3)
   expect Gateway.image == image_v2.bytes
   expect written_pages() == [0, 3, marker_page]
   expect_marker_last()
@@ -37,7 +42,7 @@ test "only the changed pages are written, and the marker page is last" {
 test "the marker page isn't written unless every other page was acknowledged" {
   (page, acknowledged_count) = each((0, 0), (3, 1))
   Gateway.bad_page = page
-  expect push("a", v1_to_v2()) fails Problem.unacknowledged(Stall {
+  expect push_v2() fails Problem.unacknowledged(Stall {
     page,
     reason: "out of range",
     acknowledged_count,
@@ -49,38 +54,94 @@ test "the marker page isn't written unless every other page was acknowledged" {
 
 test "a device isn't reported as updated if its marker page wasn't acknowledged" {
   Gateway.bad_page = marker_page
-  expect push("a", v1_to_v2()) fails Problem.unacknowledged(Stall { acknowledged_count: 2, .. })
+  expect push_v2() fails Problem.unacknowledged(Stall { acknowledged_count: 2, .. })
 }
 
 test "the marker page is last whichever calls or answers are lost" {
-  outcome: Outcome? = simulate(() => push("a", v1_to_v2())) catch _ { none }
+  outcome: Outcome? = simulate(() => push_v2()) catch _ { none }
   expect_marker_last()
   if outcome is not none { expect Gateway.image == image_v2.bytes }
 }
 
 test "if no setting's bytes change, only the marker page is written" {
   Gateway.image = "xx..v1..namexx..".bytes
-  expect push("a", v1_to_v2()) == :updated(1)
+  expect push_v2() == :updated(1)
   expect written_pages() == [marker_page]
 }
 
 test "a device that has the new marker is left alone" {
   Gateway.image = image_v2.bytes
-  expect push("a", v1_to_v2()) == :up_to_date
+  expect push_v2() == :up_to_date
   expect Gateway.write_page never called
 }
 
 test "an image that isn't in the old layout is left alone" {
   Gateway.image = image_v1.replace("v1", "v0").bytes
-  expect push("a", v1_to_v2()) fails Problem.unknown_marker(Hex { bytes: ['v', '0'] })
+  expect push_v2() fails Problem.unknown_marker(Hex { bytes: ['v', '0'] })
 
   Gateway.image = image_v1.bytes[..15]
-  expect push("a", v1_to_v2()) fails Problem.wrong_size(actual: 15, expected: 16)
+  expect push_v2() fails Problem.wrong_size(actual: 15, expected: 16)
   expect Gateway.write_page never called
 }
 
 test "a device that can't be read is left alone" {
   Gateway.read_image.answer_next(:failed("out of range"))
-  expect push("a", v1_to_v2()) fails Problem.unreadable("out of range")
+  expect push_v2() fails Problem.unreadable("out of range")
+  expect Gateway.write_page never called
+}
+
+// Leaves the device with `gain` overwritten, and not yet in its new place.
+fn push_halfway() {
+  Gateway.bad_page = 3
+  expect push_v2() fails Problem.unacknowledged(_)
+  expect Gateway.image == "Rr..v1..nameRr..".bytes
+  Gateway.bad_page = none
+}
+
+test "a push that stopped halfway is finished from the saved original" {
+  push_halfway()
+  expect saved_original() == copy image_v1.bytes
+  expect push_v2() == :updated(2)
+  expect Gateway.image == image_v2.bytes
+  expect saved_original() is none
+}
+
+test "a push isn't finished over a setting that has changed since" {
+  push_halfway()
+  Gateway.image[8] = 'N'
+  expect push_v2() fails Problem.differs_from_original
+  expect written_pages() == [0, 3]
+  expect saved_original() == copy image_v1.bytes
+}
+
+test "a push isn't finished from a file that has been cut short" {
+  push_halfway()
+  Originals.open("state").save("a", image_v1[..15])
+  expect push_v2() fails Problem.differs_from_original
+  expect written_pages() == [0, 3]
+}
+
+test "a half-converted device isn't called up to date by a push in the other direction" {
+  push_halfway()
+  v2_to_v1 = Migration(Layout.parse(layout_v1.replace("7631", "7632")), Layout.parse(layout_v1))
+
+  expect push("a", v2_to_v1, Originals.open("state")) fails Problem.other_push_unfinished
+  expect saved_original() == copy image_v1.bytes
+}
+
+test "the original from a push that did finish is ignored" {
+  Originals.open("state").save("a", "xxxxv0xxxxxxxxxx")
+  expect push_v2() == :updated(3)
+  expect Gateway.image == image_v2.bytes
+
+  Originals.open("state").save("a", image_v1)
+  expect push_v2() == :up_to_date
+  expect saved_original() is none
+}
+
+test "nothing is written if the original can't be saved" {
+  originals = Originals.open("state")
+  io.remove("state")
+  expect push("a", v1_to_v2(), originals) fails Problem.storage(_)
   expect Gateway.write_page never called
 }
