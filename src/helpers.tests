@@ -36,3 +36,8 @@ pub const image_v1 = "Gg..v1..nameRr.."
 pub const image_v2 = "Rr..v2.MnameGg.."
 
 pub fn v1_to_v2() -> Migration { Migration(Layout.parse(layout_v1), Layout.parse(layout_v2)) }
+
+// Returns the most that any one second holds of these times, which are in milliseconds.
+pub fn busiest_second(times: [Int]) -> Int {
+  times.map(start => times.count(time => start <= time < start + 1000)).max() else 0
+}
