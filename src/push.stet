@@ -7,7 +7,7 @@ import ./pages
 
 // A provider does its own pacing and retries, so `:failed` means that it has given up.
 pub port Gateway {
-  read_image(device: Str) readonly within forever -> image(List<u8>) | failed(reason: Text)
+  read_image(device: Str) within forever -> image(List<u8>) | failed(reason: Text)
   write_page(device: Str, index: Int, bytes: [u8]) within forever
     -> acknowledged | failed(reason: Text)
 }

@@ -1,0 +1,97 @@
+// Calls the gateway over HTTP, within its limit, and tries again where that may help.
+import backoff { Backoff }
+import tasks
+import web
+import ./pacing { Pacing }
+import ./push { Gateway }
+
+// A call is given up after this many failed tries, or after this many requests to wait.
+const max_failures = 5
+const max_waits = 20
+
+const min_wait = 1s
+
+pub type HttpGateway { api: web.Client, max_body: Int }
+
+// The body's limit leaves room for an error page, however small the image is.
+pub fn HttpGateway.new(take site: web.Site, image_size: Size) -> HttpGateway {
+  HttpGateway { api: web.Client { site, timeout: 10s }, max_body: max(image_size, 16 << 20) }
+}
+
+pub HttpGateway is Gateway {
+  fn read_image(self, device: Str) -> Gateway.read_image {
+    request = web.Request { max_body: @max_body }
+    response = with_retries(device, [200], () => {
+      pacing.read(() => @api.send("/devices/{device}/image", request))
+    }) catch e {
+      return :failed(e.reason)
+    }
+
+    :image(response.body)
+  }
+
+  fn write_page(self, device: Str, index: Int, bytes: [u8]) -> Gateway.write_page {
+    // With `:once`, the client never resends it by itself, which the pacing wouldn't count.
+    request = web.Request {
+      method: "PUT",
+      body: :bytes("application/octet-stream", bytes),
+      effect: :once,
+    }
+
+    // A 202 isn't an acknowledgment, since it only says that the write is queued.
+    _ = with_retries(device, [200, 204], () => {
+      pacing.write(() => @api.send("/devices/{device}/pages/{index}", request))
+    }) catch e {
+      return :failed(e.reason)
+    }
+
+    :acknowledged
+  }
+}
+
+type GaveUp { reason: Text }
+
+// Calls `send` until it gets a response with one of the `accepted` statuses.
+fn with_retries(
+  device: Str,
+  accepted: [u16],
+  send: fn() -> web.SendResult fails NoAnswer | tasks.CancelReason,
+) -> web.Response {
+  claim if succeeds { accepted.has(result.status) }
+
+  var failures = Backoff.new(max_failures, first_delay: 250ms), wait_count = 0
+  loop {
+    answer = send() catch _ { fail GaveUp { reason: "the call was interrupted" } }
+    if answer is :response(response) and accepted.has(response.status) { return response }
+
+    if requested_wait(answer, Clock.now()) is some(wait) {
+      Pacing.pause(wait)
+      Log.line("{device}: the gateway asked for a wait of {wait}")
+      wait_count += 1
+      if wait_count < max_waits { continue }
+    } else if may_pass(answer) and failures.wait() {
+      continue
+    }
+
+    fail GaveUp { reason: answer.describe() }
+  }
+}
+
+fn requested_wait(answer: web.SendResult, now: Moment) -> Duration? {
+  :response(response) = answer else return none
+  match (response.status, response.retry_after(now)) {
+    (429 | 503, some(wait)) => max(wait, min_wait)
+    (429, none) => min_wait
+    else => none
+  }
+}
+
+// Returns true for a failure that another try might not meet.
+fn may_pass(answer: web.SendResult) -> Bool {
+  match answer {
+    :response(response) => response.status is 408 | 500..=599
+    :not_sent(cause) => not cause.is_lasting()
+    :lost(_) | :timed_out | :truncated(_, _) => true
+    :too_large(_, _) | :invalid(_) | :canceled(_) => false
+  }
+}

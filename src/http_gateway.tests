@@ -1,0 +1,149 @@
+// These tests push one device through a gateway that's scripted at the level of its sockets.
+import client
+import fake_net
+import system { FakeDisk }
+import test_peers { Step, with_peers }
+import ./helpers { busiest_second, image_v1, v1_to_v2 }
+import ./originals { Originals }
+import ./pacing { Pace }
+
+with fake_net, Fs, Disk, FileInfo, FileControl = FakeDisk.new()
+
+type Reply =
+  | normal  // the image, or an acknowledgment
+  | status(Int)
+  | wait(status: Int, seconds: Int)
+  | hang_up
+  | silence
+  | half_an_image
+
+fn Reply.steps(self, is_read: Bool) -> List<Step> {
+  match self {
+    :normal if is_read => [response("200 OK", "content-length: 16", image_v1)]
+    :normal => [response("204 No Content", "server: test")]
+    :status(status) => test_peers.response_steps(0, status, "")
+    :wait(status, seconds) => [
+      response("{status} Wait", "retry-after: {seconds}\r\ncontent-length: 0"),
+    ]
+    :hang_up => [Step { action: :close }]
+    :silence => []
+    :half_an_image => [
+      response("200 OK", "content-length: 16", image_v1[..8]),
+      Step { action: :close },
+    ]
+  }
+}
+
+fn response(status: Str, headers: Str, body: Str = "") -> Step {
+  test_peers.send(0, "HTTP/1.1 {status}\r\n{headers}\r\n\r\n{body}")
+}
+
+// `call` is a request's method, path and body.
+data Heard { at_ms: Int, call: Text }
+data Run { outcome: Text, heard: List<Heard> }
+
+fn Run.calls(self) -> List<Text> { @heard.map(heard => heard.call) }
+
+const read = "GET /devices/a/image"
+const page_0 = "PUT /devices/a/pages/0 Rr.."
+const page_3 = "PUT /devices/a/pages/3 Gg.."
+const marker = "PUT /devices/a/pages/1 v2.M"
+
+// The gateway gives these replies in order, and then normal ones.
+fn run(replies: [Reply], rate: pacing.WritesPerSecond = 10) -> Run {
+  var heard = List<Heard>()
+  ran = with_peers(
+    1h,
+    [test_peers.Server { port: 80 }],
+    [],
+    (event, received) => {
+      message = test_peers.read_http_message(edit received) else return []
+      (call, _) = message.cut_text(" HTTP/1.1")
+      (_, body) = message.cut_text("\r\n\r\n")
+      reply = replies.get(heard.size) else Reply.normal
+      heard.push(Heard { at_ms: event.at_ms, call: "{call} {body else ""}".trim() })
+      reply.steps(is_read: call.starts_with("GET"))
+    },
+    () => push_over_http(rate),
+  )
+
+  Run { outcome: ran.result else "it never ended", heard }
+}
+
+fn push_over_http(rate: pacing.WritesPerSecond) -> Text {
+  gateway = HttpGateway.new(web.site("http://127.0.0.1"), 16)
+  with Http = client.new_pool(quiet: true), Pacing = Pace.new(rate) {
+    with Gateway = gateway {
+      "{push.push("a", v1_to_v2(), Originals.open("state"))}" catch e {
+        match e {
+          push.Problem(:unreadable(reason)) => "unreadable: {reason}"
+          push.Problem(:unacknowledged(stall)) => "page {stall.page}: {stall.reason}"
+          else => panic("no script here causes another failure")
+        }
+      }
+    }
+  }
+}
+
+test "a push reads the image and puts each changed page" {
+  pushed = run([])
+  expect pushed.calls() == [read, page_0, page_3, marker]
+  expect pushed.outcome == "updated(3)"
+}
+
+test "a page whose acknowledgment is dropped is sent again before the marker" {
+  pushed = run([:normal, :normal, each(Reply.hang_up, :silence, :status(504), :status(408))])
+  expect pushed.calls() == [read, page_0, page_3, page_3, marker]
+  expect pushed.outcome == "updated(3)"
+}
+
+test "the marker isn't sent if a page's acknowledgment never comes" {
+  pushed = run([Reply.normal] + List.filled(5, Reply.silence))
+  expect pushed.calls() == [read, page_0, page_0, page_0, page_0, page_0]
+  expect pushed.outcome == "page 0: no response in time"
+}
+
+test "a page that's refused or only queued isn't acknowledged, or sent again" {
+  status = each(202, 302, 400, 404)
+  pushed = run([:normal, :status(status)])
+  expect pushed.calls() == [read, page_0]
+  expect pushed.outcome == "page 0: answered {status}"
+}
+
+test "an image that breaks off is read again" {
+  expect run([:half_an_image]).calls() == [read, read, page_0, page_3, marker]
+}
+
+test "a device that the gateway doesn't know is reported" {
+  pushed = run([:status(404)])
+  expect pushed.calls() == [read]
+  expect pushed.outcome == "unreadable: answered 404"
+}
+
+test "it waits as long as the gateway asks, and for a second at least" {
+  (reply, wait_ms) = each(
+    (Reply.wait(429, 30), 30_000),
+    (Reply.wait(503, 7), 7000),
+    (Reply.wait(429, 0), 1000),
+    (Reply.status(429), 1000),
+  )
+
+  pushed = run([reply, :normal, reply])
+  expect pushed.calls() == [read, read, page_0, page_0, page_3, marker]
+
+  // The simulated network adds a few milliseconds.
+  expect wait_ms <= pushed.heard[1].at_ms - pushed.heard[0].at_ms < wait_ms + 10
+  expect wait_ms <= pushed.heard[3].at_ms - pushed.heard[2].at_ms < wait_ms + 10
+}
+
+test "requests to wait don't use up the tries, but can't go on forever" {
+  expect run([Reply.normal] + List.filled(19, Reply.wait(429, 1))).outcome == "updated(3)"
+  expect run([Reply.normal] + List.filled(20, Reply.wait(429, 1))).outcome == "page 0: answered 429"
+}
+
+test "a page that's sent again counts toward the limit" {
+  pushed = run([:normal, :hang_up, :status(500), :normal, :hang_up], rate: 1)
+  writes = pushed.heard[1..]
+  expect writes.size == 6
+  expect busiest_second(writes.map(write => write.at_ms)) == 1
+}
