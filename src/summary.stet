@@ -1,0 +1,33 @@
+// The lines that tell the engineer how each device's push went.
+import ./push { Outcome, Problem }
+
+pub type Result = done(Outcome) | failed(Problem)
+
+pub fn device_line(device: Str, result: Result) -> Text {
+  match result {
+    :done(:updated(page_count)) =>
+      "{device}: updated, {page_count.with_noun("page", "pages")} written"
+    :done(:up_to_date) => "{device}: already up to date"
+    :failed(problem) => "{device}: FAILED: {describe(problem)}"
+  }
+}
+
+fn describe(problem: Problem) -> Text {
+  match problem {
+    :unreadable(reason) => "can't read its image ({reason})"
+    :wrong_size(actual, expected) => "its image has {actual} bytes, not {expected}"
+    :unknown_marker(marker) => "its marker is {marker}, which is neither layout's"
+    :unacknowledged(stall) => "page {stall.page} wasn't acknowledged ({stall.reason}), after "
+      + "{stall.acknowledged_count} of {stall.changed_count} were; run again to finish"
+    :storage(error) => "can't keep its original image ({error})"
+    :differs_from_original => "its image doesn't match the one saved by an unfinished push"
+    :other_push_unfinished => "a push to another layout is unfinished; finish that one first"
+  }
+}
+
+pub fn total_line(results: [Result]) -> Text {
+  updated = results.count(result => result is :done(:updated(_)))
+  up_to_date = results.count(result => result is :done(:up_to_date))
+  failed = results.count(result => result is :failed(_))
+  "{updated} updated, {up_to_date} already up to date, {failed} failed"
+}
