@@ -21,7 +21,7 @@ pub fn HttpGateway.new(take site: web.Site, image_size: Size) -> HttpGateway {
 pub HttpGateway is Gateway {
   fn read_image(self, device: Str) -> Gateway.read_image {
     request = web.Request { max_body: @max_body }
-    response = with_retries(device, [200], () => {
+    response = with_retries([200], () => {
       pacing.read(() => @api.send("/devices/{device}/image", request))
     }) catch e {
       return :failed(e.reason)
@@ -39,7 +39,7 @@ pub HttpGateway is Gateway {
     }
 
     // A 202 isn't an acknowledgment, since it only says that the write is queued.
-    _ = with_retries(device, [200, 204], () => {
+    _ = with_retries([200, 204], () => {
       pacing.write(() => @api.send("/devices/{device}/pages/{index}", request))
     }) catch e {
       return :failed(e.reason)
@@ -53,7 +53,6 @@ type GaveUp { reason: Text }
 
 // Calls `send` until it gets a response with one of the `accepted` statuses.
 fn with_retries(
-  device: Str,
   accepted: [u16],
   send: fn() -> web.SendResult fails NoAnswer | tasks.CancelReason,
 ) -> web.Response {
@@ -66,7 +65,7 @@ fn with_retries(
 
     if requested_wait(answer, Clock.now()) is some(wait) {
       Pacing.pause(wait)
-      Log.line("{device}: the gateway asked for a wait of {wait}")
+      Log.line("the gateway asked for a wait of {wait}")
       wait_count += 1
       if wait_count < max_waits { continue }
     } else if may_pass(answer) and failures.wait() {

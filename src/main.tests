@@ -1,7 +1,8 @@
 // These tests run the real main on a simulated machine, against a fake gateway.
+import tasks
 import server/scenarios {
-  CommandResult, FakeResponse, PeerRequest, Peers, peer_address, read_file, run_command,
-  start_command, write_file,
+  CommandResult, FakeResponse, PeerRequest, Peers, checkpoint, peer_address, set_peer, read_file,
+  run_command, start_command, wait, write_file,
 }
 import ./helpers { busiest_second, image_v1, image_v2, layout_v1, layout_v2 }
 
@@ -21,6 +22,8 @@ shared type Fleet {
     ("short", "....v1.."),
   ]),
   write_times: List<Int> = [],
+  bad_page: Int? = none,      // Writes to it are carried out, but never acknowledged.
+  wait_seconds: Int? = none,  // The next write is refused, with a request to wait this long.
 }
 
 Fleet is Peers {
@@ -30,6 +33,11 @@ Fleet is Peers {
         FakeResponse { body: image }
       }
       ["PUT", "devices", id, "pages", number] if number.to_int() is some(index) => {
+        @write_times.push(request.at.ms())
+        if @wait_seconds.take() is some(seconds) {
+          return FakeResponse { status: 429, headers: [("retry-after", "{seconds}")] }
+        }
+
         target = targets.get(id) else panic("only a device in the old layout is written to")
         (start, end) = (index * 4, index * 4 + 4)
         expect request.body == target[start..end]
@@ -38,8 +46,7 @@ Fleet is Peers {
         written = "{image[..start]}{request.body}{image[end..]}"
         if index == marker_page { expect written == target }
         @images[id] = written
-        @write_times.push(request.at.ms())
-        FakeResponse { status: 204 }
+        FakeResponse { status: if index == @bad_page { 504 } else { 204 } }
       }
       else => FakeResponse { status: 404 }
     }
@@ -142,6 +149,88 @@ test "the devices are finished even if nobody reads the summary" with scenarios 
     process = start_command(command("current a b"))
     process.close_output()
     expect process.wait_for_exit(1m) == 3
+    expect is_converted()
+  })
+}
+
+test "a device whose acknowledgments are lost is reported, and finished later" with scenarios {
+  with_fleet(() => {
+    Peers.bad_page = 3
+    expect run_command(command("a")) == CommandResult {
+      exit_code: 1,
+      stdout: """
+        a: FAILED: page 3 wasn't acknowledged (answered 504), after 1 of 3 were; run again to finish
+        0 updated, 0 already up to date, 1 failed
+
+        """,
+    }
+
+    expect Peers.images.get("a") == "Rr..v1..nameGg.."
+    expect run_command(command("a")).stdout.starts_with("a: updated, 1 page written\n")
+    expect Peers.images.get("a") == image_v2
+  })
+}
+
+test "whatever fails, no setting is lost and running again finishes the push" with scenarios {
+  with_fleet(() => {
+    calls = checkpoint()
+    first = simulate(() => run_command(command("a b")))
+    for id, target in targets {
+      if first.stdout.contains("{id}: updated") { expect Peers.images.get(id) == target }
+    }
+
+    expect run_command(command("a b")).exit_code == 0
+    expect is_converted()
+    expect busiest_second(calls.outgoing_calls("PUT").map(call => call.at)) <= rate
+  })
+}
+
+const busy = CommandResult {
+  exit_code: 2,
+  stderr: "layout-push: another run is using the --state folder\n",
+}
+
+test "a second run is refused while one is under way" with scenarios {
+  with_fleet(() => {
+    first = start_command(command("a"))
+    wait(1500ms)
+    expect run_command(command("b")) == busy
+    expect first.wait_for_exit(1m) == 0
+  })
+}
+
+test "two runs at once write each page once, within the limit" with scenarios {
+  with_fleet(() => {
+    results = simulate(only: [], () => tasks.map_index(2, _ => run_command(command("a b"))))
+
+    // The slower one is refused, unless it's held up until the other has ended.
+    nothing_to_do = "0 updated, 2 already up to date, 0 failed\n"
+    expect results.count(result => result == busy or result.stdout.ends_with(nothing_to_do)) == 1
+    expect is_converted()
+    expect Peers.write_times.size == 6
+    expect busiest_second(Peers.write_times) <= rate
+  })
+}
+
+test "a flaky gateway gets no more than its limit, and every device in the end" with scenarios {
+  with_fleet(() => {
+    calls = checkpoint()
+    set_peer("gateway", :flaky(50))
+    _ = simulate(only: [], () => run_command(command("a b")))
+
+    set_peer("gateway", :ok)
+    expect run_command(command("a b")).exit_code == 0
+    expect is_converted()
+    expect busiest_second(calls.outgoing_calls("PUT").map(call => call.at)) <= rate
+  })
+}
+
+test "a wait that's asked of one device holds back the others" with scenarios {
+  with_fleet(() => {
+    Peers.wait_seconds = 30
+    result = run_command(command("a b").replace("--rate 2", "--rate 1"))
+    expect result.stderr == "the gateway asked for a wait of 30s\n"
+    expect Peers.write_times[1] - Peers.write_times[0] >= 30_000
     expect is_converted()
   })
 }

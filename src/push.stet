@@ -92,7 +92,7 @@ fn unfinished_original(
 
 // The device is in the new layout even if this fails, and a later run ignores the file.
 fn forget_original(device: Str, originals: Originals) {
-  originals.remove(device) catch e { Log.line("{device}: can't remove its saved original: {e}") }
+  originals.remove(device) catch e { Log.line("can't remove a saved original: {e}") }
 }
 
 proof fn marker_page_differs(a: [u8], b: [u8], layout: Layout) {
