@@ -6,6 +6,8 @@ pub fn count(image_size: Size, page_size: PageSize) -> Size { image_size.ceil_di
 
 pub fn page(image: [u8], index: Int, page_size: PageSize) -> [u8] {
   require 0 <= index < count(image.size, page_size)
+  claim result.size == min(page_size, image.size - index * page_size)
+  claim every at in 0..result.size { result[at] == image[index * page_size + at] }
 
   start = index * page_size
   image[start..min(start + page_size, image.size)]
