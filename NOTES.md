@@ -5,6 +5,7 @@
 - **What happens to a push that stops halfway?** The device then has the old marker and pages of both layouts, and converting that again would scramble its settings. So the original image is saved before the first write, and the next run finishes from it. What the sensor does in the meantime is up to its firmware.
 - **Does a page count as acknowledged if a later run reads it back?** Here it does: it no longer differs, so it isn't sent again.
 - **May a new layout drop or resize a setting, or move the marker?** Here it may not. Every value has to be kept, and a marker that moved would be overwritten before the last page.
+- **Can a sensor change its own settings during a push?** This assumes not. The gateway has no conditional write, so a change between the read and a page's write would be overwritten.
 
 ## Rules that must always hold
 1. A device's marker page is written only after every other changed page of that device has been acknowledged.
@@ -13,3 +14,17 @@
 4. The gateway never gets more page writes in any one second than its limit.
 5. A push that's interrupted loses no setting, and running it again finishes it.
 6. A device is reported as updated only if its marker page was acknowledged.
+
+## Other rules
+- Bytes that the new layout doesn't use are left as they were, even where a setting has moved away.
+- The last page is shorter if the page size doesn't divide the image size.
+- A device whose image has the wrong size, or neither layout's marker, fails and isn't written to.
+- A device's push stops at the first page that can't be acknowledged. The other devices carry on.
+- An unfinished push is only resumed if each of the device's pages is as in the saved original or as in its conversion. Otherwise the device fails, and its file is kept for the engineer. Deleting the file starts again from what the device holds, which is only safe if none of its pages was written.
+- A device that's partway out of a layout isn't called up to date by a push to that layout. It fails.
+- A call is tried up to 5 times after a connection failure, 10 seconds with no answer, a 408 or a 5xx. Any other status, such as a 202 or a redirect, fails at once.
+- A requested wait holds back all devices, lasts from a second to a day, and is reported on standard error. It doesn't use up a try, but a call is given up once it has been asked to wait 20 times.
+- A write counts toward the limit until a second after its answer, so a slow gateway gets somewhat less than `--rate`. Reads don't count.
+- Each run waits a second before its first call, in case another has only just ended.
+- A device's id starts with an ASCII letter or digit, and has only those and `._:-`. No two ids may be the same but for case.
+- If the summary can't be written, the pushes still go on to the end.
