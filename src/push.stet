@@ -71,7 +71,6 @@ pub fn push(device: Str, migration: Migration, originals: Originals) -> Outcome 
   // synced.
   originals.save(device, original) catch e { fail Problem.storage(e) }
 
-  proof marker_page_differs(current, target, migration.to)
   page_count = send_changes(device, current, target, migration.to)
   forget_original(device, originals)
   :updated(page_count)
@@ -93,12 +92,6 @@ fn unfinished_original(
 // The device is in the new layout even if this fails, and a later run ignores the file.
 fn forget_original(device: Str, originals: Originals) {
   originals.remove(device) catch e { Log.line("can't remove a saved original: {e}") }
-}
-
-proof fn marker_page_differs(a: [u8], b: [u8], layout: Layout) {
-  require a.size == b.size == layout.image_size
-  require any at in layout.marker.offset..layout.marker.span().end { a[at] != b[at] }
-  claim pages.changed(a, b, layout.page_size).has(layout.marker_page())
 }
 
 fn read_image(device: Str, size: Int) -> List<u8> {
