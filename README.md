@@ -48,7 +48,7 @@ The gateway can ask for a wait with a 429, or a 503 with Retry-After.
 
 ## What's proved
 - The pages found to differ between two images are exactly those whose bytes differ, in increasing order, and there are none for identical images.
-- Converting an image keeps every setting's value, at its offset in the new layout. It gives new settings their defaults, and sets the new marker.
+- Converting an image keeps every setting's value, at its offset in the new layout. It gives new settings their defaults, sets the new marker, and leaves every other byte as it was.
 - A push sends only the pages in which the device differs from its converted original, and only after that original has been saved.
 - A push sends the marker page only after every other changed page has been acknowledged, and sends nothing after it. It counts the device as updated only if that page was acknowledged too.
 

@@ -73,6 +73,9 @@ pub fn Migration.convert(self, image: [u8]) -> List<u8> {
       or (setting.default is some(value) and holds(result, setting.offset, value.bytes))
   }
 
+  // The other bytes are left as they were.
+  claim every at in 0..image.size { is_used(@to, at) or result[at] == image[at] }
+
   var converted = copy image
   for name, setting in @to.settings {
     invariant every done, original in @from.settings {
@@ -99,4 +102,10 @@ spec fn holds(image: [u8], offset: Int, value: [u8]) -> Bool {
   0 <= offset
     and offset + value.size <= image.size
     and every at in 0..value.size { image[offset + at] == value[at] }
+}
+
+// Whether this byte belongs to the layout's marker or to one of its settings.
+spec fn is_used(layout: Layout, at: Int) -> Bool {
+  0 <= at - layout.marker.offset < layout.marker.value.bytes.size
+    or any _, setting in layout.settings { 0 <= at - setting.offset < setting.size }
 }

@@ -26,6 +26,11 @@ test "a default doesn't replace a value that the device has" {
   expect migration.convert(image_v1) == image_v2.bytes
 }
 
+test "unused bytes are left as they were, even where a setting has moved away" {
+  migration = to_v2_with(`"offset": 12`, `"offset": 14`)
+  expect migration.convert("Gg01v123nameRr45") == "Rr01v22MnameRrGg".bytes
+}
+
 type Value = List<u8> where not it.is_empty()
 
 // Packs the values in this order, after a one-byte marker. Each is named by its index.
