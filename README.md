@@ -49,6 +49,7 @@ The gateway can ask for a wait with a 429, or a 503 with Retry-After.
 ## What's proved
 - The pages found to differ between two images are exactly those whose bytes differ, in increasing order, and there are none for identical images.
 - Converting an image keeps every setting's value, at its offset in the new layout. It gives new settings their defaults, sets the new marker, and leaves every other byte as it was.
+- Only a device whose image has the right size and the old marker is written to, and only one that has the new marker is called up to date.
 - A push sends only the pages in which the device differs from its converted original, and only after that original has been saved.
 - A push sends the marker page only after every other changed page has been acknowledged, and sends nothing after it. It counts the device as updated only if that page was acknowledged too.
 
@@ -56,4 +57,4 @@ The gateway can ask for a wait with a 429, or a 503 with Retry-After.
 - The rate limit, including for retries and slow answers. It relies on nobody else writing through the gateway, and on the gateway counting a write before it answers or the pusher stops waiting.
 - The HTTP calls: what counts as an acknowledgment, the retries and the waits.
 - That a run after a kill, a power cut or a gateway failure picks the right original, and finishes the push.
-- Reading the options and the layout files, recognizing a device's marker, and the summary.
+- Reading the options and the layout files, and the summary.

@@ -116,3 +116,8 @@ pub fn Layout.marker_of(self, image: [u8]) -> Hex {
 
   Hex { bytes: image[@marker.offset..@marker.span().end] }
 }
+
+// Whether an image has this layout's size and marker.
+pub spec fn Layout.marks(self, image: [u8]) -> Bool {
+  image.size == @image_size and appears_at(image, @marker.value.bytes, @marker.offset)
+}

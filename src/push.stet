@@ -34,6 +34,17 @@ pub fn push(device: Str, migration: Migration, originals: Originals) -> Outcome 
     Gateway.write_page(device, migration.to.marker_page()) returned :acknowledged
   }
 
+  // The device is read once, so all of these claims are about the same image.
+  claim Gateway.read_image.calls.size <= 1
+
+  // Only a device that has the old marker is written to.
+  claim before Gateway.write_page(_, _, _) { was_read_in(device, migration.from) }
+
+  // Only one that has the new marker is called up to date.
+  claim if succeeds and result is :up_to_date {
+    was_read_in(device, migration.to) and Gateway.write_page never called
+  }
+
   // What's sent is the difference between the device's image and the conversion of its original,
   // which is safely saved by then.
   claim before send_changes(id, image, target, layout) {
@@ -74,6 +85,11 @@ pub fn push(device: Str, migration: Migration, originals: Originals) -> Outcome 
   page_count = send_changes(device, current, target, migration.to)
   forget_original(device, originals)
   :updated(page_count)
+}
+
+// Whether the device has been read, and had this layout's marker.
+spec fn was_read_in(device: Str, layout: Layout) -> Bool {
+  any Gateway.read_image(id) returned :image(image) { id == device and layout.marks(image) }
 }
 
 // Returns the image that an unfinished push began with. The marker is written last, so if the
