@@ -51,10 +51,12 @@ The gateway can ask for a wait with a 429, or a 503 with Retry-After.
 - Converting an image keeps every setting's value, at its offset in the new layout. It gives new settings their defaults, sets the new marker, and leaves every other byte as it was.
 - Only a device whose image has the right size and the old marker is written to, and only one that has the new marker is called up to date.
 - A push sends only the pages in which the device differs from its converted original, and only after that original has been saved.
+- If a device has a saved original with the same marker as its own, the push goes on from that original, and nothing else is ever saved over it. A file that can't be read, or has the wrong size, isn't taken to be missing.
+- A saved original is removed only after the marker page was acknowledged, or when the device is read with the new marker and the original has another. No other code changes those files.
 - A push sends the marker page only after every other changed page has been acknowledged, and sends nothing after it. It counts the device as updated only if that page was acknowledged too.
 
 ## What's only tested
 - The rate limit, including for retries and slow answers. It relies on nobody else writing through the gateway, and on the gateway counting a write before it answers or the pusher stops waiting.
 - The HTTP calls: what counts as an acknowledgment, the retries and the waits.
-- That a run after a kill, a power cut or a gateway failure picks the right original, and finishes the push.
+- That each device has a file of its own, that the file outlasts a kill or a power cut, and that the next run finishes the push.
 - Reading the options and the layout files, and the summary.

@@ -13,6 +13,12 @@ import ./pacing { Pace, Pacing, WritesPerSecond }
 import ./push { Gateway }
 import ./summary
 
+// Nothing gets around the claims of `push` to write a page, or to change a saved original.
+claim never uses Gateway.write_page except [push.push]
+claim never uses Originals.save except [push.push]
+claim never uses Originals.remove except [push.push]
+claim never uses files except [files.read, Originals.open, Originals.save, Originals.remove]
+
 // Converts each device's image to a new layout, and sends the pages that changed.
 data Options {
   gateway: cli.Setting,  // the gateway's address

@@ -34,15 +34,15 @@ pub fn push(device: Str, migration: Migration, originals: Originals) -> Outcome 
     Gateway.write_page(device, migration.to.marker_page()) returned :acknowledged
   }
 
-  // The device is read once, so all of these claims are about the same image.
-  claim Gateway.read_image.calls.size <= 1
+  // The device and its file are read once each, so all of these claims are about the same images.
+  claim Gateway.read_image.calls.size <= 1 and Originals.load.calls.size <= 1
 
   // Only a device that has the old marker is written to.
   claim before Gateway.write_page(_, _, _) { was_read_in(device, migration.from) }
 
-  // Only one that has the new marker is called up to date.
+  // Only one that has the new marker is called up to date, and not if it's partway out of it.
   claim if succeeds and result is :up_to_date {
-    was_read_in(device, migration.to) and Gateway.write_page never called
+    is_settled_in(device, migration.to) and Gateway.write_page never called
   }
 
   // What's sent is the difference between the device's image and the conversion of its original,
@@ -52,10 +52,27 @@ pub fn push(device: Str, migration: Migration, originals: Originals) -> Outcome 
       and identical(layout, migration.to)
       and Gateway.read_image(device) returned :image(image)
       and any Originals.save(_, saved_id, original) returned _ {
-        saved_id == device
-          and target == migration.convert(original)
-          and (original == image or Originals.load(device: device) returned some(original))
+        saved_id == device and target == migration.convert(original)
       }
+  }
+
+  // That original is the one from an unfinished push if there is one, and else the device's image.
+  // So a half-converted image is never saved over it.
+  claim before Originals.save(_, id, image) {
+    id == device
+      and Gateway.write_page never called
+      and if is_settled_in(device, migration.from) {
+        Gateway.read_image(device) returned :image(image)
+      } else {
+        Originals.load(device: device) returned some(image) and migration.from.marks(image)
+      }
+  }
+
+  // It's only removed once the device is known to have the new marker.
+  claim before Originals.remove(_, id) {
+    id == device
+      and (Gateway.write_page(device, migration.to.marker_page()) returned :acknowledged
+        or is_settled_in(device, migration.to))
   }
 
   current = read_image(device, migration.from.image_size)
@@ -90,6 +107,16 @@ pub fn push(device: Str, migration: Migration, originals: Originals) -> Outcome 
 // Whether the device has been read, and had this layout's marker.
 spec fn was_read_in(device: Str, layout: Layout) -> Bool {
   any Gateway.read_image(id) returned :image(image) { id == device and layout.marks(image) }
+}
+
+// Whether the device was read in this layout, and is known to have no unfinished push out of it:
+// either it has no saved original, or that's a whole image with another marker.
+spec fn is_settled_in(device: Str, layout: Layout) -> Bool {
+  was_read_in(device, layout)
+    and any Originals.load(_, id) returned saved {
+      id == device
+        and if saved is some(image) { image.size == layout.image_size and not layout.marks(image) }
+    }
 }
 
 // Returns the image that an unfinished push began with. The marker is written last, so if the

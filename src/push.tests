@@ -121,6 +121,15 @@ test "a push isn't finished from a file that has been cut short" {
   expect written_pages() == [0, 3]
 }
 
+test "a file that can't be read isn't taken to be missing" {
+  push_halfway()
+  originals = Originals.open("state")
+  Fs.read.answer_next(:failed(:denied))
+  expect push("a", v1_to_v2(), originals) fails Problem.storage(_)
+  expect written_pages() == [0, 3]
+  expect originals.load("a") == copy image_v1.bytes
+}
+
 test "a half-converted device isn't called up to date by a push in the other direction" {
   push_halfway()
   v2_to_v1 = Migration(Layout.parse(layout_v1.replace("7631", "7632")), Layout.parse(layout_v1))
@@ -137,6 +146,13 @@ test "the original from a push that did finish is ignored" {
   Originals.open("state").save("a", image_v1)
   expect push_v2() == :up_to_date
   expect saved_original() is none
+}
+
+test "each device has its own original" {
+  push_halfway()
+  Gateway.image = "12..v1..bbbb34..".bytes
+  expect push(each("b", "a.bin", "aa"), v1_to_v2(), Originals.open("state")) == :updated(3)
+  expect saved_original() == copy image_v1.bytes
 }
 
 test "nothing is written if the original can't be saved" {
