@@ -54,6 +54,7 @@ The gateway can ask for a wait with a 429, or a 503 with Retry-After.
 - If a device has a saved original with the same marker as its own, the push goes on from that original, and nothing else is ever saved over it. A file that can't be read, or has the wrong size, isn't taken to be missing.
 - A saved original is removed only after the marker page was acknowledged, or when the device is read with the new marker and the original has another. No other code changes those files.
 - A push sends the marker page only after every other changed page has been acknowledged, and sends nothing after it. It counts the device as updated only if that page was acknowledged too.
+- Wherever a push stops, the device has the new marker or is in a state that the next push accepts, provided that it stores a page whole or not at all. A push to such a device, or to one in the old layout with no unfinished push, fails only if the disk or the gateway does.
 
 ## What's only tested
 - The rate limit, including for retries and slow answers. It relies on nobody else writing through the gateway, and on the gateway counting a write before it answers or the pusher stops waiting.

@@ -40,7 +40,17 @@ pub fn changed(a: [u8], b: [u8], page_size: PageSize) -> List<Int> {
 // Returns true if each page of `image` is the same as in `a` or as in `b`.
 pub fn is_mix_of(image: [u8], a: [u8], b: [u8], page_size: PageSize) -> Bool {
   require image.size == a.size == b.size
+  claim result == mixes(image, a, b, page_size)
 
   changed(image, a, page_size)
     .all(index => { page(image, index, page_size) == page(b, index, page_size) })
+}
+
+// The same, byte by byte: a page that differs from `a` anywhere is the same as in `b` throughout.
+pub spec fn mixes(image: [u8], a: [u8], b: [u8], page_size: Int) -> Bool {
+  page_size >= 1 and image.size == a.size == b.size and every at in 0..image.size {
+    image[at] == a[at] or every other in 0..image.size {
+      other / page_size != at / page_size or image[other] == b[other]
+    }
+  }
 }

@@ -46,13 +46,15 @@ pub fn push(device: Str, migration: Migration, originals: Originals) -> Outcome 
   }
 
   // What's sent is the difference between the device's image and the conversion of its original,
-  // which is safely saved by then.
+  // which is safely saved by then. Each of the device's pages is from one of those two.
   claim before send_changes(id, image, target, layout) {
     id == device
       and identical(layout, migration.to)
       and Gateway.read_image(device) returned :image(image)
       and any Originals.save(_, saved_id, original) returned _ {
-        saved_id == device and target == migration.convert(original)
+        saved_id == device
+          and target == migration.convert(original)
+          and pages.mixes(image, original, target, layout.page_size)
       }
   }
 
@@ -74,6 +76,21 @@ pub fn push(device: Str, migration: Migration, originals: Originals) -> Outcome 
       and (Gateway.write_page(device, migration.to.marker_page()) returned :acknowledged
         or is_settled_in(device, migration.to))
   }
+
+  // No device is refused without cause. One in the old layout is updated if it has no unfinished
+  // push, or is partway through this one, unless the disk or the gateway fails.
+  claim if fails {
+    Originals.load failed
+      or Originals.save failed
+      or (any Gateway.write_page(_, _, _) returned answer { answer is not :acknowledged })
+      or not (is_settled_in(device, migration.from)
+        or is_partway(device, migration)
+        or is_settled_in(device, migration.to))
+  }
+
+  claim Gateway.read_image(device) called
+  claim Originals.load(device: device) called
+    or not (was_read_in(device, migration.from) or was_read_in(device, migration.to))
 
   current = read_image(device, migration.from.image_size)
   marker = migration.from.marker_of(current)
@@ -117,6 +134,19 @@ spec fn is_settled_in(device: Str, layout: Layout) -> Bool {
       id == device
         and if saved is some(image) { image.size == layout.image_size and not layout.marks(image) }
     }
+}
+
+// Whether the device was read with the old marker, and with each page as in its saved original or
+// as in that original's conversion.
+spec fn is_partway(device: Str, migration: Migration) -> Bool {
+  any Gateway.read_image(_) returned :image(image) {
+    migration.from.marks(image)
+      and any Originals.load(_, id) returned some(original) {
+        id == device
+          and migration.from.marks(original)
+          and pages.mixes(image, original, migration.convert(original), migration.to.page_size)
+      }
+  }
 }
 
 // Returns the image that an unfinished push began with. The marker is written last, so if the
@@ -214,4 +244,31 @@ fn with_last(take indices: List<Int>, last: Int) -> List<Int> {
   }
 
   indices
+}
+
+// Wherever a push stops, the next can go on from there. A device stays partway when any page but
+// the marker's is written, whether or not that's acknowledged, and the marker's ends the push.
+pub proof fn write_leaves_it_resumable(
+  migration: Migration,
+  original: [u8],
+  current: [u8],
+  index: Int,
+  written: [u8],
+) {
+  require migration.from.marks(original) and migration.from.marks(current)
+
+  spec target = migration.convert(original)
+  spec page_size = migration.to.page_size
+
+  require pages.mixes(current, original, target, page_size)
+  require written.size == current.size and every at in 0..written.size {
+    written[at] == if at / page_size == index { target[at] } else { current[at] }
+  }
+
+  claim pages.mixes(written, original, target, page_size)
+  claim if index == migration.to.marker_page() {
+    migration.to.marks(written)
+  } else {
+    migration.from.marks(written)
+  }
 }

@@ -1,16 +1,19 @@
 import system { FakeDisk }
 import ./helpers { image_v1, image_v2, layout_v1, v1_to_v2 }
 
-// One device. Its gateway gives up on `bad_page`.
-shared type FakeGateway { image: List<u8> = image_v1.bytes, bad_page: Int? = none }
+// One device. Its gateway gives up on `bad_page`, which the device may have stored all the same.
+shared type FakeGateway {
+  image: List<u8> = image_v1.bytes,
+  bad_page: Int? = none,
+  stores_bad_page: Bool = false,
+}
 
 FakeGateway is Gateway {
   fn read_image(self, _device: Str) -> Gateway.read_image { :image(@image) }
 
   fn write_page(edit self, _device: Str, index: Int, bytes: [u8]) -> Gateway.write_page {
-    if index == @bad_page { return :failed("out of range") }
-    @image[index * 4..index * 4 + 4].copy_from(bytes)
-    :acknowledged
+    if index != @bad_page or @stores_bad_page { @image[index * 4..index * 4 + 4].copy_from(bytes) }
+    if index == @bad_page { :failed("out of range") } else { :acknowledged }
   }
 }
 
@@ -103,6 +106,27 @@ test "a push that stopped halfway is finished from the saved original" {
   expect saved_original() == copy image_v1.bytes
   expect push_v2() == :updated(2)
   expect Gateway.image == image_v2.bytes
+  expect saved_original() is none
+}
+
+type PageIndex = Int where 0 <= it < 4
+data Stop { page: PageIndex, is_stored: Bool }
+
+test "no setting is lost, however often a push stops" (bytes: [u8; 14], stops: List<Stop>) {
+  image = concat([bytes[..4], "v1", bytes[4..]])
+  Gateway.image = image
+  for stop in stops {
+    Gateway.bad_page = stop.page
+    Gateway.stores_bad_page = stop.is_stored
+    _ = push_v2() catch Problem(:unacknowledged(_)) {}
+  }
+
+  Gateway.bad_page = none
+  _ = push_v2()
+
+  (gain, name, rate) = (image[0..2], image[8..12], image[12..14])
+  expect Gateway.image
+    == concat([rate, image[2..4], "v2", image[6..7], "M", name, gain, image[14..]])
   expect saved_original() is none
 }
 
