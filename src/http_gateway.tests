@@ -3,6 +3,7 @@ import client
 import fake_net
 import system { FakeDisk }
 import test_peers { Step, with_peers }
+import ./allowance { WritesPerSecond }
 import ./helpers { busiest_second, image_v1, v1_to_v2 }
 import ./originals { Originals }
 import ./pacing { Pace }
@@ -50,7 +51,7 @@ const page_3 = "PUT /devices/a/pages/3 Gg.."
 const marker = "PUT /devices/a/pages/1 v2.M"
 
 // The gateway gives these replies in order, and then normal ones.
-fn run(replies: [Reply], rate: pacing.WritesPerSecond = 10) -> Run {
+fn run(replies: [Reply], rate: WritesPerSecond = 10) -> Run {
   var heard = List<Heard>()
   ran = with_peers(
     1h,
@@ -70,7 +71,7 @@ fn run(replies: [Reply], rate: pacing.WritesPerSecond = 10) -> Run {
   Run { outcome: ran.result else "it never ended", heard }
 }
 
-fn push_over_http(rate: pacing.WritesPerSecond) -> Text {
+fn push_over_http(rate: WritesPerSecond) -> Text {
   gateway = HttpGateway.new(web.site("http://127.0.0.1"), 16)
   with Http = client.new_pool(quiet: true), Pacing = Pace.new(rate) {
     with Gateway = gateway {

@@ -5,11 +5,12 @@ import io
 import settings
 import tasks
 import web
+import ./allowance { WritesPerSecond }
 import ./http_gateway { HttpGateway }
 import ./layout { Layout }
 import ./migration { Migration }
 import ./originals { Originals }
-import ./pacing { Pace, Pacing, WritesPerSecond }
+import ./pacing { Pace, Pacing }
 import ./push { Gateway }
 import ./summary
 

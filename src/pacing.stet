@@ -1,30 +1,17 @@
 // Keeps page writes within the gateway's limit, across all the devices of a run.
-//
-// The gateway counts a write at some moment between our sending it and its answer, and we can't
-// tell when. So a write counts here from when it's sent until a second after it's answered. Spacing
-// the sends alone would let slow writes bunch up with later ones on the way.
-import rate_limit { Decision, Window, WindowLimit }
+import rate_limit { Decision }
 import semaphore { Semaphore }
 import tasks
-
-pub type WritesPerSecond = Int where 1 <= it <= 0x7fff_ffff  // This is all that a Window can count.
-
-const second = 1s
+import ./allowance { Allowance, WritesPerSecond, second }
 
 pub shared port Pacing = Pace { try_start, finish, pause, pause_left, handle_queue }
 
-pub type Pace {
-  limit: WindowLimit,
-  in_flight: Size = 0,
-  answered: Window = Window.new(),
-  paused_until: MonotonicTime,
-  queue: Semaphore,
-}
+pub type Pace { allowance: Allowance, paused_until: MonotonicTime, queue: Semaphore }
 
 // It starts with a pause, since a run that has only just ended may have used this second's writes.
 pub fn Pace.new(rate: WritesPerSecond) -> Pace {
   Pace {
-    limit: WindowLimit { n: rate, per: second },
+    allowance: Allowance.new(rate),
     paused_until: Clock.monotonic() + second,
     queue: Semaphore.new(1),
   }
@@ -33,22 +20,10 @@ pub fn Pace.new(rate: WritesPerSecond) -> Pace {
 fn Pace.try_start(edit self) -> Decision {
   now = Clock.monotonic()
   if now < @paused_until { return :wait(@paused_until - now) }
-
-  if @in_flight < @answered.remaining(@limit, now) {
-    @in_flight += 1
-    return :allowed
-  }
-
-  // If they're all still in flight, none can stop counting in less than a second.
-  :wait(
-    if @answered.is_idle(@limit, now) { second } else { @answered.time_until_refill(@limit, now) }
-  )
+  @allowance.try_start(now)
 }
 
-fn Pace.finish(edit self) {
-  @in_flight -= 1
-  :allowed = @answered.try_take(@limit, Clock.monotonic()) else panic("try_start left room for it")
-}
+fn Pace.finish(edit self) { @allowance.finish(Clock.monotonic()) }
 
 // Holds back every call for at least this long.
 pub fn Pace.pause(edit self, duration: Duration) {
