@@ -20,10 +20,7 @@ pub fn HttpGateway.new(take site: web.Site, image_size: Size) -> HttpGateway {
 
 pub HttpGateway is Gateway {
   fn read_image(self, device: Str) -> Gateway.read_image {
-    request = web.Request { max_body: @max_body }
-    response = with_retries([200], () => {
-      pacing.read(() => @api.send("/devices/{device}/image", request))
-    }) catch e {
+    response = with_retries([200], () => pacing.read(() => get_image(self, device))) catch e {
       return :failed(e.reason)
     }
 
@@ -31,22 +28,36 @@ pub HttpGateway is Gateway {
   }
 
   fn write_page(self, device: Str, index: Int, bytes: [u8]) -> Gateway.write_page {
-    // With `:once`, the client never resends it by itself, which the pacing wouldn't count.
-    request = web.Request {
-      method: "PUT",
-      body: :bytes("application/octet-stream", bytes),
-      effect: :once,
-    }
-
     // A 202 isn't an acknowledgment, since it only says that the write is queued.
-    _ = with_retries([200, 204], () => {
-      pacing.write(() => @api.send("/devices/{device}/pages/{index}", request))
-    }) catch e {
+    _ = with_retries(
+      [200, 204],
+      () => pacing.write(() => put_page(self, device, index, bytes)),
+    ) catch e {
       return :failed(e.reason)
     }
 
     :acknowledged
   }
+}
+
+fn get_image(gateway: HttpGateway, device: Str) -> web.SendResult {
+  claim before Http.send(_, _, request) { request.method == "GET" }
+
+  gateway.api.send("/devices/{device}/image", web.Request { max_body: gateway.max_body })
+}
+
+fn put_page(gateway: HttpGateway, device: Str, index: Int, bytes: [u8]) -> web.SendResult {
+  // The client never resends it or follows a redirect, which the pacing wouldn't count.
+  claim Http.send.calls.size <= 1
+  claim before Http.send(_, _, request) { request.effect is :once and request.max_redirects == 0 }
+
+  request = web.Request {
+    method: "PUT",
+    body: :bytes("application/octet-stream", bytes),
+    effect: :once,
+  }
+
+  gateway.api.send("/devices/{device}/pages/{index}", request)
 }
 
 type GaveUp { reason: Text }

@@ -14,6 +14,7 @@ type Reply =
   | normal  // the image, or an acknowledgment
   | status(Int)
   | wait(status: Int, seconds: Int)
+  | redirect(status: Int)
   | hang_up
   | silence
   | half_an_image
@@ -25,6 +26,9 @@ fn Reply.steps(self, is_read: Bool) -> List<Step> {
     :status(status) => test_peers.response_steps(0, status, "")
     :wait(status, seconds) => [
       response("{status} Wait", "retry-after: {seconds}\r\ncontent-length: 0"),
+    ]
+    :redirect(status) => [
+      response("{status} Moved", "location: /devices/a/image\r\ncontent-length: 0"),
     ]
     :hang_up => [Step { action: :close }]
     :silence => []
@@ -107,6 +111,14 @@ test "the marker isn't sent if a page's acknowledgment never comes" {
 test "a page that's refused or only queued isn't acknowledged, or sent again" {
   status = each(202, 302, 400, 404)
   pushed = run([:normal, :status(status)])
+  expect pushed.calls() == [read, page_0]
+  expect pushed.outcome == "page 0: answered {status}"
+}
+
+// Following it would make a write that isn't counted, or take a read's 200 for an acknowledgment.
+test "a redirect isn't followed" {
+  status = each(301, 302, 303, 307, 308)
+  pushed = run([:normal, :redirect(status)])
   expect pushed.calls() == [read, page_0]
   expect pushed.outcome == "page 0: answered {status}"
 }

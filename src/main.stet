@@ -5,7 +5,7 @@ import io
 import settings
 import tasks
 import web
-import ./allowance { WritesPerSecond }
+import ./allowance { Allowance, WritesPerSecond }
 import ./http_gateway { HttpGateway }
 import ./layout { Layout }
 import ./migration { Migration }
@@ -19,6 +19,22 @@ claim never uses Gateway.write_page except [push.push]
 claim never uses Originals.save except [push.push]
 claim never uses Originals.remove except [push.push]
 claim never uses files except [files.read, Originals.open, Originals.save, Originals.remove]
+
+// Each page write has a turn of its own from the pacing, which lasts until the write has ended.
+claim never uses network except [http_gateway.get_image, http_gateway.put_page]
+
+claim before http_gateway.put_page(_, _, _, _) inside pacing.write {
+  Pace.try_start returned :allowed
+    and http_gateway.put_page never called
+    and Pace.finish never called
+}
+
+// A turn is only ended by its own write, and once.
+claim never uses Allowance.finish except [Pace.finish]
+
+claim before Pace.finish(_) inside pacing.write {
+  http_gateway.put_page returned _ and Pace.finish never called
+}
 
 // Converts each device's image to a new layout, and sends the pages that changed.
 data Options {
@@ -62,6 +78,10 @@ fn read_layout(path: Path) -> Layout {
 }
 
 fn run(options: Options) -> u8 {
+  // All devices share one count. Its first pause begins once no other run has the folder.
+  claim Pace.new.calls.size <= 1
+  claim before Pace.new(rate) { rate == options.rate and Originals.open returned _ }
+
   url = settings.parse_url(options.gateway.setting())
     else fail CannotStart { message: "--gateway must be an http or https URL" }
   site = web.site(url) catch e { fail CannotStart { message: "--gateway: {e}" } }

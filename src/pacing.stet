@@ -1,5 +1,5 @@
 // Keeps page writes within the gateway's limit, across all the devices of a run.
-import rate_limit { Decision }
+import rate_limit { Decision, micros_of }
 import semaphore { Semaphore }
 import tasks
 import ./allowance { Allowance, WritesPerSecond, second }
@@ -7,9 +7,19 @@ import ./allowance { Allowance, WritesPerSecond, second }
 pub shared port Pacing = Pace { try_start, finish, pause, pause_left, handle_queue }
 
 pub type Pace { allowance: Allowance, paused_until: MonotonicTime, queue: Semaphore }
+  // No method forgets a write, changes the limit or shortens a pause.
+  claim every method {
+    @allowance.limit == old @allowance.limit
+      and (old @allowance.starts).is_prefix_of(@allowance.starts)
+      and (old @allowance.finishes).is_prefix_of(@allowance.finishes)
+      and @paused_until >= old @paused_until
+  }
 
 // It starts with a pause, since a run that has only just ended may have used this second's writes.
 pub fn Pace.new(rate: WritesPerSecond) -> Pace {
+  claim result.allowance.limit.n == rate
+  claim last Clock.monotonic returned now and result.paused_until == now + 1s
+
   Pace {
     allowance: Allowance.new(rate),
     paused_until: Clock.monotonic() + second,
@@ -18,12 +28,25 @@ pub fn Pace.new(rate: WritesPerSecond) -> Pace {
 }
 
 fn Pace.try_start(edit self) -> Decision {
+  claim if result is :allowed {
+    last Clock.monotonic returned now
+      and now >= @paused_until
+      and @allowance.starts == old @allowance.starts + [micros_of(now)]
+  } else {
+    @allowance.starts == old @allowance.starts
+  }
+
   now = Clock.monotonic()
   if now < @paused_until { return :wait(@paused_until - now) }
   @allowance.try_start(now)
 }
 
-fn Pace.finish(edit self) { @allowance.finish(Clock.monotonic()) }
+fn Pace.finish(edit self) {
+  claim last Clock.monotonic returned now
+    and @allowance.finishes == old @allowance.finishes + [micros_of(now)]
+
+  @allowance.finish(Clock.monotonic())
+}
 
 // Holds back every call for at least this long.
 pub fn Pace.pause(edit self, duration: Duration) {
