@@ -20,6 +20,13 @@ pub fn HttpGateway.new(take site: web.Site, image_size: Size) -> HttpGateway {
 
 pub HttpGateway is Gateway {
   fn read_image(self, device: Str) -> Gateway.read_image {
+    claim before get_image(_, id) { id == device }
+    claim if result is :image(image) {
+      any get_image(_, _) returned :response(response) {
+        response.status == 200 and response.body == image
+      }
+    }
+
     response = with_retries([200], () => pacing.read(() => get_image(self, device))) catch e {
       return :failed(e.reason)
     }
@@ -28,7 +35,12 @@ pub HttpGateway is Gateway {
   }
 
   fn write_page(self, device: Str, index: Int, bytes: [u8]) -> Gateway.write_page {
+    claim before put_page(_, id, page, body) { id == device and page == index and body == bytes }
+
     // A 202 isn't an acknowledgment, since it only says that the write is queued.
+    claim (result is :acknowledged)
+      == any put_page(_, _, _, _) returned :response(response) { response.status is 200 | 204 }
+
     _ = with_retries(
       [200, 204],
       () => pacing.write(() => put_page(self, device, index, bytes)),
@@ -42,6 +54,7 @@ pub HttpGateway is Gateway {
 
 fn get_image(gateway: HttpGateway, device: Str) -> web.SendResult {
   claim before Http.send(_, _, request) { request.method == "GET" }
+  claim last web.Client.send returned answer and identical(answer, result)
 
   gateway.api.send("/devices/{device}/image", web.Request { max_body: gateway.max_body })
 }
@@ -50,6 +63,11 @@ fn put_page(gateway: HttpGateway, device: Str, index: Int, bytes: [u8]) -> web.S
   // The client never resends it or follows a redirect, which the pacing wouldn't count.
   claim Http.send.calls.size <= 1
   claim before Http.send(_, _, request) { request.effect is :once and request.max_redirects == 0 }
+  claim before web.Client.send(_, _, request) {
+    request.method == "PUT" and request.body is :bytes(_, body) and body == bytes
+  }
+
+  claim last web.Client.send returned answer and identical(answer, result)
 
   request = web.Request {
     method: "PUT",
