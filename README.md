@@ -53,7 +53,7 @@ The gateway can ask for a wait with a 429, or a 503 with Retry-After.
 - A push sends only the pages in which the device differs from its converted original, and only after that original has been saved.
 - If a device has a saved original with the same marker as its own, the push goes on from that original, and nothing else is ever saved over it. A file that can't be read, or has the wrong size, isn't taken to be missing.
 - A saved original is removed only after the marker page was acknowledged, or when the device is read with the new marker and the original has another. No other code changes those files.
-- A push sends the marker page only after every other changed page has been acknowledged, and sends nothing after it. It counts the device as updated only if that page was acknowledged too.
+- A push sends the marker page only after every other changed page has been acknowledged, and sends nothing after it. It counts the device as updated only if that page was acknowledged too, and a device's line is made from its own push's outcome.
 - Wherever a push stops, the device has the new marker or is in a state that the next push accepts, provided that it stores a page whole or not at all. A push to such a device, or to one in the old layout with no unfinished push, fails only if the disk or the gateway does.
 - A page counts as acknowledged exactly when a PUT of its bytes was answered with 200 or 204, and an image is only taken from a 200.
 - A run has one count of writes, with `--rate` as its limit. Each page write, including each retry, is counted from before it's sent until it has ended, and no second ever has more than the limit under way. No write starts during a pause, and the first pause is the second after the run gets the `--state` folder.
@@ -62,4 +62,4 @@ The gateway can ask for a wait with a 429, or a 503 with Retry-After.
 - That the whole allowance can be used, and that devices take turns.
 - The HTTP calls: their addresses, the retries and the waits.
 - That each device has a file of its own, that the file outlasts a kill or a power cut, and that the next run finishes the push.
-- Reading the options and the layout files, and the summary.
+- Reading the options and the layout files, the summary's wording and totals, and the exit code.

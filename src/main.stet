@@ -110,6 +110,14 @@ fn push_all(
   originals: Originals,
 ) -> u8 {
   reports = tasks.map(devices, max_tasks: parallel, device => {
+    // A device's line is made from how its own push ended.
+    claim before summary.device_line(id, reported) {
+      id == device and match reported {
+        :done(outcome) => push.push(device) returned outcome
+        :failed(_) => push.push(device) failed
+      }
+    }
+
     result = summary.Result.done(push.push(device, migration, originals)) catch e { :failed(e) }
     is_printed = print_line(summary.device_line(device, result))
     Report { result, is_printed }
