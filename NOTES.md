@@ -26,5 +26,5 @@
 - A requested wait holds back all devices, lasts from a second to a day, and is reported on standard error. It doesn't use up a try, but a call is given up once it has been asked to wait 20 times.
 - A write counts toward the limit until a second after its answer, so a slow gateway gets somewhat less than `--rate`. Reads don't count.
 - Each run waits a second before its first call, in case another has only just ended.
-- A device's id starts with an ASCII letter or digit, and has only those and `._:-`. No two ids may be the same but for case.
+- A device's id starts with an ASCII letter or digit, and has only those and `._:-`. No two ids may be the same but for case. Nor may an id differ only in case from one that has a saved original, since the gateway or the disk may ignore case. The run then doesn't start.
 - If the summary can't be written, the pushes still go on to the end.

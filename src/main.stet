@@ -77,6 +77,20 @@ fn read_layout(path: Path) -> Layout {
   Layout.parse(source) catch e { fail CannotStart { message: "{path}: {e}" } }
 }
 
+// If the gateway ignores case, a device that's named another way would miss its saved original, and
+// be converted twice. If the disk does, it could take another device's.
+fn check_spelling(devices: Devices, originals: Originals) {
+  by_lowercase = Map.of(devices, id => (id.lower_ascii(), copy id))
+  unfinished = originals.devices() catch e { fail CannotStart { message: "{e}" } }
+  for saved in unfinished {
+    if by_lowercase.get(saved.lower_ascii()) is some(id) and not unfinished.has(id) {
+      fail CannotStart {
+        message: "device {id} has an unfinished push as {saved}; finish it by that name",
+      }
+    }
+  }
+}
+
 fn run(options: Options) -> u8 {
   // All devices share one count. Its first pause begins once no other run has the folder.
   claim Pace.new.calls.size <= 1
@@ -93,6 +107,8 @@ fn run(options: Options) -> u8 {
       message: if e.reason is :busy { "another run is using the --state folder" } else { "{e}" },
     }
   }
+
+  check_spelling(options.devices, originals)
 
   with Http = client.new_pool(quiet: true), Pacing = Pace.new(options.rate) {
     with Gateway = HttpGateway.new(site, migration.from.image_size) {

@@ -171,6 +171,19 @@ test "a device whose acknowledgments are lost is reported, and finished later" w
   })
 }
 
+test "an unfinished push isn't missed because its device is spelled another way" with scenarios {
+  with_fleet(() => {
+    Peers.bad_page = 3
+    expect run_command(command("a")).exit_code == 1
+    Peers.bad_page = none
+    Peers.write_times.clear()
+
+    expect_refused(command("b A"), "device A has an unfinished push as a; finish it by that name")
+    expect run_command(command("b a")).exit_code == 0
+    expect is_converted()
+  })
+}
+
 test "whatever fails, no setting is lost and running again finishes the push" with scenarios {
   with_fleet(() => {
     calls = checkpoint()

@@ -13,6 +13,11 @@ pub fn Originals.open(take folder: Path) -> Originals {
   Originals { _lock: io.lock("{folder}/", wait: 0s), folder }
 }
 
+// Returns the devices that have a saved original.
+pub fn Originals.devices(self) -> List<Text> {
+  io.list_names(@folder).filter_map(name => copy try name.strip_suffix(".bin"))
+}
+
 pub fn Originals.load(self, device: Str) -> List<u8>? {
   // It's none only if there's no such file, and not if the file can't be read.
   claim never uses files except [io.read]
