@@ -3,6 +3,7 @@ import client
 import fake_net
 import system { FakeDisk }
 import test_peers { Step, with_peers }
+import web { FakeHttp }
 import ./allowance { WritesPerSecond }
 import ./helpers { busiest_second, image_v1, v1_to_v2 }
 import ./originals { Originals }
@@ -23,7 +24,8 @@ fn Reply.steps(self, is_read: Bool) -> List<Step> {
   match self {
     :normal if is_read => [response("200 OK", "content-length: 16", image_v1)]
     :normal => [response("204 No Content", "server: test")]
-    :status(status) => test_peers.response_steps(0, status, "")
+    :status(status) =>
+      test_peers.response_steps(0, status, "an error page that's longer than an image")
     :wait(status, seconds) => [
       response("{status} Wait", "retry-after: {seconds}\r\ncontent-length: 0"),
     ]
@@ -58,7 +60,7 @@ const marker = "PUT /devices/a/pages/1 v2.M"
 fn run(replies: [Reply], rate: WritesPerSecond = 10) -> Run {
   var heard = List<Heard>()
   ran = with_peers(
-    1h,
+    72h,
     [test_peers.Server { port: 80 }],
     [],
     (event, received) => {
@@ -108,6 +110,18 @@ test "the marker isn't sent if a page's acknowledgment never comes" {
   expect pushed.outcome == "page 0: no response in time"
 }
 
+test "an answer is waited for for 10 seconds" {
+  heard = run([:normal, :silence]).heard
+
+  // The first retry comes up to 250 ms later, and the simulated network adds a little.
+  expect 10_000 <= heard[2].at_ms - heard[1].at_ms < 10_260
+}
+
+test "a 503 that doesn't ask for a wait uses up a try" {
+  expect run([Reply.normal] + List.filled(4, Reply.status(503))).outcome == "updated(3)"
+  expect run([Reply.normal] + List.filled(5, Reply.status(503))).outcome == "page 0: answered 503"
+}
+
 test "a page that's refused or only queued isn't acknowledged, or sent again" {
   status = each(202, 302, 400, 404)
   pushed = run([:normal, :status(status)])
@@ -133,12 +147,13 @@ test "a device that the gateway doesn't know is reported" {
   expect pushed.outcome == "unreadable: answered 404"
 }
 
-test "it waits as long as the gateway asks, and for a second at least" {
+test "it waits as long as the gateway asks, from a second to a day" {
   (reply, wait_ms) = each(
     (Reply.wait(429, 30), 30_000),
     (Reply.wait(503, 7), 7000),
     (Reply.wait(429, 0), 1000),
     (Reply.status(429), 1000),
+    (Reply.wait(429, 100_000), 86_400_000),
   )
 
   pushed = run([reply, :normal, reply])
@@ -159,4 +174,24 @@ test "a page that's sent again counts toward the limit" {
   writes = pushed.heard[1..]
   expect writes.size == 6
   expect busiest_second(writes.map(write => write.at_ms)) == 1
+}
+
+fn read_with_fake(image_size: Size) -> Gateway.read_image {
+  gateway = HttpGateway.new(web.site("http://127.0.0.1"), image_size)
+  with Pacing = Pace.new(1) {
+    with Gateway = gateway { Gateway.read_image("a") }
+  }
+}
+
+test "a failed connection is tried 5 times, unless that can't help" with Http = FakeHttp {} {
+  (cause, try_count) = each((web.NotSent.timed_out, 5), (web.NotSent.denied, 1))
+  Http.replies = List.filled(9, web.SendResult.not_sent(cause))
+  expect read_with_fake(16) is :failed(_)
+  expect Http.sent.size == try_count
+}
+
+test "an image may be larger than the room that's left for an error page" with Http = FakeHttp {} {
+  size = (16 << 20) + 1
+  Http.replies = [:response(web.Response { status: 200, body: List.filled(size, u8(0)) })]
+  expect read_with_fake(size) is :image(image) and image.size == size
 }

@@ -144,6 +144,27 @@ test "so does a mistake in a layout" with scenarios {
   })
 }
 
+test is_device_id {
+  "00:1B:a.b_c-d" => true
+  ""              => false
+  ".a"            => false
+  "-a"            => false
+  "a/b"           => false
+  "a%2f"          => false
+  "a b"           => false
+  "aé"            => false
+}
+
+test "--parallel limits how many devices are partway at once" with scenarios {
+  with_fleet(() => {
+    process = start_command(command("--parallel 1 a b"))
+    wait(1500ms)
+    expect read_file("state/a.bin") == image_v1
+    expect read_file("state/b.bin") is none
+    expect process.wait_for_exit(1m) == 0
+  })
+}
+
 test "the devices are finished even if nobody reads the summary" with scenarios {
   with_fleet(() => {
     process = start_command(command("current a b"))
@@ -168,6 +189,24 @@ test "a device whose acknowledgments are lost is reported, and finished later" w
     expect Peers.images.get("a") == "Rr..v1..nameGg.."
     expect run_command(command("a")).stdout.starts_with("a: updated, 1 page written\n")
     expect Peers.images.get("a") == image_v2
+  })
+}
+
+test "a device that can't be resumed says why, and keeps its file" with scenarios {
+  with_fleet(() => {
+    Peers.bad_page = 3
+    expect run_command(command("a")).exit_code == 1
+
+    write_file("v0.json", layout_v1.replace("7631", "7630"))
+    expect run_command(
+      command("a").replace("v1.json", "v0.json").replace("v2.json", "v1.json")
+    ).stdout.lines()[0]
+      == "a: FAILED: a push to another layout is unfinished; finish that one first"
+
+    Peers.images["a"] = "Rr..v1..NAMEGg.."
+    expect run_command(command("a")).stdout.lines()[0]
+      == "a: FAILED: its image doesn't match the one saved by an unfinished push"
+    expect read_file("state/a.bin") == image_v1
   })
 }
 

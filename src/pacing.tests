@@ -47,3 +47,25 @@ test "a pause holds back reads and writes, and isn't cut short" with Pacing = Pa
   expect tasks.all(() => read(() => ms_since(start)), () => write(() => ms_since(start)))
     == (7000, 7000)
 }
+
+test "a call that's waiting also waits for a pause that begins meanwhile"
+    with Pacing = Pace.new(5) {
+  start = Clock.monotonic()
+  (read_ms, write_ms, _) = tasks.all(
+    () => read(() => ms_since(start)),
+    () => write(() => ms_since(start)),
+    () => {
+      sleep(500ms)
+      Pacing.pause(3s)
+    },
+  )
+
+  expect (read_ms, write_ms) == (3500, 3500)
+}
+
+test "reads don't count toward the limit, or wait for it" with Pacing = Pace.new(1) {
+  start = Clock.monotonic()
+  expect read(() => ms_since(start)) == 1000
+  expect write(() => ms_since(start)) == 1000
+  expect read(() => ms_since(start)) == 1000
+}

@@ -172,6 +172,13 @@ test "the original from a push that did finish is ignored" {
   expect saved_original() is none
 }
 
+test "a device is updated even if its original can't be removed" {
+  originals = Originals.open("state")
+  Fs.remove.answer_next(:failed(:denied))
+  expect push("a", v1_to_v2(), originals) == :updated(3)
+  expect originals.load("a") == copy image_v1.bytes
+}
+
 test "each device has its own original" {
   push_halfway()
   Gateway.image = "12..v1..bbbb34..".bytes
