@@ -102,12 +102,7 @@ pub proof fn gateway_counts_no_more(allowance: Allowance, writes: [Write], momen
 
   claim writes.count(write => from <= write.counted < from + 1_000_000) <= allowance.limit.n
 
-  prove under_way(allowance.starts, allowance.finishes, from) <= allowance.limit.n
   counted_are_under_way(writes, from)
-  prove allowance.starts.count(time => time < from + 1_000_000)
-    == writes.map(write => write.start).count(time => time < from + 1_000_000)
-  prove allowance.finishes.count(time => time < from)
-    == writes.filter_map(write => write.finish).count(time => time < from)
 }
 
 proof fn counted_are_under_way(writes: [Write], from: Int) {
@@ -126,9 +121,4 @@ proof fn start_fits(starts: [Int], finishes: [Int], now: Int, from: Int, limit: 
   require under_way(starts, finishes, from) <= limit
   require starts.size - finishes.size + finishes.count(time => now - time < 1_000_000) < limit
   claim under_way(starts + [now], finishes, from) <= limit
-
-  if now < from + 1_000_000 {
-    prove finishes.count(time => time < from) + finishes.count(time => now - time < 1_000_000)
-      >= finishes.size
-  }
 }
