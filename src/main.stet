@@ -29,7 +29,8 @@ claim before http_gateway.put_page(_, _, _, _) inside pacing.write {
     and Pace.finish never called
 }
 
-// A turn is only ended by its own write, and once.
+// There's no count but the pacing's, and a turn is only ended by its own write, once.
+claim never uses Allowance.new except [Pace.new]
 claim never uses Allowance.finish except [Pace.finish]
 
 claim before Pace.finish(_) inside pacing.write {
