@@ -6,6 +6,8 @@
 - **Does a page count as acknowledged if a later run reads it back?** Here it does: it no longer differs, so it isn't sent again.
 - **May a new layout drop or resize a setting, or move the marker?** Here it may not. Every value has to be kept, and a marker that moved would be overwritten before the last page.
 - **Can a sensor change its own settings during a push?** This assumes not. The gateway has no conditional write, so a change between the read and a page's write would be overwritten.
+- **Does the gateway ignore case in a device's id?** This allows for either, by refusing ids that differ only in case. If it has other ways to name one device, such as a MAC address with `-` for `:`, an unfinished push has to be run again by the same name, or its original is missed.
+- **Can the gateway carry out a write after the pusher has given up on it?** This assumes not. The write would have the right bytes for this push, but could fall in a second whose allowance is already used.
 
 ## Rules that must always hold
 1. A device's marker page is written only after every other changed page of that device has been acknowledged.
@@ -14,6 +16,8 @@
 4. The gateway never gets more page writes in any one second than its limit.
 5. A push that's interrupted loses no setting, and running it again finishes it.
 6. A device is reported as updated only if its marker page was acknowledged.
+7. A saved original is neither replaced nor removed until its device's marker is known to have changed.
+8. Only a device that has the old marker is written to, and only one that has the new marker is called up to date.
 
 ## Other rules
 - Bytes that the new layout doesn't use are left as they were, even where a setting has moved away.
@@ -27,4 +31,5 @@
 - A write counts toward the limit until a second after its answer, so a slow gateway gets somewhat less than `--rate`. Reads don't count.
 - Each run waits a second before its first call, in case another has only just ended.
 - A device's id starts with an ASCII letter or digit, and has only those and `._:-`. No two ids may be the same but for case. Nor may an id differ only in case from one that has a saved original, since the gateway or the disk may ignore case. The run then doesn't start.
+- A device whose saved original can't be removed still counts as updated, with a message on standard error.
 - If the summary can't be written, the pushes still go on to the end.

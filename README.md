@@ -47,19 +47,36 @@ The marker has to be within one page, and nothing may overlap. The two layouts n
 The gateway can ask for a wait with a 429, or a 503 with Retry-After.
 
 ## What's proved
+**Converting**
 - The pages found to differ between two images are exactly those whose bytes differ, in increasing order, and there are none for identical images.
 - Converting an image keeps every setting's value, at its offset in the new layout. It gives new settings their defaults, sets the new marker, and leaves every other byte as it was.
-- Only a device whose image has the right size and the old marker is written to, and only one that has the new marker is called up to date.
+
+**Pushing**
+- Only a device whose image has the right size and the old marker is written to. Only one that has the new marker, and no unfinished push away from it, is called up to date.
 - A push sends only the pages in which the device differs from its converted original, and only after that original has been saved.
-- If a device has a saved original with the same marker as its own, the push goes on from that original, and nothing else is ever saved over it. A file that can't be read, or has the wrong size, isn't taken to be missing.
-- A saved original is removed only after the marker page was acknowledged, or when the device is read with the new marker and the original has another. No other code changes those files.
-- A push sends the marker page only after every other changed page has been acknowledged, and sends nothing after it. It counts the device as updated only if that page was acknowledged too, and a device's line is made from its own push's outcome.
-- Wherever a push stops, the device has the new marker or is in a state that the next push accepts, provided that it stores a page whole or not at all. A push to such a device, or to one in the old layout with no unfinished push, fails only if the disk or the gateway does.
+- It sends the marker page only after every other changed page has been acknowledged, and no other page after it.
+- It counts the device as updated only if that page was acknowledged too, and a device's line is made from its own push's outcome.
 - A page counts as acknowledged exactly when a PUT of its bytes was answered with 200 or 204, and an image is only taken from a 200.
-- A run has one count of writes, with `--rate` as its limit. Each page write, including each retry, is counted from before it's sent until it has ended, and no second ever has more than the limit under way. No write starts during a pause, and the first pause is the second after the run gets the `--state` folder.
+
+**Resuming**
+- If a device has a saved original with the same marker as its own, a push can only go on from that original, and saves nothing else over it. A file that can't be read, or has the wrong size, isn't taken to be missing.
+- A saved original is removed only after the marker page was acknowledged, or when the device is read with the new marker and the original has another. Only a push changes those files.
+- Wherever a push stops, the device has the new marker or is in a state that the next push goes on from.
+- Once a device has been read in that state, or in the old layout with no unfinished push, its push fails only if a page isn't acknowledged or its file can't be loaded or saved.
+
+**The rate limit**
+- A run has one count of writes, with `--rate` as its limit. Every page write, including each retry, is in it from before it's sent until it has ended.
+- No second, wherever it begins, has more writes under way than the limit. So the gateway counts no more than that, however slow each one is.
+- No write is let through during a pause, or in the first second after the run gets the `--state` folder.
+
+## Where the proofs stop
+- The rate limit is proved for one run. It relies on nobody else writing through the gateway, and on the gateway counting a write before it answers or the pusher stops waiting. That the clock never goes back is checked on every write.
+- The rules for pushing and resuming are proved for one push of one device, given what the gateway and the disk answer. They rely on a device storing a page whole or not at all, and on its not changing its own image.
+- A saved original doesn't record its layouts. A later run has to use the same folder, and layouts that have the marker in the same place.
+- Nothing is proved about Stet's HTTP client or file calls beyond what Stet claims of them, or that a push ever ends.
 
 ## What's only tested
-- That the whole allowance can be used, and that devices take turns.
-- The HTTP calls: their addresses, the retries and the waits.
-- That each device has a file of its own, that the file outlasts a kill or a power cut, and that the next run finishes the push.
+- That the whole allowance can be used, that devices take turns, and that the limit holds across a restart or two runs at once.
+- The HTTP calls' addresses, the retries and the waits.
+- That each device has a file of its own, that the file outlasts a kill or a power cut, and that an id in another case doesn't miss it.
 - Reading the options and the layout files, the summary's wording and totals, and the exit code.
