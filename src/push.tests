@@ -162,6 +162,35 @@ test "a half-converted device isn't called up to date by a push in the other dir
   expect saved_original() == copy image_v1.bytes
 }
 
+// Layouts for some other kind of device, which have a marker and no settings.
+fn other_migration(offset: Int, from: [u8], to: [u8]) -> Migration {
+  Migration(marker_only(offset, from), marker_only(offset, to))
+}
+
+fn marker_only(offset: Int, value: [u8]) -> Layout {
+  Layout.parse("""
+    \{
+      "image_size": 16,
+      "page_size": 4,
+      "marker": \{"offset": {offset}, "value": "{Hex { bytes: value }}"},
+      "settings": \{}
+    }
+    """)
+}
+
+test "layouts with their marker elsewhere don't take an unfinished push for finished" {
+  push_halfway()
+  other = if each(true, false) {
+    other_migration(0, "Zz", "Rr")
+  } else {
+    other_migration(0, "Rr", "Zz")
+  }
+
+  expect push("a", other, Originals.open("state")) fails Problem.other_push_unfinished
+  expect push_v2() == :updated(2)
+  expect Gateway.image == image_v2.bytes
+}
+
 test "the original from a push that did finish is ignored" {
   Originals.open("state").save("a", "xxxxv0xxxxxxxxxx")
   expect push_v2() == :updated(3)
