@@ -191,6 +191,32 @@ test "layouts with their marker elsewhere don't take an unfinished push for fini
   expect Gateway.image == image_v2.bytes
 }
 
+// A push with other layouts, whose old or new marker is whatever the device has in that place.
+data OtherPush { offset: ByteIndex, size: MarkerSize, has_new_marker: Bool }
+type ByteIndex = Int where 0 <= it < 16
+type MarkerSize = Int where 1 <= it <= 4
+
+fn OtherPush.migration(self, image: [u8]) -> Migration {
+  page_end = @offset / 4 * 4 + 4
+  found = image[@offset..min(@offset + @size, page_end)]
+  other = found.map(byte => ~byte)
+  if @has_new_marker {
+    other_migration(@offset, other, found)
+  } else {
+    other_migration(@offset, found, other)
+  }
+}
+
+test "no other layouts can cost a half-converted device a setting" (others: List<OtherPush>) {
+  push_halfway()
+  for other in others {
+    _ = push("a", other.migration(Gateway.image), Originals.open("state")) catch Problem(_) {}
+  }
+
+  expect push_v2() is :updated(_)
+  expect Gateway.image == image_v2.bytes
+}
+
 test "the original from a push that did finish is ignored" {
   Originals.open("state").save("a", "xxxxv0xxxxxxxxxx")
   expect push_v2() == :updated(3)
