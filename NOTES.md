@@ -26,6 +26,7 @@
 - A device's push stops at the first page that can't be acknowledged. The other devices carry on.
 - An unfinished push is only resumed if each of the device's pages is as in the saved original or as in its conversion. Otherwise the device fails, and its file is kept for the engineer. Deleting the file starts again from what the device holds, which is only safe if none of its pages was written.
 - A device that's partway out of a layout isn't called up to date by a push to that layout. It fails.
+- So does a device whose original was saved by layouts that have the marker elsewhere, even if that push did finish. Running that push again clears it.
 - A call is tried up to 5 times after a connection failure, 10 seconds with no answer, a 408 or a 5xx. Any other status, such as a 202 or a redirect, fails at once.
 - A requested wait holds back all devices, lasts from a second to a day, and is reported on standard error. It doesn't use up a try, but a call is given up once it has been asked to wait 20 times.
 - A write counts toward the limit until a second after its answer, so a slow gateway gets somewhat less than `--rate`. Reads don't count.

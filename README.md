@@ -16,7 +16,7 @@ It prints a line as each device finishes, and then the totals:
     1 updated, 1 already up to date, 1 failed
 
 - `--rate` is the gateway's limit, in page writes per second.
-- `--state` is a folder that keeps each device's original image, as DEVICE.bin, until the device is updated. **If a push is interrupted, run it again with the same folder,** since that file may hold the only copy of a setting. Use one folder for each gateway. Only one run can use it at a time.
+- `--state` is a folder that keeps each device's original image, as DEVICE.bin, until the device is updated. The file's last 16 bytes come after the image, and give its marker's offset and size. **If a push is interrupted, run it again with the same folder,** since that file may hold the only copy of a setting. Use one folder for each gateway. Only one run can use it at a time.
 - `--parallel` is how many devices to work on at once, 8 by default.
 
 It exits with 0 if every device is in the new layout, 1 if any failed, 2 if it couldn't start, and 3 if the summary couldn't be written.
@@ -60,6 +60,7 @@ The gateway can ask for a wait with a 429, or a 503 with Retry-After.
 
 **Resuming**
 - If a device has a saved original with the same marker as its own, a push can only go on from that original, and saves nothing else over it. A file that can't be read, or has the wrong size, isn't taken to be missing.
+- A saved original records where its marker is. A push whose layouts have the marker elsewhere can't load it, so it neither writes to that device nor changes the file.
 - A saved original is removed only after the marker page was acknowledged, or when the device is read with the new marker and the original has another. Only a push changes those files.
 - Wherever a push stops, the device has the new marker or is in a state that the next push goes on from.
 - Once a device has been read in that state, or in the old layout with no unfinished push, its push fails only if a page isn't acknowledged or its file can't be loaded or saved.
@@ -72,7 +73,8 @@ The gateway can ask for a wait with a 429, or a 503 with Retry-After.
 ## Where the proofs stop
 - The rate limit is proved for one run. It relies on nobody else writing through the gateway, and on the gateway counting a write before it answers or the pusher stops waiting. That the clock never goes back is checked on every write.
 - The rules for pushing and resuming are proved for one push of one device, given what the gateway and the disk answer. They rely on a device storing a page whole or not at all, and on its not changing its own image.
-- A saved original doesn't record its layouts. A later run has to use the same folder, and layouts that have the marker in the same place.
+- A saved original doesn't record its gateway, or anything of its layouts but the marker's place. A later run has to use the same folder, gateway and device id.
+- A file that holds just an image, as earlier versions saved, is taken to have its marker where the run's layouts do.
 - Nothing is proved about Stet's HTTP client or file calls beyond what Stet claims of them, or that a push ever ends.
 
 ## What's only tested

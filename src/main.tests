@@ -12,6 +12,9 @@ const marker_page = 1
 // What the two devices in the old layout have to end up with.
 const targets = Map.of_pairs([("a", image_v2), ("b", "34..v2.Mbbbb12..")])
 
+// The image, and then its marker's offset and size.
+const original_of_a = image_v1 + "\0\0\0\0\0\0\0\u{4}" + "\0\0\0\0\0\0\0\u{2}"
+
 // It checks the rules on every write.
 shared type Fleet {
   images: Map<Text, Text> = Map.of_pairs([
@@ -159,7 +162,7 @@ test "--parallel limits how many devices are partway at once" with scenarios {
   with_fleet(() => {
     process = start_command(command("--parallel 1 a b"))
     wait(1500ms)
-    expect read_file("state/a.bin") == image_v1
+    expect read_file("state/a.bin") == original_of_a
     expect read_file("state/b.bin") is none
     expect process.wait_for_exit(1m) == 0
   })
@@ -206,7 +209,7 @@ test "a device that can't be resumed says why, and keeps its file" with scenario
     Peers.images["a"] = "Rr..v1..NAMEGg.."
     expect run_command(command("a")).stdout.lines()[0]
       == "a: FAILED: its image doesn't match the one saved by an unfinished push"
-    expect read_file("state/a.bin") == image_v1
+    expect read_file("state/a.bin") == original_of_a
   })
 }
 

@@ -1,6 +1,7 @@
 // While a device is being pushed to, its pages are a mix of two layouts, and some of its settings
 // may be in neither. So the image that it had before is kept in a file until the push has finished.
 import io
+import ./layout { Layout }
 
 pub type Originals { folder: Path, _lock: io.Lock }
 
@@ -18,23 +19,43 @@ pub fn Originals.devices(self) -> List<Text> {
   io.list_names(@folder).filter_map(name => copy try name.strip_suffix(".bin"))
 }
 
-pub fn Originals.load(self, device: Str) -> List<u8>? {
+// The file was saved by a push whose layouts have the marker in another place.
+pub data MarkerElsewhere {}
+
+// A file with no footer, as earlier versions saved, is returned whole. So is one that's been cut
+// short, so the caller has to check the size.
+pub fn Originals.load(self, device: Str, layout: Layout) -> List<u8>? {
   // It's none only if there's no such file, and not if the file can't be read.
   claim never uses files except [io.read]
   claim before io.read(path, _) { identical(path, @path(device)) }
-  claim if succeeds and result is some(image) { io.read returned image }
   claim if succeeds and result is none { io.read failed io.Error { reason: :missing, .. } }
+  claim if succeeds and result is some(image) {
+    any io.read(_, _) returned contents {
+      contents == if has_footer(contents, layout) { image + footer(layout) } else { image }
+    }
+  }
 
-  io.read(@path(device)) catch io.Error { reason: :missing, .. } { none }
+  // What was saved with this layout's marker is never refused.
+  claim if fails {
+    io.read failed or any io.read(_, _) returned contents { not contents.ends_with(footer(layout)) }
+  }
+
+  contents = try (io.read(@path(device)) catch io.Error { reason: :missing, .. } { none })
+  if not has_footer(contents, layout) { return contents }
+  image = contents.strip_suffix(footer(layout)) else fail MarkerElsewhere {}
+  image
 }
 
-pub fn Originals.save(self, device: Str, image: [u8]) {
+pub fn Originals.save(self, device: Str, image: [u8], layout: Layout) {
   // This kind of save leaves the old file or the new one, and is synced by the time it returns.
   claim never uses files except [io.save_private]
-  claim before io.save_private(path, bytes) { identical(path, @path(device)) and bytes == image }
+  claim before io.save_private(path, bytes) {
+    identical(path, @path(device)) and bytes == image + footer(layout)
+  }
+
   claim if succeeds { io.save_private returned _ }
 
-  io.save_private(@path(device), image)
+  io.save_private(@path(device), image + footer(layout))
 }
 
 pub fn Originals.remove(self, device: Str) {
@@ -45,3 +66,22 @@ pub fn Originals.remove(self, device: Str) {
 }
 
 fn Originals.path(self, device: Str) -> Path { "{@folder}/{device}.bin" }
+
+const footer_size = 16
+
+// A file ends with where its image's marker is. Only those bytes tell whether the push finished,
+// since it may have changed any of the others.
+fn footer(layout: Layout) -> List<u8> {
+  claim result.size == footer_size
+  claim result.be64(0) == u64(layout.marker.offset)
+  claim result.be64(8) == u64(layout.marker.value.bytes.size)
+
+  var bytes = List<u8>()
+  bytes.put_be64(u64(layout.marker.offset))
+  bytes.put_be64(u64(layout.marker.value.bytes.size))
+  bytes
+}
+
+fn has_footer(contents: [u8], layout: Layout) -> Bool {
+  contents.size == layout.image_size + footer_size
+}

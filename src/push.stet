@@ -2,7 +2,7 @@
 import io
 import ./layout { Hex, Layout }
 import ./migration { Migration }
-import ./originals { Originals }
+import ./originals { MarkerElsewhere, Originals }
 import ./pages
 
 // A provider does its own pacing and retries, so `:failed` means that it has given up.
@@ -37,6 +37,10 @@ pub fn push(device: Str, migration: Migration, originals: Originals) -> Outcome 
   // The device and its file are read once each, so all of these claims are about the same images.
   claim Gateway.read_image.calls.size <= 1 and Originals.load.calls.size <= 1
 
+  // The file is kept with this push's marker, so it isn't used by a push that has it elsewhere.
+  claim before Originals.load(_, _, layout) { identical(layout, migration.from) }
+  claim before Originals.save(_, _, _, layout) { identical(layout, migration.from) }
+
   // Only a device that has the old marker is written to.
   claim before Gateway.write_page(_, _, _) { was_read_in(device, migration.from) }
 
@@ -51,7 +55,7 @@ pub fn push(device: Str, migration: Migration, originals: Originals) -> Outcome 
     id == device
       and identical(layout, migration.to)
       and Gateway.read_image(device) returned :image(image)
-      and any Originals.save(_, saved_id, original) returned _ {
+      and any Originals.save(_, saved_id, original, _) returned _ {
         saved_id == device
           and target == migration.convert(original)
           and pages.mixes(image, original, target, layout.page_size)
@@ -60,7 +64,7 @@ pub fn push(device: Str, migration: Migration, originals: Originals) -> Outcome 
 
   // That original is the one from an unfinished push if there is one, and else the device's image.
   // So a half-converted image is never saved over it.
-  claim before Originals.save(_, id, image) {
+  claim before Originals.save(_, id, image, _) {
     id == device
       and Gateway.write_page never called
       and if is_settled_in(device, migration.from) {
@@ -114,7 +118,7 @@ pub fn push(device: Str, migration: Migration, originals: Originals) -> Outcome 
 
   // A loaded original is saved again, since its run may have been killed before the file was
   // synced.
-  originals.save(device, original) catch e { fail Problem.storage(e) }
+  originals.save(device, original, migration.from) catch e { fail Problem.storage(e) }
 
   page_count = send_changes(device, current, target, migration.to)
   forget_original(device, originals)
@@ -130,7 +134,7 @@ spec fn was_read_in(device: Str, layout: Layout) -> Bool {
 // either it has no saved original, or that's a whole image with another marker.
 spec fn is_settled_in(device: Str, layout: Layout) -> Bool {
   was_read_in(device, layout)
-    and any Originals.load(_, id) returned saved {
+    and any Originals.load(_, id, _) returned saved {
       id == device
         and if saved is some(image) { image.size == layout.image_size and not layout.marks(image) }
     }
@@ -141,7 +145,7 @@ spec fn is_settled_in(device: Str, layout: Layout) -> Bool {
 spec fn is_partway(device: Str, migration: Migration) -> Bool {
   any Gateway.read_image(_) returned :image(image) {
     migration.from.marks(image)
-      and any Originals.load(_, id) returned some(original) {
+      and any Originals.load(_, id, _) returned some(original) {
         id == device
           and migration.from.marks(original)
           and pages.mixes(image, original, migration.convert(original), migration.to.page_size)
@@ -157,7 +161,14 @@ fn unfinished_original(
   layout: Layout,
   originals: Originals,
 ) -> List<u8>? {
-  original = try (originals.load(device) catch e { fail Problem.storage(e) })
+  saved = originals.load(device, layout) catch e {
+    fail match e {
+      io.Error(error) => Problem.storage(error)
+      MarkerElsewhere(_) => Problem.other_push_unfinished
+    }
+  }
+
+  original = try saved
   if original.size != current.size { fail Problem.differs_from_original }
   if layout.marker_of(original) == layout.marker_of(current) { original } else { none }
 }

@@ -21,7 +21,9 @@ with Gateway = FakeGateway {}, Fs, Disk, FileInfo, FileControl = FakeDisk.new()
 
 fn push_v2() -> Outcome { push("a", v1_to_v2(), Originals.open("state")) }
 
-fn saved_original() -> List<u8>? { Originals.open("state").load("a") }
+fn saved_original() -> List<u8>? { Originals.open("state").load("a", v1_to_v2().from) }
+
+fn save_original(image: [u8]) { Originals.open("state").save("a", image, v1_to_v2().from) }
 
 const marker_page = 1
 
@@ -140,9 +142,16 @@ test "a push isn't finished over a setting that has changed since" {
 
 test "a push isn't finished from a file that has been cut short" {
   push_halfway()
-  Originals.open("state").save("a", image_v1[..15])
+  io.save("state/a.bin", io.read("state/a.bin")[..each(0, 15, 17, 31)])
   expect push_v2() fails Problem.differs_from_original
   expect written_pages() == [0, 3]
+}
+
+test "a push is finished from a file that has just the image, as earlier versions saved" {
+  push_halfway()
+  io.save("state/a.bin", image_v1)
+  expect push_v2() == :updated(2)
+  expect Gateway.image == image_v2.bytes
 }
 
 test "a file that can't be read isn't taken to be missing" {
@@ -151,7 +160,7 @@ test "a file that can't be read isn't taken to be missing" {
   Fs.read.answer_next(:failed(:denied))
   expect push("a", v1_to_v2(), originals) fails Problem.storage(_)
   expect written_pages() == [0, 3]
-  expect originals.load("a") == copy image_v1.bytes
+  expect originals.load("a", v1_to_v2().from) == copy image_v1.bytes
 }
 
 test "a half-converted device isn't called up to date by a push in the other direction" {
@@ -218,11 +227,11 @@ test "no other layouts can cost a half-converted device a setting" (others: List
 }
 
 test "the original from a push that did finish is ignored" {
-  Originals.open("state").save("a", "xxxxv0xxxxxxxxxx")
+  save_original("xxxxv0xxxxxxxxxx")
   expect push_v2() == :updated(3)
   expect Gateway.image == image_v2.bytes
 
-  Originals.open("state").save("a", image_v1)
+  save_original(image_v1)
   expect push_v2() == :up_to_date
   expect saved_original() is none
 }
@@ -231,7 +240,7 @@ test "a device is updated even if its original can't be removed" {
   originals = Originals.open("state")
   Fs.remove.answer_next(:failed(:denied))
   expect push("a", v1_to_v2(), originals) == :updated(3)
-  expect originals.load("a") == copy image_v1.bytes
+  expect originals.load("a", v1_to_v2().from) == copy image_v1.bytes
 }
 
 test "each device has its own original" {
