@@ -19,6 +19,10 @@ type Reply =
   | hang_up
   | silence
   | half_an_image
+  | raw(Text, ending: Ending)
+
+// What the gateway does once it has sent the bytes of a `raw` reply.
+type Ending = close | reset | stall
 
 fn Reply.steps(self, is_read: Bool) -> List<Step> {
   match self {
@@ -38,6 +42,11 @@ fn Reply.steps(self, is_read: Bool) -> List<Step> {
       response("200 OK", "content-length: 16", image_v1[..8]),
       Step { action: :close },
     ]
+    :raw(text, ending) => [test_peers.send(0, text)] + match ending {
+      :close => [Step { action: :close }]
+      :reset => [Step { after_ms: 5, action: :reset }]
+      :stall => []
+    }
   }
 }
 
@@ -162,6 +171,13 @@ test "it waits as long as the gateway asks, from a second to a day" {
   // The simulated network adds a few milliseconds.
   expect wait_ms <= pushed.heard[1].at_ms - pushed.heard[0].at_ms < wait_ms + 10
   expect wait_ms <= pushed.heard[3].at_ms - pushed.heard[2].at_ms < wait_ms + 10
+}
+
+test "a request to wait is kept to even if its body breaks off" {
+  reply = Reply.raw("HTTP/1.1 429 Wait\r\nretry-after: 30\r\ncontent-length: 9\r\n\r\nslow", :close)
+  pushed = run([Reply.normal] + List.filled(5, reply))
+  expect pushed.heard[2].at_ms - pushed.heard[1].at_ms >= 30_000
+  expect pushed.outcome == "updated(3)"
 }
 
 test "requests to wait don't use up the tries, but can't go on forever" {
