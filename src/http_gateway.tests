@@ -180,6 +180,33 @@ test "a request to wait is kept to even if its body breaks off" {
   expect pushed.outcome == "updated(3)"
 }
 
+// Returns the whole seconds from the end of `reply` to the next call, or none if there isn't one.
+fn seconds_until_retry(earlier: [Reply], reply: Str, ending: Ending) -> Int? {
+  heard = run(earlier + [Reply.raw(reply, ending)]).heard
+  (first, retry) = (heard[earlier.size], try heard.get(earlier.size + 1))
+  (retry.at_ms - first.at_ms) / 1000 - if ending is :stall { 10 } else { 0 }
+}
+
+test "a refusal means the same however its body ends" {
+  (head, seconds): (Str, Int?) = each(
+    ("429 Wait\r\nretry-after: 30", 30),
+    ("503 Wait\r\nretry-after: 7", 7),
+    ("429 Wait", 1),
+    ("503 Busy", 0),
+    ("408 Slow", 0),
+    ("202 Queued", none),
+    ("302 Moved", none),
+    ("400 Bad", none),
+    ("404 Missing", none),
+  )
+
+  rest =
+    each("content-length: 9\r\n\r\nno", "transfer-encoding: chunked\r\n\r\n2\r\nno\r\n", "\r\nno")
+  ending = each(Ending.all)
+  earlier = List.filled(each(0, 1), Reply.normal)  // It answers the read, or the first write.
+  expect seconds_until_retry(earlier, "HTTP/1.1 {head}\r\n{rest}", ending) == seconds
+}
+
 test "requests to wait don't use up the tries, but can't go on forever" {
   expect run([Reply.normal] + List.filled(19, Reply.wait(429, 1))).outcome == "updated(3)"
   expect run([Reply.normal] + List.filled(20, Reply.wait(429, 1))).outcome == "page 0: answered 429"
