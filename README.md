@@ -56,7 +56,7 @@ The gateway can ask for a wait with a 429, or a 503 with Retry-After.
 - A push sends only the pages in which the device differs from its converted original, and only after that original has been saved.
 - It sends the marker page only after every other changed page has been acknowledged, and no other page after it.
 - It counts the device as updated only if that page was acknowledged too, and a device's line is made from its own push's outcome.
-- A page counts as acknowledged exactly when a PUT of its bytes was answered with 200 or 204, and an image is only taken from a 200.
+- A page counts as acknowledged exactly when a PUT of its bytes got a 200 or 204 that didn't break off, and an image is only taken from a 200.
 
 **Resuming**
 - If a device has a saved original with the same marker as its own, a push can only go on from that original, and saves nothing else over it. A file that can't be read, or has the wrong size, isn't taken to be missing.

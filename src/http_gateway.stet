@@ -23,7 +23,7 @@ pub HttpGateway is Gateway {
     claim before get_image(_, id) { id == device }
     claim if result is :image(image) {
       any get_image(_, _) returned :response(response) {
-        response.status == 200 and response.body == image
+        response.status == 200 and response.body == image and not response.truncated
       }
     }
 
@@ -31,6 +31,7 @@ pub HttpGateway is Gateway {
       return :failed(e.reason)
     }
 
+    if response.truncated { return :failed("the answer is larger than an image") }
     :image(response.body)
   }
 
@@ -56,7 +57,9 @@ fn get_image(gateway: HttpGateway, device: Str) -> web.SendResult {
   claim before Http.send(_, _, request) { request.method == "GET" }
   claim last web.Client.send returned answer and identical(answer, result)
 
-  gateway.api.send("/devices/{device}/image", web.Request { max_body: gateway.max_body })
+  // With `truncate_body`, a refusal keeps its Retry-After even if its body breaks off.
+  request = web.Request { max_body: gateway.max_body, truncate_body: true }
+  gateway.api.send("/devices/{device}/image", request)
 }
 
 fn put_page(gateway: HttpGateway, device: Str, index: Int, bytes: [u8]) -> web.SendResult {
@@ -73,6 +76,7 @@ fn put_page(gateway: HttpGateway, device: Str, index: Int, bytes: [u8]) -> web.S
     method: "PUT",
     body: :bytes("application/octet-stream", bytes),
     effect: :once,
+    truncate_body: true,
   }
 
   gateway.api.send("/devices/{device}/pages/{index}", request)
@@ -97,7 +101,7 @@ fn with_retries(
       Log.line("the gateway asked for a wait of {wait}")
       wait_count += 1
       if wait_count < max_waits { continue }
-    } else if may_pass(answer) and failures.wait() {
+    } else if may_pass(answer, accepted) and failures.wait() {
       continue
     }
 
@@ -115,11 +119,12 @@ fn requested_wait(answer: web.SendResult, now: Moment) -> Duration? {
 }
 
 // Returns true for a failure that another try might not meet.
-fn may_pass(answer: web.SendResult) -> Bool {
+fn may_pass(answer: web.SendResult, accepted: [u16]) -> Bool {
   match answer {
     :response(response) => response.status is 408 | 500..=599
     :not_sent(cause) => not cause.is_lasting()
-    :lost(_) | :timed_out | :truncated(_, _) => true
+    :truncated(status, _) => accepted.has(status) or status is 408 | 429 | 500..=599
+    :lost(_) | :timed_out => true
     :too_large(_, _) | :invalid(_) | :canceled(_) => false
   }
 }

@@ -113,6 +113,11 @@ test "a page whose acknowledgment is dropped is sent again before the marker" {
   expect pushed.outcome == "updated(3)"
 }
 
+test "so is a page whose acknowledgment breaks off" {
+  broken = Reply.raw("HTTP/1.1 200 OK\r\ncontent-length: 9\r\n\r\nok", each(Ending.all))
+  expect run([:normal, :normal, broken]).calls() == [read, page_0, page_3, page_3, marker]
+}
+
 test "the marker isn't sent if a page's acknowledgment never comes" {
   pushed = run([Reply.normal] + List.filled(5, Reply.silence))
   expect pushed.calls() == [read, page_0, page_0, page_0, page_0, page_0]
@@ -184,7 +189,10 @@ test "a request to wait is kept to even if its body breaks off" {
 fn seconds_until_retry(earlier: [Reply], reply: Str, ending: Ending) -> Int? {
   heard = run(earlier + [Reply.raw(reply, ending)]).heard
   (first, retry) = (heard[earlier.size], try heard.get(earlier.size + 1))
-  (retry.at_ms - first.at_ms) / 1000 - if ending is :stall { 10 } else { 0 }
+
+  // A stall ends 10 seconds after the call began, which is a little before the gateway heard it.
+  ended_ms = first.at_ms + if ending is :stall { 9990 } else { 0 }
+  (retry.at_ms - ended_ms) / 1000
 }
 
 test "a refusal means the same however its body ends" {
@@ -237,4 +245,11 @@ test "an image may be larger than the room that's left for an error page" with H
   size = (16 << 20) + 1
   Http.replies = [:response(web.Response { status: 200, body: List.filled(size, u8(0)) })]
   expect read_with_fake(size) is :image(image) and image.size == size
+}
+
+test "an answer that was cut down to an image's size isn't one" with Http = FakeHttp {} {
+  size = 16 << 20
+  body = List.filled(size, u8(0))
+  Http.replies = [:response(web.Response { status: 200, body, truncated: true })]
+  expect read_with_fake(size) == :failed("the answer is larger than an image")
 }
