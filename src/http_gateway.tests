@@ -94,6 +94,7 @@ fn push_over_http(rate: WritesPerSecond) -> Text {
         match e {
           push.Problem(:unreadable(reason)) => "unreadable: {reason}"
           push.Problem(:unacknowledged(stall)) => "page {stall.page}: {stall.reason}"
+          push.Problem(:wrong_size(actual, _)) => "{actual} bytes"
           else => panic("no script here causes another failure")
         }
       }
@@ -153,6 +154,11 @@ test "a redirect isn't followed" {
 
 test "an image that breaks off is read again" {
   expect run([:half_an_image]).calls() == [read, read, page_0, page_3, marker]
+}
+
+test "so is one that breaks off when the gateway gave no length" {
+  half = Reply.raw("HTTP/1.0 200 OK\r\n\r\n{image_v1[..8]}", :close)
+  expect run([half]).calls() == [read, read, page_0, page_3, marker]
 }
 
 test "a device that the gateway doesn't know is reported" {
