@@ -161,6 +161,26 @@ test "so is one that breaks off when the gateway gave no length" {
   expect run([half]).calls() == [read, read, page_0, page_3, marker]
 }
 
+test "an image is read again wherever it breaks off, however it's framed" {
+  whole = each(
+    "HTTP/1.1 200 OK\r\ncontent-length: 16\r\n\r\n{image_v1}",
+    "HTTP/1.1 200 OK\r\ntransfer-encoding: chunked\r\n\r\n10\r\n{image_v1}\r\n0\r\n\r\n",
+    "HTTP/1.0 200 OK\r\n\r\n{image_v1}",
+  )
+
+  (head, _) = whole.cut_text(image_v1)
+  size = head.size + each(-8, 0, 1, 15)
+  expect run([:raw(whole[..size], each(Ending.all))]).calls()
+    == [read, read, page_0, page_3, marker]
+  expect run([:raw(whole, :close)]).calls() == [read, page_0, page_3, marker]
+}
+
+test "an image that's short every time is reported as short" {
+  pushed = run(List.filled(9, Reply.raw("HTTP/1.0 200 OK\r\n\r\n{image_v1[..8]}", :close)))
+  expect pushed.calls() == List.filled(5, copy read)
+  expect pushed.outcome == "8 bytes"
+}
+
 test "a device that the gateway doesn't know is reported" {
   pushed = run([:status(404)])
   expect pushed.calls() == [read]
