@@ -28,7 +28,7 @@
 - A device that's partway out of a layout isn't called up to date by a push to that layout. It fails.
 - So does a device whose original was saved by layouts that have the marker elsewhere, even if that push did finish. Running that push again clears it.
 - A call is tried up to 5 times after a connection failure, 10 seconds with no answer, a 408 or a 5xx. Any other status, such as a 202 or a redirect, fails at once.
-- An image or an acknowledgment that breaks off counts as a connection failure. A refusal or a request to wait stands, whatever happens to its body.
+- An image or an acknowledgment that breaks off counts as a connection failure. A refusal or a request to wait stands, whatever happens to its body. If the gateway gives no length, a short image is read up to 5 times before it's called short.
 - A requested wait holds back all devices, lasts from a second to a day, and is reported on standard error. It doesn't use up a try, but a call is given up once it has been asked to wait 20 times.
 - A write counts toward the limit until a second after its answer, so a slow gateway gets somewhat less than `--rate`. Reads don't count.
 - Each run waits a second before its first call, in case another has only just ended.

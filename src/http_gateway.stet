@@ -11,11 +11,10 @@ const max_waits = 20
 
 const min_wait = 1s
 
-pub type HttpGateway { api: web.Client, max_body: Int }
+pub type HttpGateway { api: web.Client, image_size: Size }
 
-// The body's limit leaves room for an error page, however small the image is.
 pub fn HttpGateway.new(take site: web.Site, image_size: Size) -> HttpGateway {
-  HttpGateway { api: web.Client { site, timeout: 10s }, max_body: max(image_size, 16 << 20) }
+  HttpGateway { api: web.Client { site, timeout: 10s }, image_size }
 }
 
 pub HttpGateway is Gateway {
@@ -27,7 +26,11 @@ pub HttpGateway is Gateway {
       }
     }
 
-    response = with_retries([200], () => pacing.read(() => get_image(self, device))) catch e {
+    response = with_retries(
+      [200],
+      body_size: @image_size,
+      () => pacing.read(() => get_image(self, device)),
+    ) catch e {
       return :failed(e.reason)
     }
 
@@ -44,6 +47,7 @@ pub HttpGateway is Gateway {
 
     _ = with_retries(
       [200, 204],
+      body_size: 0,
       () => pacing.write(() => put_page(self, device, index, bytes)),
     ) catch e {
       return :failed(e.reason)
@@ -57,8 +61,11 @@ fn get_image(gateway: HttpGateway, device: Str) -> web.SendResult {
   claim before Http.send(_, _, request) { request.method == "GET" }
   claim last web.Client.send returned answer and identical(answer, result)
 
-  // With `truncate_body`, a refusal keeps its Retry-After even if its body breaks off.
-  request = web.Request { max_body: gateway.max_body, truncate_body: true }
+  request = web.Request {
+    max_body: max(gateway.image_size, 16 << 20),  // An error page may be larger than an image.
+    truncate_body: true,  // A refusal keeps its Retry-After even if its body breaks off.
+  }
+
   gateway.api.send("/devices/{device}/image", request)
 }
 
@@ -87,6 +94,7 @@ type GaveUp { reason: Text }
 // Calls `send` until it gets a response with one of the `accepted` statuses.
 fn with_retries(
   accepted: [u16],
+  body_size: Size,
   send: fn() -> web.SendResult fails NoAnswer | tasks.CancelReason,
 ) -> web.Response {
   claim if succeeds { accepted.has(result.status) }
@@ -94,7 +102,14 @@ fn with_retries(
   var failures = Backoff.new(max_failures, first_delay: 250ms), wait_count = 0
   loop {
     answer = send() catch _ { fail GaveUp { reason: "the call was interrupted" } }
-    if answer is :response(response) and accepted.has(response.status) { return response }
+    if answer is :response(response) and accepted.has(response.status) {
+      // If the gateway gave no length, a body that's too short may have broken off.
+      if response.maybe_truncated and response.body.size < body_size and failures.wait() {
+        continue
+      }
+
+      return response
+    }
 
     if requested_wait(answer, Clock.now()) is some(wait) {
       Pacing.pause(wait)
