@@ -60,7 +60,7 @@ The gateway can ask for a wait with a 429, or a 503 with Retry-After.
 
 **Resuming**
 - If a device has a saved original with the same marker as its own, a push can only go on from that original, and saves nothing else over it. A file that can't be read, or has the wrong size, isn't taken to be missing.
-- A saved original records where its marker is. A push whose layouts have the marker elsewhere can't load it, so it neither writes to that device nor changes the file.
+- A saved original records where its marker is, and layouts of its size that have the marker elsewhere can't load it. A push that can't load the file neither changes it nor writes to the device.
 - A saved original is removed only after the marker page was acknowledged, or when the device is read with the new marker and the original has another. Only a push changes those files.
 - Wherever a push stops, the device has the new marker or is in a state that the next push goes on from.
 - Once a device has been read in that state, or in the old layout with no unfinished push, its push fails only if a page isn't acknowledged or its file can't be loaded or saved.

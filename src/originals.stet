@@ -31,7 +31,11 @@ pub fn Originals.load(self, device: Str, layout: Layout) -> List<u8>? {
   claim if succeeds and result is none { io.read failed io.Error { reason: :missing, .. } }
   claim if succeeds and result is some(image) {
     any io.read(_, _) returned contents {
-      contents == if has_footer(contents, layout) { image + footer(layout) } else { image }
+      if contents.size == layout.image_size + footer(layout).size {
+        contents == image + footer(layout)
+      } else {
+        contents == image
+      }
     }
   }
 
@@ -41,7 +45,7 @@ pub fn Originals.load(self, device: Str, layout: Layout) -> List<u8>? {
   }
 
   contents = try (io.read(@path(device)) catch io.Error { reason: :missing, .. } { none })
-  if not has_footer(contents, layout) { return contents }
+  if contents.size != layout.image_size + footer_size { return contents }
   image = contents.strip_suffix(footer(layout)) else fail MarkerElsewhere {}
   image
 }
@@ -80,8 +84,4 @@ fn footer(layout: Layout) -> List<u8> {
   bytes.put_be64(u64(layout.marker.offset))
   bytes.put_be64(u64(layout.marker.value.bytes.size))
   bytes
-}
-
-fn has_footer(contents: [u8], layout: Layout) -> Bool {
-  contents.size == layout.image_size + footer_size
 }
