@@ -1,10 +1,11 @@
 // These tests run the real main on a simulated machine, against a fake gateway.
+import system { FakeDisk, FakeStdout }
 import tasks
 import server/scenarios {
   CommandResult, FakeResponse, PeerRequest, Peers, checkpoint, peer_address, set_peer, read_file,
   run_command, start_command, wait, write_file,
 }
-import ./helpers { busiest_second, image_v1, image_v2, layout_v1, layout_v2 }
+import ./helpers { busiest_second, image_v1, image_v2, layout_v1, layout_v2, v1_to_v2 }
 
 const rate = 2
 const marker_page = 1
@@ -175,6 +176,14 @@ test "the devices are finished even if nobody reads the summary" with scenarios 
     expect process.wait_for_exit(1m) == 3
     expect is_converted()
   })
+}
+
+test "one lost line is reported, even if the later ones get through"
+    with Fs, Disk, FileInfo, FileControl = FakeDisk.new(), Stdout, Console = FakeStdout.new() {
+  for _ in 0..2 { Gateway.read_image.answer_next(:image(image_v2.bytes)) }
+  Stdout.write_unbuffered.answer_next(:failed(:full))
+  expect push_all(["a", "b"], 1, v1_to_v2(), Originals.open("state")) == 3
+  expect Stdout.out == "b: already up to date\n0 updated, 2 already up to date, 0 failed\n".bytes
 }
 
 test "a device whose acknowledgments are lost is reported, and finished later" with scenarios {
