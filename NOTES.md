@@ -6,8 +6,9 @@
 - **Does a page count as acknowledged if a later run reads it back?** Here it does: it no longer differs, so it isn't sent again.
 - **May a new layout drop or resize a setting, or move the marker?** Here it may not. Every value has to be kept, and a marker that moved would be overwritten before the last page.
 - **Can a sensor change its own settings during a push?** This assumes not. The gateway has no conditional write, so a change between the read and a page's write would be overwritten.
-- **Does the gateway ignore case in a device's id?** This allows for either, by refusing ids that differ only in case. If it has other ways to name one device, such as a MAC address with `-` for `:`, an unfinished push has to be run again by the same name, or its original is missed.
-- **Can the gateway carry out a write after the pusher has given up on it?** This assumes not. The write would have the right bytes for this push, but could fall in a second whose allowance is already used.
+- **Does the gateway ignore case in a device's id?** This allows for either, by refusing ids that differ only in case. If it has other ways to name one device, such as a MAC address with `-` for `:`, an unfinished push has to be run again by the same name. Otherwise its original is missed, and the device is converted twice, loses settings and is called updated. The alternative is for the gateway to give each device's one true id with its image.
+- **Can the gateway carry out a write after the pusher has given up on it?** This assumes not, and sends the page again after 10 seconds. A gateway that stalls for longer and then works through its backlog gets more than its limit in that second. If the write lands after a later push to that device, it overwrites settings. Ruling that out needs the gateway to drop a write whose connection has closed, or to take a deadline with it.
+- **Should a saved original be kept if its device has the new marker, but isn't that original's conversion?** Here it's removed, since a sensor may change its settings once it's updated. So it's also lost if the sensor has been reset to the new layout's defaults, or if the folder is used with another gateway that has the same id. The alternative is to fail the device, and have the engineer delete the file.
 
 ## Rules that must always hold
 1. A device's marker page is written only after every other changed page of that device has been acknowledged.

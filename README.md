@@ -16,7 +16,7 @@ It prints a line as each device finishes, and then the totals:
     1 updated, 1 already up to date, 1 failed
 
 - `--rate` is the gateway's limit, in page writes per second.
-- `--state` is a folder that keeps each device's original image, as DEVICE.bin, until the device is updated. The file's last 16 bytes come after the image, and give its marker's offset and size. **If a push is interrupted, run it again with the same folder,** since that file may hold the only copy of a setting. Use one folder for each gateway. Only one run can use it at a time.
+- `--state` is a folder that keeps each device's original image, as DEVICE.bin, until the device is updated. The file's last 16 bytes come after the image, and give its marker's offset and size. **If a push is interrupted, run it again with the same folder,** since that file may hold the only copy of a setting. Use one folder for each gateway, and keep nothing else in it. Only one run can use it at a time.
 - `--parallel` is how many devices to work on at once, 8 by default.
 
 It exits with 0 if every device is in the new layout, 1 if any failed, 2 if it couldn't start, and 3 if the summary couldn't be written.
@@ -72,13 +72,13 @@ The gateway can ask for a wait with a 429, or a 503 with Retry-After.
 
 ## Where the proofs stop
 - The rate limit is proved for one run. It relies on nobody else writing through the gateway, and on the gateway counting a write before it answers or the pusher stops waiting. That the clock never goes back is checked on every write.
-- The rules for pushing and resuming are proved for one push of one device, given what the gateway and the disk answer. They rely on a device storing a page whole or not at all, and on its not changing its own image.
+- The rules for pushing and resuming are proved for one push of one device, given what the gateway and the disk answer. They rely on a device storing a page whole or not at all, on its not changing its own image, and on no write from an earlier push arriving late.
 - A saved original doesn't record its gateway, or anything of its layouts but the marker's place. A later run has to use the same folder, gateway and device id.
 - A file that holds just an image, as earlier versions saved, is taken to have its marker where the run's layouts do.
 - Nothing is proved about Stet's HTTP client or file calls beyond what Stet claims of them, or that a push ever ends.
 
 ## What's only tested
 - That the whole allowance can be used, that devices take turns, and that the limit holds across a restart or two runs at once.
-- The HTTP calls' addresses, the retries and the waits.
+- That the HTTP calls are made at all, and that a good image isn't turned down. Their addresses, the retries and the waits, and what's done about an answer that breaks off.
 - That each device has a file of its own, that the file outlasts a kill or a power cut, and that an id in another case doesn't miss it.
 - Reading the options and the layout files, the summary's wording and totals, and the exit code.
