@@ -1,12 +1,6 @@
 # Notes
 
 ## Open questions
-- **What is the gateway's API, and how is a layout written down?** SPEC.md gives neither, so README.md defines both.
-- **What happens to a push that stops halfway?** The device then has the old marker and pages of both layouts, and converting that again would scramble its settings. So the original image is saved before the first write, and the next run finishes from it. What the sensor does in the meantime is up to its firmware.
-- **Does a page count as acknowledged if a later run reads it back?** Here it does: it no longer differs, so it isn't sent again.
-- **May a new layout drop or resize a setting, or move the marker?** Here it may not. Every value has to be kept, and a marker that moved would be overwritten before the last page.
-- **Can a sensor change its own settings during a push?** This assumes not. The gateway has no conditional write, so a change between the read and a page's write would be overwritten.
-- **Does the gateway ignore case in a device's id?** This allows for either, by refusing ids that differ only in case. If it has other ways to name one device, such as a MAC address with `-` for `:`, an unfinished push has to be run again by the same name. Otherwise its original is missed, and the device is converted twice, loses settings and is called updated. The alternative is for the gateway to give each device's one true id with its image.
 - **Can the gateway carry out a write after the pusher has given up on it?** This assumes not, and sends the page again after 10 seconds. A gateway that stalls for longer and then works through its backlog gets more than its limit in that second. If the write lands after a later push to that device, it overwrites settings. Ruling that out needs the gateway to drop a write whose connection has closed, or to take a deadline with it.
 - **Should a saved original be kept if its device has the new marker, but isn't that original's conversion?** Here it's removed, since a sensor may change its settings once it's updated. So it's also lost if the sensor has been reset to the new layout's defaults, or if the folder is used with another gateway that has the same id. The alternative is to fail the device, and have the engineer delete the file.
 
@@ -21,6 +15,9 @@
 8. Only a device that has the old marker is written to, and only one that has the new marker is called up to date.
 
 ## Other rules
+- A push that stops halfway leaves the device with the old marker and pages of both layouts. The next run finishes from the saved original, and what the sensor does in the meantime is up to its firmware.
+- A page that a later run reads back counts as acknowledged, and isn't sent again.
+- A sensor is taken not to change its own settings during a push. A change between the read and a page's write would be overwritten.
 - Bytes that the new layout doesn't use are left as they were, even where a setting has moved away.
 - The last page is shorter if the page size doesn't divide the image size.
 - A device whose image has the wrong size, or neither layout's marker, fails and isn't written to.

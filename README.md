@@ -46,6 +46,8 @@ The marker has to be within one page, and nothing may overlap. The two layouts n
 
 The gateway can ask for a wait with a 429, or a 503 with Retry-After.
 
+A device has one id, apart from case. So `a:1` and `a-1` are two devices, while `a:1` and `A:1` may be one.
+
 ## What's proved
 **Converting**
 - The pages found to differ between two images are exactly those whose bytes differ, in increasing order, and there are none for identical images.

@@ -235,6 +235,50 @@ test "an unfinished push isn't missed because its device is spelled another way"
   })
 }
 
+// Images have 16 bytes in pages of 4. The marker is the byte at 0, and settings have 4 bytes.
+fn pump_layout(marker: Str, gain_at: Int, rate_at: Int) -> Text {
+  """
+    \{
+      "image_size": 16,
+      "page_size": 4,
+      "marker": \{"offset": 0, "value": "{marker}"},
+      "settings": \{
+        "gain": \{"offset": {gain_at}, "size": 4},
+        "rate": \{"offset": {rate_at}, "size": 4}
+      }
+    }
+    """
+}
+
+fn with_pump_layouts(story: fn()) {
+  with_fleet(() => {
+    write_file("v1.json", pump_layout("01", gain_at: 4, rate_at: 8))
+    write_file("v2.json", pump_layout("02", gain_at: 8, rate_at: 4))
+    write_file("v3.json", pump_layout("03", gain_at: 12, rate_at: 4))
+    story()
+  })
+}
+
+const pump_v1 = "\u{1}\0\0\0GGGGRRRR\0\0\0\0"
+
+test "ids are one device's only if they're the same but for case" with scenarios {
+  (saved, other_case, runnable) = each(("pump-1", "PUMP-1", "pump-1"), ("a:1", "A:1", "a-1"))
+  no_gateway = "--gateway http://127.0.0.1:1 --rate 1 --from v1.json --to v2.json --state state"
+  with_pump_layouts(() => {
+    write_file("state/{saved}.bin", pump_v1)
+    expect run_command("{no_gateway} {runnable}") == CommandResult {
+      exit_code: 1,
+      stdout: "{runnable}: FAILED: can't read its image "
+        + "(not sent, because the connection failed: connection refused)\n"
+        + "0 updated, 0 already up to date, 1 failed\n",
+    }
+
+    refused = run_command("{no_gateway} {other_case}")
+    expect refused.exit_code == 2 and refused.stdout == "" and refused.stderr.contains(saved)
+    expect read_file("state/{saved}.bin") == pump_v1
+  })
+}
+
 test "whatever fails, no setting is lost and running again finishes the push" with scenarios {
   with_fleet(() => {
     calls = checkpoint()
