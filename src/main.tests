@@ -342,3 +342,73 @@ test "a wait that's asked of one device holds back the others" with scenarios {
     expect is_converted()
   })
 }
+
+// The gateways of two sites, "a" and "b". A pump starts as `pump_v1`.
+shared type Sites {
+  images: Map<(Text, Text), Text> = Map(),  // by site and id
+  write_times: List<Int> = [],
+  refused_page: Int? = none,     // Writes to it get a 403.
+  unanswered_page: Int? = none,  // Writes to it are stored, and then their connection is closed.
+}
+
+Sites is Peers {
+  fn respond(edit self, request: PeerRequest) -> FakeResponse {
+    edit image = @images.get_or_insert((request.peer, request.route[2]), pump_v1)
+    ["PUT", _, _, "pages", number] = request.route else return FakeResponse { body: image }
+    index = number.to_int() else panic("a page has a number")
+    @write_times.push(request.at.ms())
+    if index == @refused_page { return FakeResponse { status: 403 } }
+    image = "{image[..index * 4]}{request.body}{image[index * 4 + 4..]}"
+    FakeResponse { status: if index == @unanswered_page { 0 } else { 204 } }
+  }
+}
+
+const pump_v2 = "\u{2}\0\0\0RRRRGGGG\0\0\0\0"
+
+fn push_pump(site: Str, from: Str, to: Str) -> CommandResult {
+  run_command(
+    "--gateway {peer_address(site)} --rate 9 --from {from}.json --to {to}.json --state state pump-1"
+  )
+}
+
+const original_kept = CommandResult {
+  exit_code: 1,
+  stdout: "pump-1: FAILED: its saved original may be another device's; run that push again, "
+    + "or delete pump-1.bin from the state folder\n0 updated, 0 already up to date, 1 failed\n",
+}
+
+test "another site's device doesn't clear a saved original" with scenarios, Peers = Sites {} {
+  with_pump_layouts(() => {
+    Peers.refused_page = 2
+    expect push_pump("a", "v1", "v2").exit_code == 1
+    expect Peers.images.get(("a", "pump-1")) == "\u{1}\0\0\0RRRRRRRR\0\0\0\0"
+    saved = read_file("state/pump-1.bin")
+
+    Peers.refused_page = none
+    Peers.write_times.clear()
+    Peers.images[("b", "pump-1")] = "\u{2}\0\0\0rrrrgggg\0\0\0\0"
+    expect push_pump("b", "v1", "v2") == original_kept
+    expect push_pump("b", "v2", "v3") == original_kept
+    expect Peers.write_times.is_empty()
+    expect read_file("state/pump-1.bin") == saved
+
+    expect push_pump("a", "v1", "v2").stdout.starts_with("pump-1: updated, 2 pages written\n")
+    expect Peers.images.get(("a", "pump-1")) == pump_v2
+  })
+}
+
+test "a push whose last acknowledgment was lost has to be run again before the next"
+    with scenarios, Peers = Sites {} {
+  with_pump_layouts(() => {
+    Peers.unanswered_page = 0
+    expect push_pump("a", "v1", "v2").exit_code == 1
+
+    Peers.unanswered_page = none
+    expect push_pump("a", "v2", "v3") == original_kept
+    expect push_pump("a", "v1", "v2").stdout.starts_with("pump-1: already up to date\n")
+    expect read_file("state/pump-1.bin") is none
+
+    expect push_pump("a", "v2", "v3").stdout.starts_with("pump-1: updated, 2 pages written\n")
+    expect Peers.images.get(("a", "pump-1")) == "\u{3}\0\0\0RRRRGGGGGGGG"
+  })
+}
