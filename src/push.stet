@@ -44,9 +44,10 @@ pub fn push(device: Str, migration: Migration, originals: Originals) -> Outcome 
   // Only a device that has the old marker is written to.
   claim before Gateway.write_page(_, _, _) { was_read_in(device, migration.from) }
 
-  // Only one that has the new marker is called up to date, and not if it's partway out of it.
+  // Only one that has the new marker is called up to date, and not if its original is in doubt.
   claim if succeeds and result is :up_to_date {
-    is_settled_in(device, migration.to) and Gateway.write_page never called
+    (is_settled_in(device, migration.to) or is_converted(device, migration))
+      and Gateway.write_page never called
   }
 
   // What's sent is the difference between the device's image and the conversion of its original,
@@ -62,10 +63,11 @@ pub fn push(device: Str, migration: Migration, originals: Originals) -> Outcome 
       }
   }
 
-  // That original is the one from an unfinished push if there is one, and else the device's image.
-  // So a half-converted image is never saved over it.
+  // That original is the saved one if there is one, and else the device's image. So no other image
+  // is ever saved over it.
   claim before Originals.save(_, id, image, _) {
     id == device
+      and was_read_in(device, migration.from)
       and Gateway.write_page never called
       and if is_settled_in(device, migration.from) {
         Gateway.read_image(device) returned :image(image)
@@ -74,11 +76,11 @@ pub fn push(device: Str, migration: Migration, originals: Originals) -> Outcome 
       }
   }
 
-  // It's only removed once the device is known to have the new marker.
+  // It's only removed once the device is known to hold all of its settings in the new layout.
   claim before Originals.remove(_, id) {
     id == device
       and (Gateway.write_page(device, migration.to.marker_page()) returned :acknowledged
-        or is_settled_in(device, migration.to))
+        or is_converted(device, migration))
   }
 
   // No device is refused without cause. One in the old layout is updated if it has no unfinished
@@ -89,6 +91,7 @@ pub fn push(device: Str, migration: Migration, originals: Originals) -> Outcome 
       or (any Gateway.write_page(_, _, _) returned answer { answer is not :acknowledged })
       or not (is_settled_in(device, migration.from)
         or is_partway(device, migration)
+        or is_converted(device, migration)
         or is_settled_in(device, migration.to))
   }
 
@@ -130,14 +133,21 @@ spec fn was_read_in(device: Str, layout: Layout) -> Bool {
   any Gateway.read_image(id) returned :image(image) { id == device and layout.marks(image) }
 }
 
-// Whether the device was read in this layout, and is known to have no unfinished push out of it:
-// either it has no saved original, or that's a whole image with another marker.
+// Whether the device was read in this layout, and is known to have no saved original.
 spec fn is_settled_in(device: Str, layout: Layout) -> Bool {
-  was_read_in(device, layout)
-    and any Originals.load(_, id, _) returned saved {
-      id == device
-        and if saved is some(image) { image.size == layout.image_size and not layout.marks(image) }
-    }
+  was_read_in(device, layout) and Originals.load(device: device) returned none
+}
+
+// Whether the device has a saved original with the old marker, and was read as exactly its
+// conversion.
+spec fn is_converted(device: Str, migration: Migration) -> Bool {
+  any Originals.load(_, id, _) returned some(original) {
+    id == device
+      and migration.from.marks(original)
+      and any Gateway.read_image(read_id) returned :image(image) {
+        read_id == device and image == migration.convert(original)
+      }
+  }
 }
 
 // Whether the device was read with the old marker, and with each page as in its saved original or
