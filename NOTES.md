@@ -2,7 +2,6 @@
 
 ## Open questions
 - **Can the gateway carry out a write after the pusher has given up on it?** This assumes not, and sends the page again after 10 seconds. A gateway that stalls for longer and then works through its backlog gets more than its limit in that second. If the write lands after a later push to that device, it overwrites settings. Ruling that out needs the gateway to drop a write whose connection has closed, or to take a deadline with it.
-- **Should a saved original be kept if its device has the new marker, but isn't that original's conversion?** Here it's removed, since a sensor may change its settings once it's updated. So it's also lost if the sensor has been reset to the new layout's defaults, or if the folder is used with another gateway that has the same id. The alternative is to fail the device, and have the engineer delete the file.
 
 ## Rules that must always hold
 1. A device's marker page is written only after every other changed page of that device has been acknowledged.
@@ -11,7 +10,7 @@
 4. The gateway never gets more page writes in any one second than its limit.
 5. A push that's interrupted loses no setting, and running it again finishes it.
 6. A device is reported as updated only if its marker page was acknowledged.
-7. A saved original is neither replaced nor removed until its device's marker is known to have changed.
+7. A saved original is removed or replaced only after a push from it had its marker page acknowledged, or its device was read as exactly its conversion.
 8. Only a device that has the old marker is written to, and only one that has the new marker is called up to date.
 
 ## Other rules
@@ -31,5 +30,5 @@
 - A write counts toward the limit until a second after its answer, so a slow gateway gets somewhat less than `--rate`. Reads don't count.
 - Each run waits a second before its first call, in case another has only just ended.
 - A device's id starts with an ASCII letter or digit, and has only those and `._:-`. No two ids may be the same but for case. Nor may an id differ only in case from one that has a saved original, since the gateway or the disk may ignore case. The run then doesn't start.
-- A device whose saved original can't be removed still counts as updated, with a message on standard error.
+- A device whose saved original can't be removed still counts as updated, with a message on standard error. Running that push again removes it, and other pushes fail the device until then.
 - If the summary can't be written, the pushes still go on to the end.

@@ -21,6 +21,15 @@ It prints a line as each device finishes, and then the totals:
 
 It exits with 0 if every device is in the new layout, 1 if any failed, 2 if it couldn't start, and 3 if the summary couldn't be written.
 
+## If a saved original may be another device's
+    pump-1: FAILED: its saved original may be another device's; run that push again, or delete pump-1.bin from the state folder
+
+The device has one of the run's two markers, and its saved original has a different one. If the original has the old marker and the device is exactly its conversion, the device is up to date and the file is removed. Otherwise you get this line, nothing is written to the device, and the file stays as it was. It may hold the only copy of a setting, so before you delete it:
+
+1. Find every gateway that this folder has been used with, and run the push that saved the file again on each, with the same layouts. Start with the one whose push failed. Once that push finishes, or finds that it had, it removes the file.
+2. If the file is still there, check that it's this sensor's, and that no sensor with this id at another site is half converted. The file starts with the image in its old layout, so compare its settings with the sensor's.
+3. Delete it only if the sensor has every setting that it should, as when it changed one itself after a push whose last acknowledgment was lost. If in doubt, move the file out of the folder and keep it.
+
 ## A layout
 Offsets and sizes are in bytes, and values are in hex. This is a v2.json:
 
@@ -54,18 +63,18 @@ A device has one id, apart from case. So `a:1` and `a-1` are two devices, while 
 - Converting an image keeps every setting's value, at its offset in the new layout. It gives new settings their defaults, sets the new marker, and leaves every other byte as it was.
 
 **Pushing**
-- Only a device whose image has the right size and the old marker is written to. Only one that has the new marker, and no unfinished push away from it, is called up to date.
+- Only a device whose image has the right size and the old marker is written to. Only one that has the new marker is called up to date, and only if it has no saved original or is exactly that original's conversion.
 - A push sends only the pages in which the device differs from its converted original, and only after that original has been saved.
 - It sends the marker page only after every other changed page has been acknowledged, and no other page after it.
 - It counts the device as updated only if that page was acknowledged too, and a device's line is made from its own push's outcome.
 - A page counts as acknowledged exactly when a PUT of its bytes got a 200 or 204 that didn't break off, and an image is only taken from a 200.
 
 **Resuming**
-- If a device has a saved original with the same marker as its own, a push can only go on from that original, and saves nothing else over it. A file that can't be read, or has the wrong size, isn't taken to be missing.
+- If a device has a saved original, a push can only go on from that original, and saves no other image over it. Unless both have the old marker, it saves nothing and writes nothing. A file that can't be read, or has the wrong size, isn't taken to be missing.
 - A saved original records where its marker is, and layouts of its size that have the marker elsewhere can't load it. A push that can't load the file neither changes it nor writes to the device.
-- A saved original is removed only after the marker page was acknowledged, or when the device is read with the new marker and the original has another. Only a push changes those files.
+- A saved original is removed only after the marker page was acknowledged, or when it has the old marker and the device is read as exactly its conversion. Only a push changes those files.
 - Wherever a push stops, the device has the new marker or is in a state that the next push goes on from.
-- Once a device has been read in that state, or in the old layout with no unfinished push, its push fails only if a page isn't acknowledged or its file can't be loaded or saved.
+- Once a device has been read in that state, or in the old layout with no saved original, its push fails only if a page isn't acknowledged or its file can't be loaded or saved.
 
 **The rate limit**
 - A run has one count of writes, with `--rate` as its limit. Every page write, including each retry, is in it from before it's sent until it has ended.
@@ -75,7 +84,7 @@ A device has one id, apart from case. So `a:1` and `a-1` are two devices, while 
 ## Where the proofs stop
 - The rate limit is proved for one run. It relies on nobody else writing through the gateway, and on the gateway counting a write before it answers or the pusher stops waiting. That the clock never goes back is checked on every write.
 - The rules for pushing and resuming are proved for one push of one device, given what the gateway and the disk answer. They rely on a device storing a page whole or not at all, on its not changing its own image, and on no write from an earlier push arriving late.
-- A saved original doesn't record its gateway, or anything of its layouts but the marker's place. A later run has to use the same folder, gateway and device id.
+- A saved original doesn't record its gateway, or anything of its layouts but the marker's place. A later run has to use the same folder, gateway and device id. Another site's device with that id is taken for the same one if its image is the original, its conversion or a mix of their pages.
 - A file that holds just an image, as earlier versions saved, is taken to have its marker where the run's layouts do.
 - Nothing is proved about Stet's HTTP client or file calls beyond what Stet claims of them, or that a push ever ends.
 

@@ -22,6 +22,7 @@ pub type Problem =
   | storage(io.Error)
   | differs_from_original  // The device isn't partway between its saved original and the target.
   | other_push_unfinished
+  | original_in_doubt  // The device's marker isn't its saved original's, nor is it the conversion.
 
 // How far a push got before `page` went unacknowledged. That page may still have been written.
 pub data Stall { page: Int, reason: Text, acknowledged_count: Int, changed_count: Int }
@@ -105,15 +106,25 @@ pub fn push(device: Str, migration: Migration, originals: Originals) -> Outcome 
     fail Problem.unknown_marker(marker)
   }
 
-  unfinished = unfinished_original(device, current, migration.from, originals)
-  if marker == migration.to.marker.value {
-    // A push away from this layout has begun, so the marker doesn't describe the other pages.
-    if unfinished is not none { fail Problem.other_push_unfinished }
+  saved = load_original(device, migration.from, originals)
+  original = saved else current
+  original_marker = migration.from.marker_of(original)
+  if original_marker != marker {
+    // That doesn't show that the original's push finished, since this may be another device.
+    if original_marker != migration.from.marker.value or current != migration.convert(original) {
+      fail Problem.original_in_doubt
+    }
+
     forget_original(device, originals)
     return :up_to_date
   }
 
-  original = unfinished else current
+  if marker == migration.to.marker.value {
+    // A push away from this layout has begun, so the marker doesn't describe the other pages.
+    if saved is not none { fail Problem.other_push_unfinished }
+    return :up_to_date
+  }
+
   target = migration.convert(original)
   if not pages.is_mix_of(current, original, target, migration.to.page_size) {
     fail Problem.differs_from_original
@@ -163,14 +174,8 @@ spec fn is_partway(device: Str, migration: Migration) -> Bool {
   }
 }
 
-// Returns the image that an unfinished push began with. The marker is written last, so if the
-// device's has changed since an image was saved, that push has finished.
-fn unfinished_original(
-  device: Str,
-  current: [u8],
-  layout: Layout,
-  originals: Originals,
-) -> List<u8>? {
+// Returns the image that an earlier push began with.
+fn load_original(device: Str, layout: Layout, originals: Originals) -> List<u8>? {
   saved = originals.load(device, layout) catch e {
     fail match e {
       io.Error(error) => Problem.storage(error)
@@ -179,11 +184,11 @@ fn unfinished_original(
   }
 
   original = try saved
-  if original.size != current.size { fail Problem.differs_from_original }
-  if layout.marker_of(original) == layout.marker_of(current) { original } else { none }
+  if original.size != layout.image_size { fail Problem.differs_from_original }
+  original
 }
 
-// The device is in the new layout even if this fails, and a later run ignores the file.
+// The device is in the new layout even if this fails, and running the push again removes the file.
 fn forget_original(device: Str, originals: Originals) {
   originals.remove(device) catch e { Log.line("can't remove a saved original: {e}") }
 }

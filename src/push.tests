@@ -25,6 +25,11 @@ fn saved_original() -> List<u8>? { Originals.open("state").load("a", v1_to_v2().
 
 fn save_original(image: [u8]) { Originals.open("state").save("a", image, v1_to_v2().from) }
 
+fn save_without_footer(image: [u8]) {
+  io.make_folders("state")
+  io.save("state/a.bin", image)
+}
+
 const marker_page = 1
 
 fn written_pages() -> List<Int> { Gateway.write_page.calls.map(call => call.args.index) }
@@ -149,7 +154,7 @@ test "a push isn't finished from a file that has been cut short" {
 
 test "a push is finished from a file that has just the image, as earlier versions saved" {
   push_halfway()
-  io.save("state/a.bin", image_v1)
+  save_without_footer(image_v1)
   expect push_v2() == :updated(2)
   expect Gateway.image == image_v2.bytes
 }
@@ -226,14 +231,32 @@ test "no other layouts can cost a half-converted device a setting" (others: List
   expect Gateway.image == image_v2.bytes
 }
 
-test "the original from a push that did finish is ignored" {
-  save_original("xxxxv0xxxxxxxxxx")
-  expect push_v2() == :updated(3)
-  expect Gateway.image == image_v2.bytes
-
+test "an original is removed if its device is exactly its conversion" {
   save_original(image_v1)
+  Gateway.image = image_v2.bytes
   expect push_v2() == :up_to_date
   expect saved_original() is none
+}
+
+fn expect_original_kept() {
+  file = io.read("state/a.bin")
+  expect push_v2() fails Problem.original_in_doubt
+  expect Gateway.write_page never called
+  expect io.read("state/a.bin") == file
+}
+
+test "it's kept if any other byte differs, even one that's unused" {
+  if each(true, false) { save_original(image_v1) } else { save_without_footer(image_v1) }
+  Gateway.image = image_v2.bytes
+  Gateway.image[each(0, 2, 7, 8, 12, 15)] = '?'
+  expect_original_kept()
+}
+
+test "it's kept if it has another marker, and that isn't the old one" {
+  (saved_marker, image) = each(("v0", image_v1), ("v0", image_v2), ("v2", image_v1))
+  save_original(image_v1.replace("v1", saved_marker))
+  Gateway.image = image.bytes
+  expect_original_kept()
 }
 
 test "a device is updated even if its original can't be removed" {

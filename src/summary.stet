@@ -8,11 +8,11 @@ pub fn device_line(device: Str, result: Result) -> Text {
     :done(:updated(page_count)) =>
       "{device}: updated, {page_count.with_noun("page", "pages")} written"
     :done(:up_to_date) => "{device}: already up to date"
-    :failed(problem) => "{device}: FAILED: {describe(problem)}"
+    :failed(problem) => "{device}: FAILED: {describe(device, problem)}"
   }
 }
 
-fn describe(problem: Problem) -> Text {
+fn describe(device: Str, problem: Problem) -> Text {
   match problem {
     :unreadable(reason) => "can't read its image ({reason})"
     :wrong_size(actual, expected) => "its image has {actual} bytes, not {expected}"
@@ -22,6 +22,8 @@ fn describe(problem: Problem) -> Text {
     :storage(error) => "can't keep its original image ({error})"
     :differs_from_original => "its image doesn't match the one saved by an unfinished push"
     :other_push_unfinished => "a push to another layout is unfinished; finish that one first"
+    :original_in_doubt => "its saved original may be another device's; run that push again, "
+      + "or delete {device}.bin from the state folder"
   }
 }
 
