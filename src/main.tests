@@ -346,21 +346,38 @@ test "a wait that's asked of one device holds back the others" with scenarios {
 // The gateways of two sites, "a" and "b". A pump starts as `pump_v1`.
 shared type Sites {
   images: Map<(Text, Text), Text> = Map(),  // by site and id
-  write_times: List<Int> = [],
-  refused_page: Int? = none,     // Writes to it get a 403.
+  write_times: List<Int> = [],  // when each write was carried out
+  refused_page: Int? = none,  // Writes to it get a 403.
   unanswered_page: Int? = none,  // Writes to it are stored, and then their connection is closed.
+  silent_ids: List<Text> = [],  // Calls for them are ignored, after their first read.
+  stall_ms: Int = 0,  // From the first write, calls wait this long and are then handled at once.
+  stalled_until_ms: Int = 0,
 }
 
 Sites is Peers {
   fn respond(edit self, request: PeerRequest) -> FakeResponse {
-    edit image = @images.get_or_insert((request.peer, request.route[2]), pump_v1)
-    ["PUT", _, _, "pages", number] = request.route else return FakeResponse { body: image }
-    index = number.to_int() else panic("a page has a number")
-    @write_times.push(request.at.ms())
-    if index == @refused_page { return FakeResponse { status: 403 } }
-    image = "{image[..index * 4]}{request.body}{image[index * 4 + 4..]}"
-    FakeResponse { status: if index == @unanswered_page { 0 } else { 204 } }
+    (id, now_ms) = (request.route[2], request.at.ms())
+    if @silent_ids.has(id) and @images.has((request.peer, id)) {
+      return FakeResponse { status: 0, delay_ms: 3_600_000 }
+    }
+
+    if request.route[0] == "PUT" and @write_times.is_empty() {
+      @stalled_until_ms = now_ms + @stall_ms
+    }
+
+    handled_ms = max(now_ms, @stalled_until_ms)
+    FakeResponse { ..@handle(request, handled_ms), delay_ms: handled_ms - now_ms }
   }
+}
+
+fn Sites.handle(edit self, request: PeerRequest, at_ms: Int) -> FakeResponse {
+  edit image = @images.get_or_insert((request.peer, request.route[2]), pump_v1)
+  ["PUT", _, _, "pages", number] = request.route else return FakeResponse { body: image }
+  index = number.to_int() else panic("a page has a number")
+  @write_times.push(at_ms)
+  if index == @refused_page { return FakeResponse { status: 403 } }
+  image = "{image[..index * 4]}{request.body}{image[index * 4 + 4..]}"
+  FakeResponse { status: if index == @unanswered_page { 0 } else { 204 } }
 }
 
 const pump_v2 = "\u{2}\0\0\0RRRRGGGG\0\0\0\0"
@@ -410,5 +427,41 @@ test "a push whose last acknowledgment was lost has to be run again before the n
 
     expect push_pump("a", "v2", "v3").stdout.starts_with("pump-1: updated, 2 pages written\n")
     expect Peers.images.get(("a", "pump-1")) == "\u{3}\0\0\0RRRRGGGGGGGG"
+  })
+}
+
+// Pushes pump-1 and those after it, from v1 to v2.
+fn push_pumps(count: Int, limit: Int) -> CommandResult {
+  ids = List.filled_by(count, index => "pump-{index + 1}").join(" ")
+  run_command(
+    "--gateway {peer_address("a")} --rate {limit} --from v1.json --to v2.json --state state {ids}"
+  )
+}
+
+test "a gateway that stalls gets no more than its limit" with scenarios, Peers = Sites {} {
+  (stall_ms, count, limit) = each((35_000, 40, 20), (13_000, 40, 20), (13_000, 2, 2))
+  with_pump_layouts(() => {
+    Peers.stall_ms = stall_ms
+    expect push_pumps(count, limit).stdout
+      .ends_with("\n{count} updated, 0 already up to date, 0 failed\n")
+    expect Peers.images.values() == List.filled(count, copy pump_v2)
+    expect busiest_second(Peers.write_times) <= limit
+  })
+}
+
+test "a silent device doesn't make the others fail" with scenarios, Peers = Sites {} {
+  with_pump_layouts(() => {
+    Peers.silent_ids = ["pump-1"]
+    result = push_pumps(3, limit: 1)
+    expect result.exit_code == 1
+    expect result.stdout.lines().sorted() == [
+      "2 updated, 0 already up to date, 1 failed",
+      "pump-1: FAILED: page 1 wasn't acknowledged (no response in time), after 0 of 3 were; "
+        + "run again to finish",
+      "pump-2: updated, 3 pages written",
+      "pump-3: updated, 3 pages written",
+    ]
+
+    expect read_file("state/pump-1.bin") is some(saved) and saved.starts_with(pump_v1)
   })
 }
