@@ -37,6 +37,13 @@ claim before Pace.finish(_) inside pacing.write {
   http_gateway.put_page returned _ and Pace.finish never called
 }
 
+// A write doesn't end its turn if the gateway may still be holding it.
+claim before Pace.finish(_) inside pacing.write {
+  every http_gateway.put_page(_, _, _, _) returned answer {
+    answer.status() is not none or answer is :not_sent(_) | :invalid(_)
+  }
+}
+
 // Converts each device's image to a new layout, and sends the pages that changed.
 data Options {
   gateway: cli.Setting,  // the gateway's address

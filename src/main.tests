@@ -350,9 +350,16 @@ shared type Sites {
   refused_page: Int? = none,  // Writes to it get a 403.
   unanswered_page: Int? = none,  // Writes to it are stored, and then their connection is closed.
   silent_ids: List<Text> = [],  // Calls for them are ignored, after their first read.
-  stall_ms: Int = 0,  // From the first write, calls wait this long and are then handled at once.
+  stalls: List<Stall> = [],
   stalled_until_ms: Int = 0,
+  hang_up_ms: StallMs? = none,  // A call that waits this long has its connection closed.
 }
+
+// Once this many writes have come, the next begins a stall. The calls that come during it are
+// handled at its end, all at once, even if their connection has closed.
+data Stall { write_count: WriteCount, ms: StallMs }
+type WriteCount = Int where 0 <= it <= 12
+type StallMs = Int where 0 <= it <= 45_000
 
 Sites is Peers {
   fn respond(edit self, request: PeerRequest) -> FakeResponse {
@@ -361,12 +368,16 @@ Sites is Peers {
       return FakeResponse { status: 0, delay_ms: 3_600_000 }
     }
 
-    if request.route[0] == "PUT" and @write_times.is_empty() {
-      @stalled_until_ms = now_ms + @stall_ms
+    for stall in @stalls {
+      if request.route[0] == "PUT" and stall.write_count == @write_times.size {
+        @stalled_until_ms = max(@stalled_until_ms, now_ms + stall.ms)
+      }
     }
 
-    handled_ms = max(now_ms, @stalled_until_ms)
-    FakeResponse { ..@handle(request, handled_ms), delay_ms: handled_ms - now_ms }
+    delay_ms = max(@stalled_until_ms - now_ms, 0)
+    response = @handle(request, now_ms + delay_ms)
+    if @hang_up_ms is some(ms) and ms < delay_ms { return FakeResponse { status: 0, delay_ms: ms } }
+    FakeResponse { ..response, delay_ms }
   }
 }
 
@@ -439,13 +450,35 @@ fn push_pumps(count: Int, limit: Int) -> CommandResult {
 }
 
 test "a gateway that stalls gets no more than its limit" with scenarios, Peers = Sites {} {
-  (stall_ms, count, limit) = each((35_000, 40, 20), (13_000, 40, 20), (13_000, 2, 2))
+  (ms, count, limit): (StallMs, Int, Int) = each((35_000, 40, 20), (13_000, 40, 20), (13_000, 2, 2))
   with_pump_layouts(() => {
-    Peers.stall_ms = stall_ms
+    Peers.stalls = [Stall { write_count: 0, ms }]
     expect push_pumps(count, limit).stdout
       .ends_with("\n{count} updated, 0 already up to date, 0 failed\n")
     expect Peers.images.values() == List.filled(count, copy pump_v2)
     expect busiest_second(Peers.write_times) <= limit
+  })
+}
+
+type Few = Int where 1 <= it <= 5
+
+test "no stalls take a gateway over its limit" (
+  stalls: [Stall; 2],
+  hang_up_ms: StallMs?,
+  count: Few,
+  limit: Few,
+) with scenarios, Peers = Sites {} {
+  with_pump_layouts(() => {
+    Peers.stalls = [stalls[0], stalls[1]]
+    Peers.hang_up_ms = hang_up_ms
+    result = push_pumps(count, limit)
+    expect busiest_second(Peers.write_times) <= limit
+
+    // A call's five tries last for 50 seconds, unless the gateway cuts them short.
+    if hang_up_ms is none and stalls.sum(stall => stall.ms) <= 45_000 {
+      expect result.exit_code == 0
+      expect Peers.images.values() == List.filled(count, copy pump_v2)
+    }
   })
 }
 
