@@ -1,13 +1,13 @@
 # Notes
 
 ## Open questions
-- **Can the gateway carry out a write after the pusher has given up on it?** This assumes not, and sends the page again after 10 seconds. A gateway that stalls for longer and then works through its backlog gets more than its limit in that second. If the write lands after a later push to that device, it overwrites settings. Ruling that out needs the gateway to drop a write whose connection has closed, or to take a deadline with it.
+- **Does a write whose connection breaks before 10 seconds count as unanswered?** Here it does, since a stalled gateway may be holding that one too. It doesn't wait out the 10 seconds: an answer to any call made after the break will do. At worst that adds one read before the page is sent again.
 
 ## Rules that must always hold
 1. A device's marker page is written only after every other changed page of that device has been acknowledged.
 2. Every setting keeps its value, at its offset in the new layout.
 3. The pages that are sent are exactly the ones that differ.
-4. The gateway never gets more page writes in any one second than its limit.
+4. The gateway never gets more page writes in any one second than its limit, even if it stalls and then carries out its backlog.
 5. A push that's interrupted loses no setting, and running it again finishes it.
 6. A device is reported as updated only if its marker page was acknowledged.
 7. A saved original is removed or replaced only after a push from it had its marker page acknowledged, or its device was read as exactly its conversion.
@@ -28,6 +28,7 @@
 - An image or an acknowledgment that breaks off counts as a connection failure. A refusal or a request to wait stands, whatever happens to its body. If the gateway gives no length, a short image is read up to 5 times before it's called short.
 - A requested wait holds back all devices, lasts from a second to a day, and is reported on standard error. It doesn't use up a try, but a call is given up once it has been asked to wait 20 times.
 - A write counts toward the limit until a second after its answer, so a slow gateway gets somewhat less than `--rate`. Reads don't count.
+- An extra read is made only when unanswered writes take up the whole limit. Each device that's waiting to write then reads its own image. If that read gets no answer, it uses up one of the page's tries, so a silent device spends only its own. If it asks for a wait, that's kept to.
 - Each run waits a second before its first call, in case another has only just ended.
 - A device's id starts with an ASCII letter or digit, and has only those and `._:-`. No two ids may be the same but for case. Nor may an id differ only in case from one that has a saved original, since the gateway or the disk may ignore case. The run then doesn't start.
 - A device whose saved original can't be removed still counts as updated, with a message on standard error. Running that push again removes it, and other pushes fail the device until then.

@@ -57,6 +57,10 @@ The gateway can ask for a wait with a 429, or a 503 with Retry-After.
 
 A device has one id, apart from case. So `a:1` and `a-1` are two devices, while `a:1` and `A:1` may be one.
 
+A write that has had no answer in 10 seconds goes on counting toward `--rate`, since a stalled gateway may carry it out later. So does one whose connection breaks with no answer. It stops counting a second after the gateway answers, with any status, a call that was made after the pusher gave up on it. The pusher may read an image again to get such an answer. If the gateway stays silent, the devices fail and the run ends.
+
+**That rule has a limit.** A gateway that answers newer calls while it holds an older write, or that holds one past the end of a run, can still go over its limit or overwrite a later push.
+
 ## What's proved
 **Converting**
 - The pages found to differ between two images are exactly those whose bytes differ, in increasing order, and there are none for identical images.
@@ -78,11 +82,12 @@ A device has one id, apart from case. So `a:1` and `a-1` are two devices, while 
 
 **The rate limit**
 - A run has one count of writes, with `--rate` as its limit. Every page write, including each retry, is in it from before it's sent until it has ended.
+- A write that may have been sent, and got no status, doesn't end until a call that was made after it was given up on gets one.
 - No second, wherever it begins, has more writes under way than the limit. So the gateway counts no more than that, however slow each one is.
 - No write is let through during a pause, or in the first second after the run gets the `--state` folder.
 
 ## Where the proofs stop
-- The rate limit is proved for one run. It relies on nobody else writing through the gateway, and on the gateway counting a write before it answers or the pusher stops waiting. That the clock never goes back is checked on every write.
+- The rate limit is proved for one run. It relies on nobody else writing through the gateway, and on the gateway counting a write before it answers either that write or a call made after the pusher gave up on it. That the clock never goes back is checked on every write and every answer.
 - The rules for pushing and resuming are proved for one push of one device, given what the gateway and the disk answer. They rely on a device storing a page whole or not at all, on its not changing its own image, and on no write from an earlier push arriving late.
 - A saved original doesn't record its gateway, or anything of its layouts but the marker's place. A later run has to use the same folder, gateway and device id. Another site's device with that id is taken for the same one if its image is the original, its conversion or a mix of their pages.
 - A file that holds just an image, as earlier versions saved, is taken to have its marker where the run's layouts do.
@@ -90,6 +95,7 @@ A device has one id, apart from case. So `a:1` and `a-1` are two devices, while 
 
 ## What's only tested
 - That the whole allowance can be used, that devices take turns, and that the limit holds across a restart or two runs at once.
+- That an unanswered write does stop counting, when the extra reads are made, and that a silent device or gateway doesn't make other devices fail or keep the run from ending.
 - That the HTTP calls are made at all, and that a good image isn't turned down. Their addresses, the retries and the waits, and what's done about an answer that breaks off.
 - That each device has a file of its own, that the file outlasts a kill or a power cut, and that an id in another case doesn't miss it.
 - Reading the options and the layout files, the summary's wording and totals, and the exit code.

@@ -3,6 +3,9 @@
 // The gateway counts a write at some moment between our sending it and its answer, and we can't
 // tell when. So a write counts here from when it's started until a second after it has finished.
 // Spacing the starts alone would let slow writes bunch up with later ones on the way.
+//
+// If we give up on a write, the gateway may still be holding it. So it stays in flight until the
+// gateway answers a call that was made after we gave up.
 import rate_limit { Decision, Window, WindowLimit, micros_of }
 
 pub type WritesPerSecond = Int where 1 <= it <= 0x7fff_ffff  // This is all that a Window can count.
@@ -14,6 +17,8 @@ pub type Allowance {
   pub readonly limit: WindowLimit,
   pub readonly starts: ProofOnly<List<Int>> = proof_only([]),
   pub readonly finishes: ProofOnly<List<Int>> = proof_only([]),
+  pub readonly given_up_count: Size = 0,  // how many writes have ever been given up on
+  pub readonly cleared_count: Size = 0,   // how many of those have since finished, oldest first
   in_flight: Size = 0,
   finished: Window = Window.new(),
   latest: MonotonicTime = MonotonicTime.distant_past(),
@@ -21,7 +26,10 @@ pub type Allowance {
   // In no second, wherever it begins, are more writes under way than the limit.
   claim every from: Int { under_way(@starts, @finishes, from) <= @limit.n }
 
-  // The rest is why that stays true.
+  // A write that was given up on is under way until it's cleared.
+  claim 0 <= @given_up_count - @cleared_count <= @starts.size - @finishes.size
+
+  // The rest is why those stay true.
   claim @limit.per == second and @in_flight == @starts.size - @finishes.size
   claim @finished.is_well_formed(@limit) and @finished.last_seen_micros() <= micros_of(@latest)
   claim every now: Int {
@@ -46,6 +54,7 @@ pub fn Allowance.new(rate: WritesPerSecond) -> Allowance {
 pub fn Allowance.try_start(edit self, now: MonotonicTime) -> Decision {
   require now >= @latest
   claim @limit == old @limit and @finishes == old @finishes
+  claim @given_up_count == old @given_up_count and @cleared_count == old @cleared_count
   claim @starts == if result is :allowed { old @starts + [micros_of(now)] } else { old @starts }
 
   if @in_flight < @finished.remaining(@limit, now) {
@@ -68,8 +77,9 @@ pub fn Allowance.try_start(edit self, now: MonotonicTime) -> Decision {
 }
 
 pub fn Allowance.finish(edit self, now: MonotonicTime) {
-  require now >= @latest and @in_flight > 0
-  claim @limit == old @limit and @starts == old @starts
+  require now >= @latest and @in_flight > @held_count()
+  claim @limit == old @limit and @starts == old @starts and @latest == now
+  claim @given_up_count == old @given_up_count and @cleared_count == old @cleared_count
   claim @finishes == old @finishes + [micros_of(now)]
   claim never panics
 
@@ -86,6 +96,32 @@ pub fn Allowance.finish(edit self, now: MonotonicTime) {
     rate_limit.take_counts_once(before, @finished, @limit, now, 1, later)
   }
 }
+
+pub fn Allowance.give_up(edit self) {
+  require @in_flight > @held_count()
+
+  @given_up_count += 1
+}
+
+// Finishes those of the first `count` writes to be given up on that are still in flight.
+pub fn Allowance.clear(edit self, count: Size, now: MonotonicTime) {
+  require now >= @latest and count <= @given_up_count
+  claim @limit == old @limit and @starts == old @starts and @given_up_count == old @given_up_count
+  claim @cleared_count == max(old @cleared_count, count)
+  claim (old @finishes).is_prefix_of(@finishes)
+  claim @finishes.size == old @finishes.size + @cleared_count - old @cleared_count
+  claim every at in (old @finishes.size)..@finishes.size { @finishes[at] == micros_of(now) }
+
+  while @cleared_count < count {
+    @cleared_count += 1
+    @finish(now)
+  }
+}
+
+// Returns true if waiting can't make room, since the gateway may be holding the whole limit.
+pub fn Allowance.needs_answer(self) -> Bool { @held_count() >= @limit.n }
+
+fn Allowance.held_count(self) -> Int { @given_up_count - @cleared_count }
 
 // One write's times. The gateway counts it at some moment before it finishes, if it has.
 pub spec data Write { start: Int, counted: Int, finish: Int? }

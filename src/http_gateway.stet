@@ -48,12 +48,25 @@ pub HttpGateway is Gateway {
     _ = with_retries(
       [200, 204],
       body_size: 0,
-      () => pacing.write(() => put_page(self, device, index, bytes)),
+      () => try_write(self, device, index, bytes),
     ) catch e {
       return :failed(e.reason)
     }
 
     :acknowledged
+  }
+}
+
+// Makes one try at a write. If unanswered writes leave no room for it, it first reads the device,
+// just to get an answer. A read that gets none is what the try ends with.
+//
+// Each writer reads its own device, outside the queue, so a silent one uses up only its own tries.
+fn try_write(gateway: HttpGateway, device: Str, index: Int, bytes: [u8]) -> web.SendResult {
+  loop {
+    if pacing.write(() => put_page(gateway, device, index, bytes)) is some(answer) { return answer }
+    probe = pacing.read(() => get_image(gateway, device))
+    if probe.status() is none { return probe }
+    if requested_wait(probe, Clock.now()) is some(wait) { pause(wait) }
   }
 }
 
@@ -112,8 +125,7 @@ fn with_retries(
     }
 
     if requested_wait(answer, Clock.now()) is some(wait) {
-      Pacing.pause(wait)
-      Log.line("the gateway asked for a wait of {wait}")
+      pause(wait)
       wait_count += 1
       if wait_count < max_waits { continue }
     } else if may_pass(answer, accepted) and failures.wait() {
@@ -122,6 +134,11 @@ fn with_retries(
 
     fail GaveUp { reason: answer.describe() }
   }
+}
+
+fn pause(wait: Duration) {
+  Pacing.pause(wait)
+  Log.line("the gateway asked for a wait of {wait}")
 }
 
 fn requested_wait(answer: web.SendResult, now: Moment) -> Duration? {

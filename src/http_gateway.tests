@@ -247,10 +247,42 @@ test "requests to wait don't use up the tries, but can't go on forever" {
 }
 
 test "a page that's sent again counts toward the limit" {
-  pushed = run([:normal, :hang_up, :status(500), :normal, :hang_up], rate: 1)
-  writes = pushed.heard[1..]
-  expect writes.size == 6
+  pushed = run([:normal, :hang_up, :normal, :status(500), :normal, :hang_up], rate: 1)
+  expect pushed.calls() == [read, page_0, read, page_0, page_0, page_3, read, page_3, marker]
+  writes = pushed.heard.filter(heard => heard.call != read)
   expect busiest_second(writes.map(write => write.at_ms)) == 1
+}
+
+test "an unanswered write counts until a second after a read gets any status" {
+  (reply, wait_ms) = each(
+    (Reply.normal, 1000),
+    (Reply.half_an_image, 1000),
+    (Reply.status(404), 1000),
+    (Reply.status(500), 1000),
+    (Reply.wait(429, 30), 30_000),
+  )
+
+  pushed = run([:normal, each(Reply.silence, :hang_up), reply], rate: 1)
+  expect pushed.calls() == [read, page_0, read, page_0, page_3, marker]
+  expect pushed.outcome == "updated(3)"
+  expect wait_ms <= pushed.heard[3].at_ms - pushed.heard[2].at_ms < wait_ms + 10
+}
+
+test "such a read uses up a try only if it isn't answered" {
+  silent = run([Reply.normal] + List.filled(9, Reply.silence), rate: 1)
+  expect silent.calls() == [read, page_0, read, read, read, read]
+  expect silent.outcome == "page 0: no response in time"
+
+  reads_only =
+    run(List.filled_by(20, n => if n % 2 == 0 { Reply.normal } else { :silence }), rate: 1)
+  expect reads_only.calls()
+    == [read, page_0, read, page_0, read, page_0, read, page_0, read, page_0]
+  expect reads_only.outcome == "page 0: no response in time"
+}
+
+test "no read is added while there's room, or if every call is answered" {
+  expect run([:normal, :silence], rate: 2).calls() == [read, page_0, page_0, page_3, marker]
+  expect run([:normal, :status(504)], rate: 1).calls() == [read, page_0, page_0, page_3, marker]
 }
 
 fn read_with_fake(image_size: Size) -> Gateway.read_image {

@@ -27,21 +27,41 @@ claim before http_gateway.put_page(_, _, _, _) inside pacing.write {
   Pace.try_start returned :allowed
     and http_gateway.put_page never called
     and Pace.finish never called
+    and Pace.give_up never called
 }
 
-// There's no count but the pacing's, and a turn is only ended by its own write, once.
+// There's no count but the pacing's, and a write ends its own turn or gives it up, once.
 claim never uses Allowance.new except [Pace.new]
-claim never uses Allowance.finish except [Pace.finish]
+claim never uses Allowance.finish except [Pace.finish, Allowance.clear]
+claim never uses Allowance.give_up except [Pace.give_up]
+claim never uses Allowance.clear except [Pace.clear]
 
+// It ends its turn unless the gateway may still be holding it.
 claim before Pace.finish(_) inside pacing.write {
-  http_gateway.put_page returned _ and Pace.finish never called
+  Pace.finish never called
+    and Pace.give_up never called
+    and any http_gateway.put_page(_, _, _, _) returned answer { not is_unanswered(answer) }
 }
 
-// A write doesn't end its turn if the gateway may still be holding it.
-claim before Pace.finish(_) inside pacing.write {
-  every http_gateway.put_page(_, _, _, _) returned answer {
-    answer.status() is not none or answer is :not_sent(_) | :invalid(_)
-  }
+claim before Pace.give_up(_) inside pacing.write {
+  Pace.finish never called
+    and Pace.give_up never called
+    and any http_gateway.put_page(_, _, _, _) returned answer { is_unanswered(answer) }
+}
+
+spec fn is_unanswered(answer: web.SendResult) -> Bool {
+  answer.status() is none and answer is not :not_sent(_) | :invalid(_)
+}
+
+// A turn that was given up is only ended by an answer to a call that was made after that.
+claim before Pace.given_up_count(_) inside pacing.call {
+  http_gateway.get_image never called and http_gateway.put_page never called
+}
+
+claim before Pace.clear(_, count) inside pacing.call {
+  Pace.given_up_count returned count
+    and ((any http_gateway.get_image(_, _) returned answer { answer.status() is not none })
+      or any http_gateway.put_page(_, _, _, _) returned answer { answer.status() is not none })
 }
 
 // Converts each device's image to a new layout, and sends the pages that changed.

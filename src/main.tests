@@ -442,10 +442,11 @@ test "a push whose last acknowledgment was lost has to be run again before the n
 }
 
 // Pushes pump-1 and those after it, from v1 to v2.
-fn push_pumps(count: Int, limit: Int) -> CommandResult {
+fn push_pumps(count: Int, limit: Int, parallel: Int = 8) -> CommandResult {
   ids = List.filled_by(count, index => "pump-{index + 1}").join(" ")
   run_command(
-    "--gateway {peer_address("a")} --rate {limit} --from v1.json --to v2.json --state state {ids}"
+    "--gateway {peer_address("a")} --rate {limit} --parallel {parallel} "
+      + "--from v1.json --to v2.json --state state {ids}"
   )
 }
 
@@ -496,5 +497,22 @@ test "a silent device doesn't make the others fail" with scenarios, Peers = Site
     ]
 
     expect read_file("state/pump-1.bin") is some(saved) and saved.starts_with(pump_v1)
+  })
+}
+
+test "however many devices are silent, only they fail, and the run ends" (
+  is_silent: [Bool; 8],
+  limit: Few,
+  parallel: Few?,
+) with scenarios, Peers = Sites {} {
+  with_pump_layouts(() => {
+    for index, is_one in is_silent {
+      if is_one { Peers.silent_ids.push("pump-{index + 1}") }
+    }
+
+    failed = Peers.silent_ids.size
+    expect push_pumps(8, limit, parallel else 8).stdout
+      .ends_with("\n{8 - failed} updated, 0 already up to date, {failed} failed\n")
+    expect busiest_second(Peers.write_times) <= limit
   })
 }

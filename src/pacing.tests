@@ -1,6 +1,18 @@
+import web
 import ./helpers { busiest_second }
 
 fn ms_since(start: MonotonicTime) -> Int { (Clock.monotonic() - start).ms() }
+
+// These make a call that's answered at once, and return when it was made.
+fn read_at(start: MonotonicTime) -> Int {
+  _ = read(() => web.reply(200))
+  ms_since(start)
+}
+
+fn write_at(start: MonotonicTime) -> Int {
+  expect write(() => web.reply(204)) is not none
+  ms_since(start)
+}
 
 type DelayMs = Int where 0 <= it <= 2500
 
@@ -10,12 +22,17 @@ data Trip { out: DelayMs, back: DelayMs }
 // Makes each writer's trips in turn, all writers at once. Returns when each write arrived.
 fn arrivals(writers: [List<Trip>]) -> List<List<Int>> {
   start = Clock.monotonic()
-  tasks.map(writers, trips => trips.map(trip => write(() => {
-    _ = tasks.sleep(Duration.from_ms(trip.out))
-    arrival = ms_since(start)
-    _ = tasks.sleep(Duration.from_ms(trip.back))
-    arrival
-  })))
+  tasks.map(writers, trips => trips.map(trip => {
+    var arrival: Int? = none
+    _ = write(() => {
+      _ = tasks.sleep(Duration.from_ms(trip.out))
+      arrival = ms_since(start)
+      _ = tasks.sleep(Duration.from_ms(trip.back))
+      web.reply(204)
+    })
+
+    arrival else panic("a write is sent if every earlier one was answered")
+  }))
 }
 
 const instant = Trip { out: 0, back: 0 }
@@ -44,16 +61,15 @@ test "a pause holds back reads and writes, and isn't cut short" with Pacing = Pa
   start = Clock.monotonic()
   Pacing.pause(7s)
   Pacing.pause(2s)
-  expect tasks.all(() => read(() => ms_since(start)), () => write(() => ms_since(start)))
-    == (7000, 7000)
+  expect tasks.all(() => read_at(start), () => write_at(start)) == (7000, 7000)
 }
 
 test "a call that's waiting also waits for a pause that begins meanwhile"
     with Pacing = Pace.new(5) {
   start = Clock.monotonic()
   (read_ms, write_ms, _) = tasks.all(
-    () => read(() => ms_since(start)),
-    () => write(() => ms_since(start)),
+    () => read_at(start),
+    () => write_at(start),
     () => {
       sleep(500ms)
       Pacing.pause(3s)
@@ -65,7 +81,42 @@ test "a call that's waiting also waits for a pause that begins meanwhile"
 
 test "reads don't count toward the limit, or wait for it" with Pacing = Pace.new(1) {
   start = Clock.monotonic()
-  expect read(() => ms_since(start)) == 1000
-  expect write(() => ms_since(start)) == 1000
-  expect read(() => ms_since(start)) == 1000
+  expect read_at(start) == 1000
+  expect write_at(start) == 1000
+  expect read_at(start) == 1000
+}
+
+fn answer_after(delay: Duration, take answer: SendResult) -> SendResult {
+  _ = tasks.sleep(delay)
+  answer
+}
+
+test "only an answer to a later call ends an unanswered write" with Pacing = Pace.new(1) {
+  start = Clock.monotonic()
+  _ = tasks.all(
+    () => write(() => answer_after(10s, :timed_out)),
+    () => {
+      sleep(10_999ms)
+      read(() => answer_after(9s, web.reply(200)))
+    },
+  )
+
+  _ = read(() => each(SendResult.timed_out, :lost(:no_response), :not_sent(:timed_out)))
+  expect write(() => panic("there's no room for it")) is none
+
+  _ = read(() => answer_after(3s, web.reply(500)))
+  expect write_at(start) == 23_999
+}
+
+test "a write's answer ends one too" with Pacing = Pace.new(2) {
+  start = Clock.monotonic()
+  _ = write(() => answer_after(10s, :timed_out))
+  expect write_at(start) == 11_000
+  expect [write_at(start), write_at(start)] == [12_000, 12_000]
+}
+
+test "a write that wasn't sent needs no answer" with Pacing = Pace.new(1) {
+  start = Clock.monotonic()
+  _ = write(() => :not_sent(:timed_out))
+  expect write_at(start) == 2000
 }
