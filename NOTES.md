@@ -1,7 +1,7 @@
 # Notes
 
 ## Open questions
-- **Does a write whose connection breaks before 10 seconds count as unanswered?** Here it does, since a stalled gateway may be holding that one too. It doesn't wait out the 10 seconds: an answer to any call made after the break will do. At worst that adds one read before the page is sent again.
+- **Does a write whose connection breaks before 10 seconds count as unanswered?** Here it does, since a stalled gateway may be holding that one too. It doesn't wait out the 10 seconds: an answer to any call made after the break will do. The alternative is to count it for only a second after the break, which saves some reads at a low `--rate`.
 
 ## Rules that must always hold
 1. A device's marker page is written only after every other changed page of that device has been acknowledged.

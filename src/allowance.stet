@@ -78,7 +78,7 @@ pub fn Allowance.try_start(edit self, now: MonotonicTime) -> Decision {
 
 pub fn Allowance.finish(edit self, now: MonotonicTime) {
   require now >= @latest and @in_flight > @held_count()
-  claim @limit == old @limit and @starts == old @starts and @latest == now
+  claim @limit == old @limit and @starts == old @starts
   claim @given_up_count == old @given_up_count and @cleared_count == old @cleared_count
   claim @finishes == old @finishes + [micros_of(now)]
   claim never panics

@@ -73,8 +73,8 @@ fn Originals.path(self, device: Str) -> Path { "{@folder}/{device}.bin" }
 
 const footer_size = 16
 
-// A file ends with where its image's marker is. Only those bytes tell whether the push finished,
-// since it may have changed any of the others.
+// A file ends with where its image's marker is. Only those bytes tell which layout the device is
+// in, since the push may have changed any of the others.
 fn footer(layout: Layout) -> List<u8> {
   claim result.size == footer_size
   claim result.be64(0) == u64(layout.marker.offset)

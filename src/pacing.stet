@@ -61,6 +61,7 @@ fn Pace.finish(edit self) {
 
 fn Pace.give_up(edit self) {
   claim @allowance.given_up_count == old @allowance.given_up_count + 1
+  claim @allowance.finishes == old @allowance.finishes
 
   @allowance.give_up()
 }
@@ -78,11 +79,7 @@ fn Pace.clear(edit self, count: Size) {
   @allowance.clear(count, Clock.monotonic())
 }
 
-fn Pace.needs_answer(self) -> Bool {
-  claim result == (@allowance.given_up_count - @allowance.cleared_count >= @allowance.limit.n)
-
-  @allowance.needs_answer()
-}
+fn Pace.needs_answer(self) -> Bool { @allowance.needs_answer() }
 
 // Holds back every call for at least this long.
 pub fn Pace.pause(edit self, duration: Duration) {

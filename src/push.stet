@@ -84,8 +84,8 @@ pub fn push(device: Str, migration: Migration, originals: Originals) -> Outcome 
         or is_converted(device, migration))
   }
 
-  // No device is refused without cause. One in the old layout is updated if it has no unfinished
-  // push, or is partway through this one, unless the disk or the gateway fails.
+  // No device is refused without cause. One in the old layout is updated if it has no saved
+  // original, or is partway through this push, unless the disk or the gateway fails.
   claim if fails {
     Originals.load failed
       or Originals.save failed

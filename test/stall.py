@@ -20,7 +20,10 @@ for version, gain_at, rate_at in [(1, 4, 8), (2, 8, 4)]:
         "image_size": 16,
         "page_size": 4,
         "marker": {"offset": 0, "value": f"{version:02x}"},
-        "settings": {"gain": {"offset": gain_at, "size": 4}, "rate": {"offset": rate_at, "size": 4}},
+        "settings": {
+            "gain": {"offset": gain_at, "size": 4},
+            "rate": {"offset": rate_at, "size": 4},
+        },
     }
     with open(f"v{version}.json", "w") as file:
         json.dump(layout, file)
