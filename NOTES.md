@@ -1,29 +1,36 @@
 # Notes
 
 ## Open questions
-- **Does a write whose connection breaks before 10 seconds count as unanswered?** Here it does, since a stalled gateway may be holding that one too. It doesn't wait out the 10 seconds: an answer to any call made after the break will do. The alternative is to count it for only a second after the break, which saves some reads at a low `--rate`.
+None.
 
 ## Rules that must always hold
 1. A device's marker page is written only after every other changed page of that device has been acknowledged.
 2. Every setting keeps its value, at its offset in the new layout.
-3. The pages that are sent are exactly the ones that differ.
+3. The pages that a push or an undo sends are exactly the ones that differ.
 4. The gateway never gets more page writes in any one second than its limit, even if it stalls and then carries out its backlog.
-5. A push that's interrupted loses no setting, and running it again finishes it.
+5. However pushes and undos are interrupted and mixed, no setting of the old layout is lost. Running an interrupted one again finishes it.
 6. A device is reported as updated only if its marker page was acknowledged.
-7. A saved original is removed or replaced only after a push from it had its marker page acknowledged, or its device was read as exactly its conversion.
-8. Only a device that has the old marker is written to, and only one that has the new marker is called up to date.
+7. A saved original becomes the backup only after a push from it had its marker page acknowledged, or its device was read as exactly its conversion. It's removed only after an undo had every page acknowledged, or read the device as exactly that original. No other image replaces it.
+8. A push writes only to a device that has the old marker, and calls only one that has the new marker up to date.
+9. An undo writes only to a device that's exactly the conversion of its saved original or backup, so that a later change is never lost. If the device has the old marker, or its undo is unfinished, it's enough that each page is as in the original or the conversion.
+10. A device that's reported as restored holds, byte for byte, the image that it had before the push.
+11. A half-restored device is never called up to date, or converted as if it were whole.
+12. A backup never changes what a push prints or sends.
 
 ## Other rules
 - A push that stops halfway leaves the device with the old marker and pages of both layouts. The next run finishes from the saved original, and what the sensor does in the meantime is up to its firmware.
 - A page that a later run reads back counts as acknowledged, and isn't sent again.
-- A sensor is taken not to change its own settings during a push. A change between the read and a page's write would be overwritten.
+- A sensor is taken not to change its own settings during a push or an undo. A change between the read and a page's write would be overwritten.
 - Bytes that the new layout doesn't use are left as they were, even where a setting has moved away.
 - The last page is shorter if the page size doesn't divide the image size.
 - A device whose image has the wrong size, or neither layout's marker, fails and isn't written to.
-- A device's push stops at the first page that can't be acknowledged. The other devices carry on.
+- A device's push or undo stops at the first page that can't be acknowledged. The other devices carry on.
 - An unfinished push is only resumed if each of the device's pages is as in the saved original or as in its conversion. Otherwise the device fails, and its file is kept for the engineer. Deleting the file starts again from what the device holds, which is only safe if none of its pages was written.
 - A device that's partway out of a layout isn't called up to date by a push to that layout. It fails.
 - So does a device whose original was saved by layouts that have the marker elsewhere, even if that push did finish. Running that push again clears it.
+- An undo is unfinished from just before its first write. Until it ends, its image is a saved original, with all the rules for those, and is no longer the backup.
+- A push that goes on from an unfinished undo ends that undo before it writes. If it then stops, it's the push that's unfinished.
+- An undo that finds a saved original of the wrong size, or a file that it can't read, fails with a push's line and changes nothing. It only reads the backup of a device that has the new marker and no saved original.
 - A call is tried up to 5 times after a connection failure, 10 seconds with no answer, a 408 or a 5xx. Any other status, such as a 202 or a redirect, fails at once.
 - An image or an acknowledgment that breaks off counts as a connection failure. A refusal or a request to wait stands, whatever happens to its body. If the gateway gives no length, a short image is read up to 5 times before it's called short.
 - A requested wait holds back all devices, lasts from a second to a day, and is reported on standard error. It doesn't use up a try, but a call is given up once it has been asked to wait 20 times.
@@ -31,5 +38,5 @@
 - An extra read is made only when unanswered writes take up the whole limit. Each device that's waiting to write then reads its own image. If that read gets no answer, it uses up one of the page's tries, so a silent device spends only its own. If it asks for a wait, that's kept to.
 - Each run waits a second before its first call, in case another has only just ended.
 - A device's id starts with an ASCII letter or digit, and has only those and `._:-`. No two ids may be the same but for case. Nor may an id differ only in case from one that has a saved original, since the gateway or the disk may ignore case. The run then doesn't start.
-- A device whose saved original can't be removed still counts as updated, with a message on standard error. Running that push again removes it, and other pushes fail the device until then.
-- If the summary can't be written, the pushes still go on to the end.
+- A device whose saved original can't be made its backup, or removed after an undo, still counts as done, with a message on standard error. Running that command again clears the file, and other pushes may fail the device until then.
+- If the summary can't be written, the pushes or undos still go on to the end.
