@@ -17,8 +17,8 @@ import ./summary
 // Nothing gets around the claims of `push` to write a page, or to change a saved original.
 claim never uses Gateway.write_page except [push.push]
 claim never uses Originals.save except [push.push]
-claim never uses Originals.remove except [push.push]
-claim never uses files except [files.read, Originals.open, Originals.save, Originals.remove]
+claim never uses Originals.keep_as_backup except [push.push]
+claim never uses files except [files.read, Originals.open, Originals.save, Originals.keep_as_backup]
 
 // Each page write has a turn of its own from the pacing, which lasts until the write has ended.
 claim never uses network except [http_gateway.get_image, http_gateway.put_page]

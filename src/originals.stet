@@ -1,5 +1,6 @@
 // While a device is being pushed to, its pages are a mix of two layouts, and some of its settings
 // may be in neither. So the image that it had before is kept in a file until the push has finished.
+// That file then becomes the device's backup.
 import io
 import ./layout { Layout }
 
@@ -62,14 +63,21 @@ pub fn Originals.save(self, device: Str, image: [u8], layout: Layout) {
   io.save_private(@path(device), image + footer(layout))
 }
 
-pub fn Originals.remove(self, device: Str) {
-  claim never uses files except [io.remove]
-  claim before io.remove(path, _) { identical(path, @path(device)) }
+// Makes the saved original the backup, in place of any earlier one, in a single step.
+pub fn Originals.keep_as_backup(self, device: Str) {
+  claim never uses files except [io.rename]
+  claim before io.rename(from, to, _) {
+    identical(from, @path(device)) and identical(to, @backup_path(device))
+  }
 
-  io.remove(@path(device))
+  claim if succeeds { io.rename returned _ }
+
+  io.rename(@path(device), @backup_path(device))
 }
 
 fn Originals.path(self, device: Str) -> Path { "{@folder}/{device}.bin" }
+
+fn Originals.backup_path(self, device: Str) -> Path { "{@folder}/{device.lower_ascii()}.bak" }
 
 const footer_size = 16
 

@@ -77,11 +77,16 @@ pub fn push(device: Str, migration: Migration, originals: Originals) -> Outcome 
       }
   }
 
-  // It's only removed once the device is known to hold all of its settings in the new layout.
-  claim before Originals.remove(_, id) {
+  // It only becomes the backup once the device is known to hold all of its settings in the new
+  // layout.
+  claim before Originals.keep_as_backup(_, id) {
     id == device
       and (Gateway.write_page(device, migration.to.marker_page()) returned :acknowledged
         or is_converted(device, migration))
+  }
+
+  claim if succeeds and (result is :updated(_) or not is_settled_in(device, migration.to)) {
+    Originals.keep_as_backup(device: device) called
   }
 
   // No device is refused without cause. One in the old layout is updated if it has no saved
@@ -115,7 +120,7 @@ pub fn push(device: Str, migration: Migration, originals: Originals) -> Outcome 
       fail Problem.original_in_doubt
     }
 
-    forget_original(device, originals)
+    retire_original(device, originals)
     return :up_to_date
   }
 
@@ -135,7 +140,7 @@ pub fn push(device: Str, migration: Migration, originals: Originals) -> Outcome 
   originals.save(device, original, migration.from) catch e { fail Problem.storage(e) }
 
   page_count = send_changes(device, current, target, migration.to)
-  forget_original(device, originals)
+  retire_original(device, originals)
   :updated(page_count)
 }
 
@@ -188,9 +193,9 @@ fn load_original(device: Str, layout: Layout, originals: Originals) -> List<u8>?
   original
 }
 
-// The device is in the new layout even if this fails, and running the push again removes the file.
-fn forget_original(device: Str, originals: Originals) {
-  originals.remove(device) catch e { Log.line("can't remove a saved original: {e}") }
+// The device is in the new layout even if this fails, and running the push again moves the file.
+fn retire_original(device: Str, originals: Originals) {
+  originals.keep_as_backup(device) catch e { Log.line("can't remove a saved original: {e}") }
 }
 
 fn read_image(device: Str, size: Int) -> List<u8> {

@@ -231,11 +231,38 @@ test "no other layouts can cost a half-converted device a setting" (others: List
   expect Gateway.image == image_v2.bytes
 }
 
-test "an original is removed if its device is exactly its conversion" {
+test "an original becomes the backup if its device is exactly its conversion" {
   save_original(image_v1)
+  file = io.read("state/a.bin")
   Gateway.image = image_v2.bytes
   expect push_v2() == :up_to_date
   expect saved_original() is none
+  expect io.read("state/a.bak") == file
+}
+
+test "a finished push's original replaces the backup, whatever the id's case" {
+  expect push_v2() == :updated(3)
+  expect io.read("state/a.bak").starts_with(image_v1)
+
+  Gateway.image = "12..v1..bbbb34..".bytes
+  expect push("A", v1_to_v2(), Originals.open("state")) == :updated(3)
+  expect io.list_names("state") == ["a.bak"]
+  expect io.read("state/a.bak").starts_with("12..v1..bbbb34..")
+}
+
+test "the backup stays until a push finishes, and makes no difference to one" {
+  backup = each("", "12..v1..bbbb34..", "....v0..........", image_v2)
+  io.make_folders("state")
+  io.save("state/a.bak", backup)
+
+  Gateway.image = image_v2.bytes
+  expect push_v2() == :up_to_date
+
+  Gateway.image = image_v1.bytes
+  push_halfway()
+  expect io.read("state/a.bak") == backup.bytes
+  expect push_v2() == :updated(2)
+  expect Gateway.image == image_v2.bytes
 }
 
 fn expect_original_kept() {
@@ -259,9 +286,9 @@ test "it's kept if it has another marker, and that isn't the old one" {
   expect_original_kept()
 }
 
-test "a device is updated even if its original can't be removed" {
+test "a device is updated even if its original can't be made the backup" {
   originals = Originals.open("state")
-  Fs.remove.answer_next(:failed(:denied))
+  io.make_folders("state/a.bak")
   expect push("a", v1_to_v2(), originals) == :updated(3)
   expect originals.load("a", v1_to_v2().from) == copy image_v1.bytes
 }
