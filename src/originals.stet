@@ -23,34 +23,64 @@ pub fn Originals.devices(self) -> List<Text> {
 // The file was saved by a push whose layouts have the marker in another place.
 pub data MarkerElsewhere {}
 
+// The image that a push began with, and whether an undo has begun to put it back.
+pub data Saved { image: List<u8>, is_undoing: Bool }
+
+pub fn Originals.load(self, device: Str, layout: Layout) -> Saved? {
+  claim never uses files except [read_saved]
+  claim before read_saved(path, given) {
+    identical(path, @path(device)) and identical(given, layout)
+  }
+
+  claim if succeeds { read_saved returned result } else { read_saved failed }
+
+  read_saved(@path(device), layout)
+}
+
 // A file with no footer, as earlier versions saved, is returned whole. So is one that's been cut
 // short, so the caller has to check the size.
-pub fn Originals.load(self, device: Str, layout: Layout) -> List<u8>? {
+fn read_saved(path: Path, layout: Layout) -> Saved? {
   // It's none only if there's no such file, and not if the file can't be read.
   claim never uses files except [io.read]
-  claim before io.read(path, _) { identical(path, @path(device)) }
+  claim before io.read(read_path, _) { identical(read_path, path) }
   claim if succeeds and result is none { io.read failed io.Error { reason: :missing, .. } }
-  claim if succeeds and result is some(image) {
+  claim if succeeds and result is some(saved) {
     any io.read(_, _) returned contents {
       if contents.size == layout.image_size + footer(layout).size {
-        contents == image + footer(layout)
+        contents == saved.image + footer(layout) and not saved.is_undoing
+      } else if contents.size == layout.image_size + undo_footer(layout).size
+          and contents.ends_with(undo_tag) {
+        contents == saved.image + undo_footer(layout) and saved.is_undoing
       } else {
-        contents == image
+        contents == saved.image and not saved.is_undoing
       }
     }
   }
 
   // What was saved with this layout's marker is never refused.
   claim if fails {
-    io.read failed or any io.read(_, _) returned contents { not contents.ends_with(footer(layout)) }
+    io.read failed or any io.read(_, _) returned contents {
+      not contents.ends_with(
+        if contents.size == layout.image_size + footer(layout).size {
+          footer(layout)
+        } else {
+          undo_footer(layout)
+        }
+      )
+    }
   }
 
-  contents = try (io.read(@path(device)) catch io.Error { reason: :missing, .. } { none })
-  if contents.size != layout.image_size + footer_size { return contents }
-  image = contents.strip_suffix(footer(layout)) else fail MarkerElsewhere {}
-  image
+  contents = try (io.read(path) catch io.Error { reason: :missing, .. } { none })
+  extra_size = contents.size - layout.image_size
+  is_undoing = extra_size == footer_size + undo_tag.size and contents.ends_with(undo_tag)
+  if extra_size != footer_size and not is_undoing { return Saved { image: contents, is_undoing } }
+
+  ending = if is_undoing { undo_footer(layout) } else { footer(layout) }
+  image = contents.strip_suffix(ending) else fail MarkerElsewhere {}
+  Saved { image, is_undoing }
 }
 
+// This also ends any unfinished undo.
 pub fn Originals.save(self, device: Str, image: [u8], layout: Layout) {
   // This kind of save leaves the old file or the new one, and is synced by the time it returns.
   claim never uses files except [io.save_private]
@@ -61,6 +91,18 @@ pub fn Originals.save(self, device: Str, image: [u8], layout: Layout) {
   claim if succeeds { io.save_private returned _ }
 
   io.save_private(@path(device), image + footer(layout))
+}
+
+// Saves the original again, with a note that it's being put back.
+pub fn Originals.begin_undo(self, device: Str, image: [u8], layout: Layout) {
+  claim never uses files except [io.save_private]
+  claim before io.save_private(path, bytes) {
+    identical(path, @path(device)) and bytes == image + undo_footer(layout)
+  }
+
+  claim if succeeds { io.save_private returned _ }
+
+  io.save_private(@path(device), image + undo_footer(layout))
 }
 
 // Makes the saved original the backup, in place of any earlier one, in a single step.
@@ -93,3 +135,8 @@ fn footer(layout: Layout) -> List<u8> {
   bytes.put_be64(u64(layout.marker.value.bytes.size))
   bytes
 }
+
+const undo_tag = "undo"
+
+// While an undo is unfinished, the device may have the new marker and pages of both layouts.
+fn undo_footer(layout: Layout) -> List<u8> { footer(layout) + undo_tag.bytes }

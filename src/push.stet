@@ -2,7 +2,7 @@
 import io
 import ./layout { Hex, Layout }
 import ./migration { Migration }
-import ./originals { MarkerElsewhere, Originals }
+import ./originals { MarkerElsewhere, Originals, Saved }
 import ./pages
 
 // A provider does its own pacing and retries, so `:failed` means that it has given up.
@@ -23,6 +23,7 @@ pub type Problem =
   | differs_from_original  // The device isn't partway between its saved original and the target.
   | other_push_unfinished
   | original_in_doubt  // The device's marker isn't its saved original's, nor is it the conversion.
+  | undo_unfinished    // The same, where an undo had begun to put that original back.
 
 // How far a push got before `page` went unacknowledged. That page may still have been written.
 pub data Stall { page: Int, reason: Text, acknowledged_count: Int, changed_count: Int }
@@ -73,7 +74,10 @@ pub fn push(device: Str, migration: Migration, originals: Originals) -> Outcome 
       and if is_settled_in(device, migration.from) {
         Gateway.read_image(device) returned :image(image)
       } else {
-        Originals.load(device: device) returned some(image) and migration.from.marks(image)
+        migration.from.marks(image)
+          and any Originals.load(_, loaded_id, _) returned some(saved) {
+            loaded_id == device and saved.image == image
+          }
       }
   }
 
@@ -112,11 +116,12 @@ pub fn push(device: Str, migration: Migration, originals: Originals) -> Outcome 
   }
 
   saved = load_original(device, migration.from, originals)
-  original = saved else current
+  original = saved?.image else current
   original_marker = migration.from.marker_of(original)
   if original_marker != marker {
     // That doesn't show that the original's push finished, since this may be another device.
     if original_marker != migration.from.marker.value or current != migration.convert(original) {
+      if saved is some(found) and found.is_undoing { fail Problem.undo_unfinished }
       fail Problem.original_in_doubt
     }
 
@@ -136,7 +141,7 @@ pub fn push(device: Str, migration: Migration, originals: Originals) -> Outcome 
   }
 
   // A loaded original is saved again, since its run may have been killed before the file was
-  // synced.
+  // synced, or may have been an undo.
   originals.save(device, original, migration.from) catch e { fail Problem.storage(e) }
 
   page_count = send_changes(device, current, target, migration.to)
@@ -157,11 +162,11 @@ spec fn is_settled_in(device: Str, layout: Layout) -> Bool {
 // Whether the device has a saved original with the old marker, and was read as exactly its
 // conversion.
 spec fn is_converted(device: Str, migration: Migration) -> Bool {
-  any Originals.load(_, id, _) returned some(original) {
+  any Originals.load(_, id, _) returned some(saved) {
     id == device
-      and migration.from.marks(original)
+      and migration.from.marks(saved.image)
       and any Gateway.read_image(read_id) returned :image(image) {
-        read_id == device and image == migration.convert(original)
+        read_id == device and image == migration.convert(saved.image)
       }
   }
 }
@@ -171,16 +176,21 @@ spec fn is_converted(device: Str, migration: Migration) -> Bool {
 spec fn is_partway(device: Str, migration: Migration) -> Bool {
   any Gateway.read_image(_) returned :image(image) {
     migration.from.marks(image)
-      and any Originals.load(_, id, _) returned some(original) {
+      and any Originals.load(_, id, _) returned some(saved) {
         id == device
-          and migration.from.marks(original)
-          and pages.mixes(image, original, migration.convert(original), migration.to.page_size)
+          and migration.from.marks(saved.image)
+          and pages.mixes(
+            image,
+            saved.image,
+            migration.convert(saved.image),
+            migration.to.page_size,
+          )
       }
   }
 }
 
 // Returns the image that an earlier push began with.
-fn load_original(device: Str, layout: Layout, originals: Originals) -> List<u8>? {
+fn load_original(device: Str, layout: Layout, originals: Originals) -> Saved? {
   saved = originals.load(device, layout) catch e {
     fail match e {
       io.Error(error) => Problem.storage(error)
@@ -189,7 +199,7 @@ fn load_original(device: Str, layout: Layout, originals: Originals) -> List<u8>?
   }
 
   original = try saved
-  if original.size != layout.image_size { fail Problem.differs_from_original }
+  if original.image.size != layout.image_size { fail Problem.differs_from_original }
   original
 }
 

@@ -21,7 +21,7 @@ with Gateway = FakeGateway {}, Fs, Disk, FileInfo, FileControl = FakeDisk.new()
 
 fn push_v2() -> Outcome { push("a", v1_to_v2(), Originals.open("state")) }
 
-fn saved_original() -> List<u8>? { Originals.open("state").load("a", v1_to_v2().from) }
+fn saved_original() -> List<u8>? { Originals.open("state").load("a", v1_to_v2().from)?.image }
 
 fn save_original(image: [u8]) { Originals.open("state").save("a", image, v1_to_v2().from) }
 
@@ -165,7 +165,7 @@ test "a file that can't be read isn't taken to be missing" {
   Fs.read.answer_next(:failed(:denied))
   expect push("a", v1_to_v2(), originals) fails Problem.storage(_)
   expect written_pages() == [0, 3]
-  expect originals.load("a", v1_to_v2().from) == copy image_v1.bytes
+  expect originals.load("a", v1_to_v2().from)?.image == copy image_v1.bytes
 }
 
 test "a half-converted device isn't called up to date by a push in the other direction" {
@@ -290,7 +290,7 @@ test "a device is updated even if its original can't be made the backup" {
   originals = Originals.open("state")
   io.make_folders("state/a.bak")
   expect push("a", v1_to_v2(), originals) == :updated(3)
-  expect originals.load("a", v1_to_v2().from) == copy image_v1.bytes
+  expect originals.load("a", v1_to_v2().from)?.image == copy image_v1.bytes
 }
 
 test "each device has its own original" {
@@ -305,4 +305,51 @@ test "nothing is written if the original can't be saved" {
   io.remove("state")
   expect push("a", v1_to_v2(), originals) fails Problem.storage(_)
   expect Gateway.write_page never called
+}
+
+fn leave_undo_unfinished(image: Str) {
+  Originals.open("state").begin_undo("a", image_v1, v1_to_v2().from)
+  Gateway.image = image.bytes
+}
+
+test "a half-restored device isn't called up to date, or converted as if it were whole" {
+  leave_undo_unfinished("Gg..v2.MnameGg..")
+  file = io.read("state/a.bin")
+  (from, to) = each(("v1", "v2"), ("v2", "v3"), ("v2", "v1"), ("v0", "v2"))
+  expect push(
+    "a",
+    other_migration(4, from, to),
+    Originals.open("state"),
+  ) fails Problem.undo_unfinished
+  expect push_v2() fails Problem.undo_unfinished
+  expect Gateway.write_page never called
+  expect io.read("state/a.bin") == file
+}
+
+test "nor by layouts with their marker elsewhere" {
+  leave_undo_unfinished("Gg..v2.MnameGg..")
+  (from, to) = each(("Gg", "Zz"), ("Zz", "Gg"))
+  expect push(
+    "a",
+    other_migration(0, from, to),
+    Originals.open("state"),
+  ) fails Problem.other_push_unfinished
+}
+
+test "a push that finds its device exactly converted ends an unfinished undo" {
+  leave_undo_unfinished(image_v2)
+  expect push_v2() == :up_to_date
+  expect io.list_names("state") == ["a.bak"]
+}
+
+test "so does one that goes on from the old marker, even if it then stops" {
+  leave_undo_unfinished("Gg..v1..nameGg..")
+  Gateway.bad_page = marker_page
+  expect push_v2() fails Problem.unacknowledged(Stall { acknowledged_count: 1, .. })
+  expect Originals.open("state").load("a", v1_to_v2().from)
+    == Saved { image: image_v1.bytes, is_undoing: false }
+
+  Gateway.bad_page = none
+  expect push_v2() == :updated(1)
+  expect Gateway.image == image_v2.bytes
 }

@@ -24,6 +24,7 @@ fn describe(device: Str, problem: Problem) -> Text {
     :other_push_unfinished => "a push to another layout is unfinished; finish that one first"
     :original_in_doubt => "its saved original may be another device's; run that push again, "
       + "or delete {device}.bin from the state folder"
+    :undo_unfinished => "an undo is unfinished; run it again first"
   }
 }
 
