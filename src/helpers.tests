@@ -2,6 +2,7 @@
 // marker is in page 1, so that writing the pages in order wouldn't write it last.
 import ./layout { Layout }
 import ./migration { Migration }
+import ./push { Gateway }
 
 pub const layout_v1 = `
   {
@@ -36,6 +37,22 @@ pub const image_v1 = "Gg..v1..nameRr.."
 pub const image_v2 = "Rr..v2.MnameGg.."
 
 pub fn v1_to_v2() -> Migration { Migration(Layout.parse(layout_v1), Layout.parse(layout_v2)) }
+
+// One device. Its gateway gives up on `bad_page`, which the device may have stored all the same.
+pub shared type FakeGateway {
+  pub image: List<u8> = image_v1.bytes,
+  pub bad_page: Int? = none,
+  pub stores_bad_page: Bool = false,
+}
+
+pub FakeGateway is Gateway {
+  fn read_image(self, _device: Str) -> Gateway.read_image { :image(@image) }
+
+  fn write_page(edit self, _device: Str, index: Int, bytes: [u8]) -> Gateway.write_page {
+    if index != @bad_page or @stores_bad_page { @image[index * 4..index * 4 + 4].copy_from(bytes) }
+    if index == @bad_page { :failed("out of range") } else { :acknowledged }
+  }
+}
 
 // Returns the most that any one second holds of these times, which are in milliseconds.
 pub fn busiest_second(times: [Int]) -> Int {

@@ -117,6 +117,13 @@ pub fn Originals.keep_as_backup(self, device: Str) {
   io.rename(@path(device), @backup_path(device))
 }
 
+pub fn Originals.remove(self, device: Str) {
+  claim never uses files except [io.remove]
+  claim before io.remove(path, _) { identical(path, @path(device)) }
+
+  io.remove(@path(device))
+}
+
 fn Originals.path(self, device: Str) -> Path { "{@folder}/{device}.bin" }
 
 fn Originals.backup_path(self, device: Str) -> Path { "{@folder}/{device.lower_ascii()}.bak" }

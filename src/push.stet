@@ -24,6 +24,8 @@ pub type Problem =
   | other_push_unfinished
   | original_in_doubt  // The device's marker isn't its saved original's, nor is it the conversion.
   | undo_unfinished    // The same, where an undo had begun to put that original back.
+  | no_backup
+  | changed_since_push  // An undo would overwrite a change that the push didn't make.
 
 // How far a push got before `page` went unacknowledged. That page may still have been written.
 pub data Stall { page: Int, reason: Text, acknowledged_count: Int, changed_count: Int }
@@ -109,12 +111,8 @@ pub fn push(device: Str, migration: Migration, originals: Originals) -> Outcome 
   claim Originals.load(device: device) called
     or not (was_read_in(device, migration.from) or was_read_in(device, migration.to))
 
-  current = read_image(device, migration.from.image_size)
+  current = read_image(device, migration)
   marker = migration.from.marker_of(current)
-  if marker != migration.from.marker.value and marker != migration.to.marker.value {
-    fail Problem.unknown_marker(marker)
-  }
-
   saved = load_original(device, migration.from, originals)
   original = saved?.image else current
   original_marker = migration.from.marker_of(original)
@@ -150,12 +148,12 @@ pub fn push(device: Str, migration: Migration, originals: Originals) -> Outcome 
 }
 
 // Whether the device has been read, and had this layout's marker.
-spec fn was_read_in(device: Str, layout: Layout) -> Bool {
+pub spec fn was_read_in(device: Str, layout: Layout) -> Bool {
   any Gateway.read_image(id) returned :image(image) { id == device and layout.marks(image) }
 }
 
 // Whether the device was read in this layout, and is known to have no saved original.
-spec fn is_settled_in(device: Str, layout: Layout) -> Bool {
+pub spec fn is_settled_in(device: Str, layout: Layout) -> Bool {
   was_read_in(device, layout) and Originals.load(device: device) returned none
 }
 
@@ -190,7 +188,7 @@ spec fn is_partway(device: Str, migration: Migration) -> Bool {
 }
 
 // Returns the image that an earlier push began with.
-fn load_original(device: Str, layout: Layout, originals: Originals) -> Saved? {
+pub fn load_original(device: Str, layout: Layout, originals: Originals) -> Saved? {
   saved = originals.load(device, layout) catch e {
     fail match e {
       io.Error(error) => Problem.storage(error)
@@ -208,20 +206,28 @@ fn retire_original(device: Str, originals: Originals) {
   originals.keep_as_backup(device) catch e { Log.line("can't remove a saved original: {e}") }
 }
 
-fn read_image(device: Str, size: Int) -> List<u8> {
+// Fails unless the image has the layouts' size, and one of their markers.
+pub fn read_image(device: Str, migration: Migration) -> List<u8> {
   image = match Gateway.read_image(device) {
     :image(image) => image
     :failed(reason) => fail Problem.unreadable(reason)
     :timed_out | :canceled | :malformed => fail Problem.unreadable(interrupted)
   }
 
+  size = migration.from.image_size
   if image.size != size { fail Problem.wrong_size(actual: image.size, expected: size) }
+
+  marker = migration.from.marker_of(image)
+  if marker != migration.from.marker.value and marker != migration.to.marker.value {
+    fail Problem.unknown_marker(marker)
+  }
+
   image
 }
 
 // Sends the pages of `target` that differ from `current`, and returns how many there were. Stops at
 // the first one that isn't acknowledged.
-fn send_changes(device: Str, current: [u8], target: [u8], layout: Layout) -> Int {
+pub fn send_changes(device: Str, current: [u8], target: [u8], layout: Layout) -> Int {
   require current.size == target.size
   spec changed = pages.changed(current, target, layout.page_size)
   spec marker_page = layout.marker.offset / layout.page_size

@@ -1,21 +1,5 @@
 import system { FakeDisk }
-import ./helpers { image_v1, image_v2, layout_v1, v1_to_v2 }
-
-// One device. Its gateway gives up on `bad_page`, which the device may have stored all the same.
-shared type FakeGateway {
-  image: List<u8> = image_v1.bytes,
-  bad_page: Int? = none,
-  stores_bad_page: Bool = false,
-}
-
-FakeGateway is Gateway {
-  fn read_image(self, _device: Str) -> Gateway.read_image { :image(@image) }
-
-  fn write_page(edit self, _device: Str, index: Int, bytes: [u8]) -> Gateway.write_page {
-    if index != @bad_page or @stores_bad_page { @image[index * 4..index * 4 + 4].copy_from(bytes) }
-    if index == @bad_page { :failed("out of range") } else { :acknowledged }
-  }
-}
+import ./helpers { FakeGateway, image_v1, image_v2, layout_v1, v1_to_v2 }
 
 with Gateway = FakeGateway {}, Fs, Disk, FileInfo, FileControl = FakeDisk.new()
 

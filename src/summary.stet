@@ -25,6 +25,8 @@ fn describe(device: Str, problem: Problem) -> Text {
     :original_in_doubt => "its saved original may be another device's; run that push again, "
       + "or delete {device}.bin from the state folder"
     :undo_unfinished => "an undo is unfinished; run it again first"
+    :no_backup => "there's no backup from that push"
+    :changed_since_push => "its image isn't as that push left it"
   }
 }
 

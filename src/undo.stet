@@ -1,0 +1,119 @@
+// Puts one device back as it was before a push.
+import ./layout { Hex }
+import ./migration { Migration }
+import ./originals { Originals, Saved }
+import ./pages
+import ./push {
+  Gateway, Problem, is_settled_in, load_original, read_image, send_changes, was_read_in,
+}
+
+pub type Outcome = restored(page_count: Int) | nothing_to_undo(marker: Hex)
+
+// `migration` is the push's, so the device goes back to its `from`.
+pub fn undo(device: Str, migration: Migration, originals: Originals) -> Outcome {
+  claim never uses Gateway.write_page except [send_changes]
+
+  // The device and its file are read once each, so all of these claims are about the same images.
+  claim Gateway.read_image.calls.size <= 1 and Originals.load.calls.size <= 1
+  claim before Originals.load(_, _, layout) { identical(layout, migration.from) }
+
+  // What's sent is the difference between the device's image and its original. By then the undo is
+  // safely recorded, so no later run takes a half-restored device for a whole one.
+  claim send_changes.calls.size <= 1
+  claim before send_changes(id, image, original, layout) {
+    id == device
+      and identical(layout, migration.from)
+      and Gateway.read_image(device) returned :image(image)
+      and Originals.begin_undo(device: device, image: original) returned _
+  }
+
+  // It only begins on a device that's as the push left it, and saves no other image over the
+  // original.
+  claim before Originals.begin_undo(_, id, image, layout) {
+    id == device and identical(layout, migration.from) and is_restorable(device, migration, image)
+  }
+
+  claim if succeeds {
+    match result {
+      :restored(page_count) => send_changes returned page_count
+      :nothing_to_undo(marker) => marker == migration.from.marker.value
+        and (is_settled_in(device, migration.from) or is_as_saved(device, migration))
+        and Gateway.write_page never called
+    }
+  }
+
+  // The original is only removed once the device is known to hold all of it.
+  claim before Originals.remove(_, id) {
+    id == device and (send_changes returned _ or is_as_saved(device, migration))
+  }
+
+  current = read_image(device, migration)
+  marker = migration.from.marker_of(current)
+  has_old_marker = marker == migration.from.marker.value
+
+  saved = load_original(device, migration.from, originals) else {
+    if has_old_marker { return :nothing_to_undo(marker) }
+    fail Problem.no_backup
+  }
+
+  original = saved.image
+  if migration.from.marker_of(original) != migration.from.marker.value {
+    fail Problem.other_push_unfinished
+  }
+
+  if current == original {
+    forget_original(device, originals)
+    return :nothing_to_undo(marker)
+  }
+
+  target = migration.convert(original)
+  may_be_partway = has_old_marker or saved.is_undoing
+  if current != target
+      and not (may_be_partway
+        and pages.is_mix_of(current, original, target, migration.to.page_size)) {
+    fail Problem.changed_since_push
+  }
+
+  // An unfinished undo is recorded again, since its run may have been killed before the file was
+  // synced.
+  originals.begin_undo(device, original, migration.from) catch e { fail Problem.storage(e) }
+
+  page_count = send_changes(device, current, original, migration.from)
+  forget_original(device, originals)
+  :restored(page_count)
+}
+
+// Whether the device was read with the old marker, and as exactly its saved original.
+spec fn is_as_saved(device: Str, migration: Migration) -> Bool {
+  any Originals.load(_, id, _) returned some(saved) {
+    id == device
+      and migration.from.marks(saved.image)
+      and Gateway.read_image(device) returned :image(saved.image)
+  }
+}
+
+// Whether `original` is the device's saved original, and the device was read as a push or an undo
+// of it could have left it.
+spec fn is_restorable(device: Str, migration: Migration, original: [u8]) -> Bool {
+  any Originals.load(_, id, _) returned some(saved) {
+    id == device
+      and saved.image == original
+      and any Gateway.read_image(read_id) returned :image(image) {
+        read_id == device and is_as_left(migration, saved, image)
+      }
+  }
+}
+
+spec fn is_as_left(migration: Migration, saved: Saved, image: [u8]) -> Bool {
+  migration.from.marks(saved.image)
+    and if migration.from.marks(image) or saved.is_undoing {
+      pages.mixes(image, saved.image, migration.convert(saved.image), migration.to.page_size)
+    } else {
+      image == migration.convert(saved.image)
+    }
+}
+
+// The device is restored even if this fails, and running the undo again removes the file.
+fn forget_original(device: Str, originals: Originals) {
+  originals.remove(device) catch e { Log.line("can't remove a saved original: {e}") }
+}

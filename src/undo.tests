@@ -1,0 +1,117 @@
+import io
+import system { FakeDisk }
+import ./helpers { FakeGateway, image_v1, image_v2, v1_to_v2 }
+import ./push { Stall }
+
+with Gateway = FakeGateway {}, Fs, Disk, FileInfo, FileControl = FakeDisk.new()
+
+const marker_page = 1
+
+fn undo_v2() -> Outcome { undo("a", v1_to_v2(), Originals.open("state")) }
+
+fn saved_original() -> Saved? { Originals.open("state").load("a", v1_to_v2().from) }
+
+// Sets up what a push leaves if it stops with the device holding `image`.
+fn leave_push_unfinished(image: Str) {
+  Originals.open("state").save("a", image_v1, v1_to_v2().from)
+  Gateway.image = image.bytes
+}
+
+fn written_pages() -> List<Int> { Gateway.write_page.calls.map(call => call.args.index) }
+
+fn expect_refused(problem: Problem) {
+  (files, write_count) = (copy Fs.files, Gateway.write_page.calls.size)
+  expect undo_v2() fails Problem(found) and found == problem
+  expect Gateway.write_page.calls.size == write_count
+  expect Fs.files == files
+}
+
+test "a half-converted device is restored, even from a file that has just the image" {
+  leave_push_unfinished("Rr..v1..nameRr..")
+  if each(false, true) { io.save("state/a.bin", image_v1) }
+  expect undo_v2() == :restored(1)
+  expect written_pages() == [0]
+  expect Gateway.image == image_v1.bytes
+  expect saved_original() is none
+}
+
+test "so is one whose last acknowledgment was lost, with the marker page last" {
+  leave_push_unfinished(image_v2)
+  expect undo_v2() == :restored(3)
+  expect written_pages() == [0, 3, marker_page]
+  expect Gateway.image == image_v1.bytes
+}
+
+test "there's nothing to undo on a device that's as it began, and its original is removed" {
+  if each(false, true) { leave_push_unfinished(image_v1) }
+  expect undo_v2() == :nothing_to_undo(Hex { bytes: "v1".bytes })
+  expect Gateway.write_page never called
+  expect saved_original() is none
+}
+
+test "an image that's in neither layout is left alone" {
+  leave_push_unfinished(image_v2.replace("v2", "v3"))
+  expect_refused(:unknown_marker(Hex { bytes: "v3".bytes }))
+
+  Gateway.image = image_v2.bytes[..15]
+  expect_refused(:wrong_size(actual: 15, expected: 16))
+}
+
+test "so is a device whose saved original lacks the old marker" {
+  Originals.open("state").save("a", each(image_v2, "....v0.........."), v1_to_v2().from)
+  Gateway.image = each(image_v1, image_v2).bytes
+  expect_refused(:other_push_unfinished)
+}
+
+test "or has been cut short" {
+  leave_push_unfinished("Rr..v1..nameRr..")
+  io.save("state/a.bin", io.read("state/a.bin")[..each(0, 15, 17, 31)])
+  expect_refused(:differs_from_original)
+}
+
+test "a later change isn't overwritten, even if it's back to the original's bytes" {
+  leave_push_unfinished(each("Rr..v1..NameRr..", "Rr..v2.MnameGg.?", "Gg..v2.MnameGg.."))
+  expect_refused(:changed_since_push)
+}
+
+test "an undo that stops is finished by the next, unless the device has changed" {
+  leave_push_unfinished(image_v2)
+  Gateway.bad_page = 3
+  expect undo_v2() fails Problem.unacknowledged(Stall { page: 3, acknowledged_count: 1, .. })
+  expect saved_original() == Saved { image: image_v1.bytes, is_undoing: true }
+
+  Gateway.bad_page = none
+  Gateway.image[8] = 'N'
+  expect_refused(:changed_since_push)
+
+  Gateway.image[8] = 'n'
+  expect undo_v2() == :restored(2)
+  expect written_pages() == [0, 3, 3, marker_page]
+  expect Gateway.image == image_v1.bytes
+}
+
+test "a device isn't reported as restored if its marker page wasn't acknowledged" {
+  leave_push_unfinished(image_v2)
+  Gateway.bad_page = marker_page
+  Gateway.stores_bad_page = true
+  expect undo_v2() fails Problem.unacknowledged(Stall { acknowledged_count: 2, .. })
+  expect undo_v2() is :nothing_to_undo(_)
+  expect saved_original() is none
+}
+
+test "nothing is written if the undo can't be recorded" {
+  leave_push_unfinished(image_v2)
+  Fs.free_bytes = 0
+  expect undo_v2() fails Problem.storage(_)
+  expect Gateway.write_page never called
+  expect saved_original() == Saved { image: image_v1.bytes, is_undoing: false }
+}
+
+test "a device is restored even if its original can't be removed" {
+  leave_push_unfinished(image_v2)
+  Fs.remove.answer_next(:failed(:denied))
+  expect undo_v2() == :restored(3)
+  expect saved_original() is not none
+  expect undo_v2() is :nothing_to_undo(_)
+  expect saved_original() is none
+}
