@@ -37,6 +37,32 @@ pub fn Originals.load(self, device: Str, layout: Layout) -> Saved? {
   read_saved(@path(device), layout)
 }
 
+// Returns none if there's no backup, or if it's from layouts with another size or marker.
+pub fn Originals.load_backup(self, device: Str, layout: Layout) -> List<u8>? {
+  claim never uses files except [read_saved]
+  claim before read_saved(path, given) {
+    identical(path, @backup_path(device)) and identical(given, layout)
+  }
+
+  claim if succeeds and result is some(image) { layout.marks(image) }
+  claim every read_saved(_, _) returned found {
+    succeeds
+      and if found is some(saved) and layout.marks(saved.image) {
+        result == saved.image
+      } else {
+        result is none
+      }
+  }
+
+  claim read_saved called
+  claim if read_saved failed io.Error { .. } { fails }
+
+  saved = try (read_saved(@backup_path(device), layout) catch MarkerElsewhere(_) { none })
+  if saved.image.size != layout.image_size { return none }
+  if layout.marker_of(saved.image) != layout.marker.value { return none }
+  saved.image
+}
+
 // A file with no footer, as earlier versions saved, is returned whole. So is one that's been cut
 // short, so the caller has to check the size.
 fn read_saved(path: Path, layout: Layout) -> Saved? {
@@ -103,6 +129,26 @@ pub fn Originals.begin_undo(self, device: Str, image: [u8], layout: Layout) {
   claim if succeeds { io.save_private returned _ }
 
   io.save_private(@path(device), image + undo_footer(layout))
+}
+
+// The same, for a device that has only a backup, which becomes its saved original. The note means
+// nothing in a backup, so it's the rename alone that begins the undo.
+pub fn Originals.begin_undo_from_backup(self, device: Str, image: [u8], layout: Layout) {
+  claim never uses files except [io.save_private, io.rename]
+  claim before io.save_private(path, bytes) {
+    identical(path, @backup_path(device)) and bytes == image + undo_footer(layout)
+  }
+
+  claim before io.rename(from, to, _) {
+    identical(from, @backup_path(device))
+      and identical(to, @path(device))
+      and io.save_private returned _
+  }
+
+  claim if succeeds { io.rename returned _ }
+
+  io.save_private(@backup_path(device), image + undo_footer(layout))
+  io.rename(@backup_path(device), @path(device))
 }
 
 // Makes the saved original the backup, in place of any earlier one, in a single step.

@@ -1,5 +1,5 @@
 // Puts one device back as it was before a push.
-import ./layout { Hex }
+import ./layout { Hex, Layout }
 import ./migration { Migration }
 import ./originals { Originals, Saved }
 import ./pages
@@ -13,9 +13,11 @@ pub type Outcome = restored(page_count: Int) | nothing_to_undo(marker: Hex)
 pub fn undo(device: Str, migration: Migration, originals: Originals) -> Outcome {
   claim never uses Gateway.write_page except [send_changes]
 
-  // The device and its file are read once each, so all of these claims are about the same images.
+  // The device and its files are read once each, so all of these claims are about the same images.
   claim Gateway.read_image.calls.size <= 1 and Originals.load.calls.size <= 1
+  claim Originals.load_backup.calls.size <= 1
   claim before Originals.load(_, _, layout) { identical(layout, migration.from) }
+  claim before Originals.load_backup(_, _, layout) { identical(layout, migration.from) }
 
   // What's sent is the difference between the device's image and its original. By then the undo is
   // safely recorded, so no later run takes a half-restored device for a whole one.
@@ -24,13 +26,20 @@ pub fn undo(device: Str, migration: Migration, originals: Originals) -> Outcome 
     id == device
       and identical(layout, migration.from)
       and Gateway.read_image(device) returned :image(image)
-      and Originals.begin_undo(device: device, image: original) returned _
+      and (Originals.begin_undo(device: device, image: original) returned _
+        or Originals.begin_undo_from_backup(device: device, image: original) returned _)
   }
 
   // It only begins on a device that's as the push left it, and saves no other image over the
   // original.
   claim before Originals.begin_undo(_, id, image, layout) {
     id == device and identical(layout, migration.from) and is_restorable(device, migration, image)
+  }
+
+  claim before Originals.begin_undo_from_backup(_, id, image, layout) {
+    id == device
+      and identical(layout, migration.from)
+      and is_restorable_from_backup(device, migration, image)
   }
 
   claim if succeeds {
@@ -53,7 +62,7 @@ pub fn undo(device: Str, migration: Migration, originals: Originals) -> Outcome 
 
   saved = load_original(device, migration.from, originals) else {
     if has_old_marker { return :nothing_to_undo(marker) }
-    fail Problem.no_backup
+    return restore_backup(device, current, migration, originals)
   }
 
   original = saved.image
@@ -78,9 +87,41 @@ pub fn undo(device: Str, migration: Migration, originals: Originals) -> Outcome 
   // synced.
   originals.begin_undo(device, original, migration.from) catch e { fail Problem.storage(e) }
 
-  page_count = send_changes(device, current, original, migration.from)
+  restore(device, current, original, migration.from, originals)
+}
+
+fn restore_backup(
+  device: Str,
+  current: [u8],
+  migration: Migration,
+  originals: Originals,
+) -> Outcome {
+  backup = originals.load_backup(device, migration.from) catch e { fail Problem.storage(e) }
+  original = backup else fail Problem.no_backup
+  if current != migration.convert(original) { fail Problem.changed_since_push }
+
+  originals.begin_undo_from_backup(device, original, migration.from) catch e {
+    fail Problem.storage(e)
+  }
+
+  restore(device, current, original, migration.from, originals)
+}
+
+fn restore(
+  device: Str,
+  current: [u8],
+  original: [u8],
+  layout: Layout,
+  originals: Originals,
+) -> Outcome {
+  page_count = send_changes(device, current, original, layout)
   forget_original(device, originals)
   :restored(page_count)
+}
+
+// The device is restored even if this fails, and running the undo again removes the file.
+fn forget_original(device: Str, originals: Originals) {
+  originals.remove(device) catch e { Log.line("can't remove a saved original: {e}") }
 }
 
 // Whether the device was read with the old marker, and as exactly its saved original.
@@ -113,7 +154,13 @@ spec fn is_as_left(migration: Migration, saved: Saved, image: [u8]) -> Bool {
     }
 }
 
-// The device is restored even if this fails, and running the undo again removes the file.
-fn forget_original(device: Str, originals: Originals) {
-  originals.remove(device) catch e { Log.line("can't remove a saved original: {e}") }
+// Whether the device has no saved original, and was read as exactly the conversion of `original`,
+// which is its backup.
+spec fn is_restorable_from_backup(device: Str, migration: Migration, original: [u8]) -> Bool {
+  Originals.load(device: device) returned none
+    and Originals.load_backup(device: device) returned some(original)
+    and migration.from.marks(original)
+    and any Gateway.read_image(id) returned :image(image) {
+      id == device and image == migration.convert(original)
+    }
 }

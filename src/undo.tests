@@ -1,6 +1,6 @@
 import io
 import system { FakeDisk }
-import ./helpers { FakeGateway, image_v1, image_v2, v1_to_v2 }
+import ./helpers { FakeGateway, image_v1, image_v2, layout_v1, v1_to_v2 }
 import ./push { Stall }
 
 with Gateway = FakeGateway {}, Fs, Disk, FileInfo, FileControl = FakeDisk.new()
@@ -49,8 +49,10 @@ test "there's nothing to undo on a device that's as it began, and its original i
   expect saved_original() is none
 }
 
-test "an image that's in neither layout is left alone" {
+test "a device that can't be read, or is in neither layout, is left alone" {
   leave_push_unfinished(image_v2.replace("v2", "v3"))
+  Gateway.read_image.answer_next(:failed("out of range"))
+  expect_refused(:unreadable("out of range"))
   expect_refused(:unknown_marker(Hex { bytes: "v3".bytes }))
 
   Gateway.image = image_v2.bytes[..15]
@@ -114,4 +116,85 @@ test "a device is restored even if its original can't be removed" {
   expect saved_original() is not none
   expect undo_v2() is :nothing_to_undo(_)
   expect saved_original() is none
+}
+
+fn save_backup(image: Str, layout: Layout) {
+  originals = Originals.open("state")
+  originals.save("a", image, layout)
+  originals.keep_as_backup("a")
+}
+
+// Sets up what a push leaves when it finishes.
+fn leave_push_finished() {
+  save_backup(image_v1, v1_to_v2().from)
+  Gateway.image = image_v2.bytes
+}
+
+test "a device is restored from its backup, whatever the id's case, and the backup is removed" {
+  leave_push_finished()
+  expect undo(each("a", "A"), v1_to_v2(), Originals.open("state")) == :restored(3)
+  expect Gateway.image == image_v1.bytes
+  expect io.list_names("state").is_empty()
+}
+
+test "the marker page is last whichever calls or answers are lost" {
+  leave_push_finished()
+  outcome: Outcome? = simulate(() => undo_v2()) catch _ { none }
+  expect before Gateway.write_page(_, index, _) {
+    index != marker_page
+      or (Gateway.write_page(index: 0) returned :acknowledged
+        and Gateway.write_page(index: 3) returned :acknowledged)
+  }
+
+  if outcome is not none { expect Gateway.image == image_v1.bytes }
+}
+
+test "a backup stays if the undo works from a saved original, or has nothing to do" {
+  save_backup("12..v1..bbbb34..", v1_to_v2().from)
+  backup = io.read("state/a.bak")
+  if each(false, true) {
+    leave_push_unfinished(each(image_v1, "Rr..v1..nameRr..", image_v2))
+  }
+
+  _ = undo_v2()
+  expect Gateway.image == image_v1.bytes
+  expect io.list_names("state") == ["a.bak"] and io.read("state/a.bak") == backup
+}
+
+test "a backup from other layouts doesn't count" {
+  Gateway.image = image_v2.bytes
+  _ = Originals.open("state")
+  expect_refused(:no_backup)
+
+  save_backup(each("Gg..v0..nameRr..", image_v1 + "...."), v1_to_v2().from)
+  expect_refused(:no_backup)
+
+  save_backup(image_v1, Layout.parse(layout_v1.replace(`"offset": 4`, `"offset": 5`)))
+  expect_refused(:no_backup)
+}
+
+test "a backup that can't be read isn't taken to be missing" {
+  leave_push_finished()
+  Fs.denied = ["state/a.bak"]
+  expect undo_v2() fails Problem.storage(_)
+}
+
+test "a backup isn't written over any later change, even after an undo that a push ended" {
+  leave_push_finished()
+  if each(false, true) {
+    Gateway.bad_page = 0
+    expect undo_v2() fails Problem.unacknowledged(_)
+    expect push.push("a", v1_to_v2(), Originals.open("state")) == :up_to_date
+  }
+
+  Gateway.image = each("Gg..v2.MnameGg..", "Rr..v2.MNameGg..", "Rr..v2.MnameGg.?").bytes
+  expect_refused(:changed_since_push)
+}
+
+test "a backup stays the backup if the undo can't be recorded" {
+  leave_push_finished()
+  Fs.free_bytes = 0
+  expect undo_v2() fails Problem.storage(_)
+  expect Gateway.write_page never called
+  expect io.list_names("state") == ["a.bak"]
 }
