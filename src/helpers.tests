@@ -38,6 +38,21 @@ pub const image_v2 = "Rr..v2.MnameGg.."
 
 pub fn v1_to_v2() -> Migration { Migration(Layout.parse(layout_v1), Layout.parse(layout_v2)) }
 
+// Images have 16 bytes in pages of 4. The marker is the byte at 0, and settings have 4 bytes.
+pub fn pump_layout(marker: Str, gain_at: Int, rate_at: Int) -> Text {
+  """
+    \{
+      "image_size": 16,
+      "page_size": 4,
+      "marker": \{"offset": 0, "value": "{marker}"},
+      "settings": \{
+        "gain": \{"offset": {gain_at}, "size": 4},
+        "rate": \{"offset": {rate_at}, "size": 4}
+      }
+    }
+    """
+}
+
 // One device. Its gateway gives up on `bad_page`, which the device may have stored all the same.
 pub shared type FakeGateway {
   pub image: List<u8> = image_v1.bytes,

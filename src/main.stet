@@ -13,12 +13,26 @@ import ./originals { Originals }
 import ./pacing { Pace, Pacing }
 import ./push { Gateway }
 import ./summary
+import ./undo
 
-// Nothing gets around the claims of `push` to write a page, or to change a saved original.
-claim never uses Gateway.write_page except [push.push]
+// Nothing gets around the claims of `push` and `undo` to write a page, or to change a saved
+// original or a backup.
+claim never uses Gateway.write_page except [push.push, undo.undo]
 claim never uses Originals.save except [push.push]
 claim never uses Originals.keep_as_backup except [push.push]
-claim never uses files except [files.read, Originals.open, Originals.save, Originals.keep_as_backup]
+claim never uses Originals.begin_undo except [undo.undo]
+claim never uses Originals.begin_undo_from_backup except [undo.undo]
+claim never uses Originals.remove except [undo.undo]
+
+claim never uses files except [
+  files.read,
+  Originals.open,
+  Originals.save,
+  Originals.keep_as_backup,
+  Originals.begin_undo,
+  Originals.begin_undo_from_backup,
+  Originals.remove,
+]
 
 // Each page write has a turn of its own from the pacing, which lasts until the write has ended.
 claim never uses network except [http_gateway.get_image, http_gateway.put_page]
@@ -66,12 +80,13 @@ claim before Pace.clear(_, count) inside pacing.call {
 
 // Converts each device's image to a new layout, and sends the pages that changed.
 data Options {
-  gateway: cli.Setting,  // the gateway's address
-  rate: WritesPerSecond,  // how many page writes the gateway accepts per second
-  from: cli.File,  // the layout that the devices have
-  to: cli.File,  // the layout to move them to
-  state: cli.File,  // the folder that keeps each device's original image until it's updated
+  gateway: cli.Setting,       // the gateway's address
+  rate: WritesPerSecond,      // how many page writes the gateway accepts per second
+  from: cli.File,             // the layout that the devices have
+  to: cli.File,               // the layout to move them to
+  state: cli.File,            // the folder that keeps each device's original image and backup
   parallel: DeviceCount = 8,  // how many devices to work on at once
+  undo: Bool,                 // put the devices back as they were before this push
   devices: Devices,
 }
 
@@ -124,6 +139,8 @@ fn run(options: Options) -> u8 {
   claim Pace.new.calls.size <= 1
   claim before Pace.new(rate) { rate == options.rate and Originals.open returned _ }
 
+  claim if options.undo { push.push never called } else { undo.undo never called }
+
   url = settings.parse_url(options.gateway.setting())
     else fail CannotStart { message: "--gateway must be an http or https URL" }
   site = web.site(url) catch e { fail CannotStart { message: "--gateway: {e}" } }
@@ -140,35 +157,47 @@ fn run(options: Options) -> u8 {
 
   with Http = client.new_pool(quiet: true), Pacing = Pace.new(options.rate) {
     with Gateway = HttpGateway.new(site, migration.from.image_size) {
-      push_all(options.devices, options.parallel, migration, originals)
+      run_all(options.devices, options.parallel, migration, originals, is_undo: options.undo)
     }
   }
 }
 
 // Prints each device's line as it finishes, and returns the exit code. It goes on if a line is
 // lost, since stopping would leave other devices half converted.
-fn push_all(
+fn run_all(
   devices: [Text],
   parallel: DeviceCount,
   migration: Migration,
   originals: Originals,
+  is_undo: Bool,
 ) -> u8 {
   reports = tasks.map(devices, max_tasks: parallel, device => {
-    // A device's line is made from how its own push ended.
+    // A device's line is made from how its own push or undo ended.
     claim before summary.device_line(id, reported) {
       id == device and match reported {
         :done(outcome) => push.push(device) returned outcome
-        :failed(_) => push.push(device) failed
+        :undone(outcome) => undo.undo(device) returned outcome
+        :failed(_) => push.push(device) failed or undo.undo(device) failed
       }
     }
 
-    result = summary.Result.done(push.push(device, migration, originals)) catch e { :failed(e) }
+    result = {
+      if is_undo {
+        summary.Result.undone(undo.undo(device, migration, originals))
+      } else {
+        summary.Result.done(push.push(device, migration, originals))
+      }
+    } catch e {
+      :failed(e)
+    }
+
     is_printed = print_line(summary.device_line(device, result))
     Report { result, is_printed }
   })
 
   results = reports.map(report => report.result)
-  if not print_line(summary.total_line(results)) or not reports.all(report => report.is_printed) {
+  if not print_line(summary.total_line(results, is_undo))
+      or not reports.all(report => report.is_printed) {
     return io.report(3, "layout-push: some of the summary couldn't be written")
   }
 

@@ -5,7 +5,7 @@ import server/scenarios {
   CommandResult, FakeResponse, PeerRequest, Peers, checkpoint, peer_address, set_peer, read_file,
   run_command, start_command, wait, write_file,
 }
-import ./helpers { busiest_second, image_v1, image_v2, layout_v1, layout_v2, v1_to_v2 }
+import ./helpers { busiest_second, image_v1, image_v2, layout_v1, layout_v2, pump_layout, v1_to_v2 }
 
 const rate = 2
 const marker_page = 1
@@ -182,7 +182,7 @@ test "one lost line is reported, even if the later ones get through"
     with Fs, Disk, FileInfo, FileControl = FakeDisk.new(), Stdout, Console = FakeStdout.new() {
   for _ in 0..2 { Gateway.read_image.answer_next(:image(image_v2.bytes)) }
   Stdout.write_unbuffered.answer_next(:failed(:full))
-  expect push_all(["a", "b"], 1, v1_to_v2(), Originals.open("state")) == 3
+  expect run_all(["a", "b"], 1, v1_to_v2(), Originals.open("state"), is_undo: false) == 3
   expect Stdout.out == "b: already up to date\n0 updated, 2 already up to date, 0 failed\n".bytes
 }
 
@@ -233,21 +233,6 @@ test "an unfinished push isn't missed because its device is spelled another way"
     expect run_command(command("b a")).exit_code == 0
     expect is_converted()
   })
-}
-
-// Images have 16 bytes in pages of 4. The marker is the byte at 0, and settings have 4 bytes.
-fn pump_layout(marker: Str, gain_at: Int, rate_at: Int) -> Text {
-  """
-    \{
-      "image_size": 16,
-      "page_size": 4,
-      "marker": \{"offset": 0, "value": "{marker}"},
-      "settings": \{
-        "gain": \{"offset": {gain_at}, "size": 4},
-        "rate": \{"offset": {rate_at}, "size": 4}
-      }
-    }
-    """
 }
 
 fn with_pump_layouts(story: fn()) {

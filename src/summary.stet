@@ -1,13 +1,17 @@
-// The lines that tell the engineer how each device's push went.
+// The lines that tell the engineer how each device's push or undo went.
 import ./push { Outcome, Problem }
+import ./undo
 
-pub type Result = done(Outcome) | failed(Problem)
+pub type Result = done(Outcome) | undone(undo.Outcome) | failed(Problem)
 
 pub fn device_line(device: Str, result: Result) -> Text {
   match result {
     :done(:updated(page_count)) =>
       "{device}: updated, {page_count.with_noun("page", "pages")} written"
     :done(:up_to_date) => "{device}: already up to date"
+    :undone(:restored(page_count)) =>
+      "{device}: restored, {page_count.with_noun("page", "pages")} written"
+    :undone(:nothing_to_undo(marker)) => "{device}: nothing to undo, its marker is {marker}"
     :failed(problem) => "{device}: FAILED: {describe(device, problem)}"
   }
 }
@@ -30,9 +34,15 @@ fn describe(device: Str, problem: Problem) -> Text {
   }
 }
 
-pub fn total_line(results: [Result]) -> Text {
+pub fn total_line(results: [Result], is_undo: Bool) -> Text {
+  failed = results.count(result => result is :failed(_))
+  if is_undo {
+    restored = results.count(result => result is :undone(:restored(_)))
+    untouched = results.count(result => result is :undone(:nothing_to_undo(_)))
+    return "{restored} restored, {untouched} with nothing to undo, {failed} failed"
+  }
+
   updated = results.count(result => result is :done(:updated(_)))
   up_to_date = results.count(result => result is :done(:up_to_date))
-  failed = results.count(result => result is :failed(_))
   "{updated} updated, {up_to_date} already up to date, {failed} failed"
 }

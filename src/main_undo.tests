@@ -1,0 +1,183 @@
+// These tests run the real main with --undo, on a simulated machine.
+import codec
+import server/scenarios {
+  CommandResult, FakeResponse, PeerRequest, Peers, peer_address, run_command, write_file,
+}
+import ./helpers { pump_layout }
+import ./main
+
+// A gateway that ignores case, and whose images needn't be text.
+shared type Pumps {
+  images: Map<Text, List<u8>> = Map(),
+  writes: List<(Text, Int)> = [],  // the id and page of each one that came
+  refused_page: Int? = none,       // Writes to it get a 403.
+}
+
+Pumps is Peers {
+  fn respond(edit self, request: PeerRequest) -> FakeResponse {
+    id = request.route[2].lower_ascii()
+    edit image = @images.get(id) else return FakeResponse { status: 404 }
+    ["PUT", _, _, "pages", number] = request.route else return FakeResponse { binary_body: image }
+    index = number.to_int() else panic("a page has a number")
+    @writes.push((id, index))
+    if index == @refused_page { return FakeResponse { status: 403 } }
+    image[index * 4..index * 4 + 4].copy_from(request.binary_body else request.body.bytes)
+    FakeResponse { status: 204 }
+  }
+}
+
+with Peers = Pumps {}
+
+fn hex(pages: Str) -> List<u8> {
+  codec.from_hex(pages.replace(" ", "")) else panic("it's hex")
+}
+
+const before_push = hex("01000000 aaaaaaaa bbbbbbbb cccccccc")
+const after_push = hex("02000000 bbbbbbbb aaaaaaaa 00000001")
+
+fn with_mode(layout: Str) -> Text {
+  mode = "\"mode\": \{\"offset\": 12, \"size\": 4, \"default\": \"00000001\"}"
+  layout.replace(`"gain":`, "{mode}, \"gain\":")
+}
+
+fn with_mode_layouts(story: fn()) {
+  _ = peer_address("gateway")
+  scenarios.run(main.main, autostart: false, () => {
+    write_file("v1.json", pump_layout("01", gain_at: 4, rate_at: 8))
+    write_file("v2.json", with_mode(pump_layout("02", gain_at: 8, rate_at: 4)))
+    write_file("v3.json", with_mode(pump_layout("03", gain_at: 4, rate_at: 8)))
+    story()
+  })
+}
+
+fn pump_command(from: Int, to: Int, rest: Str) -> Text {
+  "--gateway {peer_address("gateway")} --rate 20 --from v{from}.json --to v{to}.json "
+    + "--state state {rest}"
+}
+
+// Runs a command on one device, and checks its line and exit code.
+fn expect_line(from: Int, to: Int, rest: Str, line: Str) {
+  result = run_command(pump_command(from, to, rest))
+  expect result.stdout.lines()[0] == line and result.stderr == ""
+  expect result.exit_code == if line.contains("FAILED") { 1 } else { 0 }
+}
+
+// Begins by pushing pump-1 from v1 to v2.
+fn with_pushed_pump(story: fn()) {
+  with_mode_layouts(() => {
+    Peers.images["pump-1"] = before_push
+    expect_line(1, 2, "pump-1", "pump-1: updated, 4 pages written")
+    expect Peers.images.get("pump-1") == after_push
+    Peers.writes.clear()
+    story()
+  })
+}
+
+test "an undo has a push's checks, and totals of its own" with scenarios {
+  no_gateway = "--gateway http://127.0.0.1:1 --rate 20 --state state"
+  unreadable = "pump-1: FAILED: can't read its image "
+    + "(not sent, because the connection failed: connection refused)\n"
+  with_mode_layouts(() => {
+    write_file("state/pump-1.bin", "\u{1}\0\0\0GGGGRRRRCCCC")
+    expect run_command("{no_gateway} --from v1.json --to v2.json --undo pump-1") == CommandResult {
+      exit_code: 1,
+      stdout: "{unreadable}0 restored, 0 with nothing to undo, 1 failed\n",
+    }
+
+    other_case = run_command("{no_gateway} --from v1.json --to v2.json --undo PUMP-1")
+    expect other_case.exit_code == 2 and other_case.stdout == ""
+    expect other_case.stderr.contains("pump-1")
+
+    swapped = run_command("{no_gateway} --from v2.json --to v1.json --undo pump-1")
+    expect swapped.exit_code == 2 and swapped.stdout == "" and swapped.stderr.contains("mode")
+
+    expect run_command("{no_gateway} --from v1.json --to v2.json pump-1") == CommandResult {
+      exit_code: 1,
+      stdout: "{unreadable}0 updated, 0 already up to date, 1 failed\n",
+    }
+  })
+}
+
+test "an undo restores the devices that were pushed, and no others" with scenarios {
+  with_pushed_pump(() => {
+    Peers.images["pump-2"] = before_push
+    Peers.images["pump-3"] = after_push
+    expect run_command(pump_command(1, 2, "--undo --parallel 1 pump-1 pump-2 pump-3"))
+      == CommandResult {
+        exit_code: 1,
+        stdout: """
+          pump-1: restored, 4 pages written
+          pump-2: nothing to undo, its marker is 01
+          pump-3: FAILED: there's no backup from that push
+          1 restored, 1 with nothing to undo, 1 failed
+
+          """,
+      }
+
+    expect_line(1, 2, "--undo pump-1", "pump-1: nothing to undo, its marker is 01")
+    expect Peers.writes == [("pump-1", 1), ("pump-1", 2), ("pump-1", 3), ("pump-1", 0)]
+    expect Peers.images.get("pump-1") == before_push
+  })
+}
+
+test "an unfinished push is undone first, and then the one before it" with scenarios {
+  with_pushed_pump(() => {
+    Peers.refused_page = 2
+    expect run_command(pump_command(2, 3, "pump-1")).exit_code == 1
+    expect Peers.images.get("pump-1") == hex("02000000 aaaaaaaa aaaaaaaa 00000001")
+
+    Peers.writes.clear()
+    expect_line(
+      1,
+      2,
+      "--undo pump-1",
+      "pump-1: FAILED: a push to another layout is unfinished; finish that one first",
+    )
+    expect Peers.writes.is_empty()
+    expect_line(2, 3, "--undo pump-1", "pump-1: restored, 1 page written")
+    expect Peers.writes == [("pump-1", 1)]
+
+    Peers.refused_page = none
+    expect_line(1, 2, "--undo pump-1", "pump-1: restored, 4 pages written")
+    expect Peers.images.get("pump-1") == before_push
+  })
+}
+
+test "an unfinished undo has to be run again before a push" with scenarios {
+  with_pushed_pump(() => {
+    Peers.refused_page = 2
+    expect_line(
+      1,
+      2,
+      "--undo pump-1",
+      "pump-1: FAILED: page 2 wasn't acknowledged (answered 403), after 1 of 4 were; "
+        + "run again to finish",
+    )
+    expect Peers.images.get("pump-1") == hex("02000000 aaaaaaaa aaaaaaaa 00000001")
+
+    Peers.refused_page = none
+    Peers.writes.clear()
+    expect_line(1, 2, "pump-1", "pump-1: FAILED: an undo is unfinished; run it again first")
+    expect_line(2, 3, "pump-1", "pump-1: FAILED: an undo is unfinished; run it again first")
+    expect run_command(pump_command(1, 2, "PUMP-1")).exit_code == 2
+    expect Peers.writes.is_empty()
+
+    expect_line(1, 2, "--undo pump-1", "pump-1: restored, 3 pages written")
+    expect Peers.images.get("pump-1") == before_push
+  })
+}
+
+test "a later change is never lost, and only the latest push can be undone" with scenarios {
+  with_pushed_pump(() => {
+    changed = hex("02000000 bbbbbbbb aaaaaaaa cccccccc")
+    Peers.images["pump-1"] = changed
+    expect_line(1, 2, "--undo pump-1", "pump-1: FAILED: its image isn't as that push left it")
+    expect_line(1, 2, "pump-1", "pump-1: already up to date")
+    expect Peers.writes.is_empty()
+
+    expect_line(2, 3, "pump-1", "pump-1: updated, 3 pages written")
+    expect_line(2, 3, "--undo PUMP-1", "PUMP-1: restored, 3 pages written")
+    expect Peers.images.get("pump-1") == changed
+    expect_line(1, 2, "--undo pump-1", "pump-1: FAILED: there's no backup from that push")
+  })
+}
