@@ -1,9 +1,10 @@
 // These tests run the real main with --undo, on a simulated machine.
 import codec
 import server/scenarios {
-  CommandResult, FakeResponse, PeerRequest, Peers, peer_address, run_command, write_file,
+  CommandResult, FakeResponse, PeerRequest, Peers, checkpoint, peer_address, run_command,
+  write_file,
 }
-import ./helpers { pump_layout }
+import ./helpers { busiest_second, pump_layout }
 import ./main
 
 // A gateway that ignores case, and whose images needn't be text.
@@ -11,6 +12,7 @@ shared type Pumps {
   images: Map<Text, List<u8>> = Map(),
   writes: List<(Text, Int)> = [],  // the id and page of each one that came
   refused_page: Int? = none,       // Writes to it get a 403.
+  stores_refused_page: Bool = false,
 }
 
 Pumps is Peers {
@@ -20,9 +22,11 @@ Pumps is Peers {
     ["PUT", _, _, "pages", number] = request.route else return FakeResponse { binary_body: image }
     index = number.to_int() else panic("a page has a number")
     @writes.push((id, index))
-    if index == @refused_page { return FakeResponse { status: 403 } }
-    image[index * 4..index * 4 + 4].copy_from(request.binary_body else request.body.bytes)
-    FakeResponse { status: 204 }
+    if index != @refused_page or @stores_refused_page {
+      image[index * 4..index * 4 + 4].copy_from(request.binary_body else request.body.bytes)
+    }
+
+    FakeResponse { status: if index == @refused_page { 403 } else { 204 } }
   }
 }
 
@@ -179,5 +183,96 @@ test "a later change is never lost, and only the latest push can be undone" with
     expect_line(2, 3, "--undo PUMP-1", "PUMP-1: restored, 3 pages written")
     expect Peers.images.get("pump-1") == changed
     expect_line(1, 2, "--undo pump-1", "pump-1: FAILED: there's no backup from that push")
+  })
+}
+
+// A push from one version to the next, or its undo, which may stop at a page.
+data Run { from: Version, is_undo: Bool, refused_page: PageIndex? = none, is_stored: Bool = false }
+type Version = Int where 1 <= it <= 2
+type PageIndex = Int where 0 <= it < 4
+
+fn Run.command(self) -> Text {
+  pump_command(@from, @from + 1, if @is_undo { "--undo pump-1" } else { "pump-1" })
+}
+
+// Returns what pump-1's line says of it.
+fn Run.carry_out(self) -> Text {
+  Peers.refused_page = @refused_page
+  Peers.stores_refused_page = @is_stored
+  run_command(@command()).stdout.lines()[0].trim_prefix("pump-1: ")
+}
+
+// pump-1 as it has to be in v1, v2 and v3.
+const whole_images = [before_push, after_push, hex("03000000 aaaaaaaa bbbbbbbb 00000001")]
+
+// Unless a run's line says that it failed, the device is whole.
+fn expect_truthful(run: Run, line: Str) {
+  if line.contains("FAILED") { return }
+  version = if run.is_undo { run.from } else { run.from + 1 }
+  expect Peers.images.get("pump-1") == whole_images[version - 1]
+}
+
+test "however pushes and undos stop and are mixed, no setting is lost" (runs: [Run; 8])
+    with scenarios {
+  with_mode_layouts(() => {
+    Peers.images["pump-1"] = before_push
+    for run in runs { expect_truthful(run, run.carry_out()) }
+
+    for (from, is_undo) in [(2, true), (1, true), (1, false), (2, false)] {
+      run = Run { from, is_undo }
+      expect_truthful(run, run.carry_out())
+    }
+
+    expect Peers.images.get("pump-1") == whole_images[2]
+  })
+}
+
+test "whatever fails in a push, it can be undone" with scenarios {
+  with_mode_layouts(() => {
+    Peers.images["pump-1"] = before_push
+    _ = simulate(() => run_command(pump_command(1, 2, "pump-1")))
+    expect run_command(pump_command(1, 2, "--undo pump-1")).exit_code == 0
+    expect Peers.images.get("pump-1") == before_push
+  })
+}
+
+test "whatever fails in an undo, no push is misled, and running it again finishes it"
+    with scenarios {
+  has_backup = each(true, false)
+  with_mode_layouts(() => {
+    Peers.images["pump-1"] = before_push
+    _ = Run {
+      from: 1,
+      is_undo: false,
+      refused_page: if has_backup { none } else { 0 },
+      is_stored: true,
+    }.carry_out()
+
+    Peers.refused_page = none
+
+    undo = Run { from: 1, is_undo: true }
+    if simulate(() => run_command(undo.command())).stdout.starts_with("pump-1: restored") {
+      expect Peers.images.get("pump-1") == before_push
+    }
+
+    push = Run { from: 1, is_undo: false }
+    expect_truthful(push, push.carry_out())
+    expect run_command(undo.command()).exit_code == 0
+    expect Peers.images.get("pump-1") == before_push
+  })
+}
+
+test "devices that are undone together share the gateway's limit" with scenarios {
+  with_mode_layouts(() => {
+    ids = List.filled_by(12, index => "pump-{index}")
+    for index, id in ids { Peers.images[id] = before_push[..15] + [u8(index)] }
+    began_as = copy Peers.images
+    expect run_command(pump_command(1, 2, ids.join(" "))).exit_code == 0
+
+    calls = checkpoint()
+    expect run_command(pump_command(1, 2, "--undo {ids.join(" ")}")).stdout
+      .ends_with("\n12 restored, 0 with nothing to undo, 0 failed\n")
+    expect Peers.images == began_as
+    expect busiest_second(calls.outgoing_calls("PUT").map(call => call.at)) == 20
   })
 }
