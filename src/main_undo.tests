@@ -1,8 +1,8 @@
 // These tests run the real main with --undo, on a simulated machine.
 import codec
 import server/scenarios {
-  CommandResult, FakeResponse, PeerRequest, Peers, checkpoint, peer_address, run_command,
-  write_file,
+  CommandResult, FakeResponse, PeerRequest, Peers, checkpoint, peer_address, read_file_bytes,
+  run_command, write_file,
 }
 import ./helpers { busiest_second, pump_layout }
 import ./main
@@ -274,5 +274,156 @@ test "devices that are undone together share the gateway's limit" with scenarios
       .ends_with("\n12 restored, 0 with nothing to undo, 0 failed\n")
     expect Peers.images == began_as
     expect busiest_second(calls.outgoing_calls("PUT").map(call => call.at)) == 20
+  })
+}
+
+// A plain model of one device and its files, from the ticket's words. Each page holds one setting
+// or the marker, so an image is just four numbers.
+type Image = [u8; 4]
+
+type Model {
+  image: Image = [1, 2, 3, 4],
+  saved: Image? = none,
+  is_undoing: Bool = false,
+  backup: Image? = none,
+  written: List<Int> = [],
+}
+
+fn bytes_of(image: Image) -> List<u8> {
+  [image[0], 0, 0, 0, 0, 0, 0, image[1], 0, 0, 0, image[2], 0, 0, 0, image[3]]
+}
+
+fn converted(image: Image) -> Image {
+  [image[0] + 1, image[2], image[1], if image[0] == 1 { 1 } else { image[3] }]
+}
+
+fn Model.is_partway_from(self, original: Image) -> Bool {
+  [0, 1, 2, 3].all(
+    page => @image[page] == original[page] or @image[page] == converted(original)[page]
+  )
+}
+
+// Why the device's line says that it failed.
+type Failed { reason: Text }
+
+fn Model.write(edit self, target: Image, run: Run) -> Text {
+  changed = [1, 2, 3, 0].filter(page => @image[page] != target[page])
+  for count, page in changed {
+    @written.push(page)
+    if page != run.refused_page or run.is_stored { @image[page] = target[page] }
+    if page == run.refused_page {
+      fail Failed {
+        reason: "page {page} wasn't acknowledged (answered 403), after {count} of {changed.size} "
+          + "were; run again to finish",
+      }
+    }
+  }
+
+  "{changed.size.with_noun("page", "pages")} written"
+}
+
+const other_push = Failed {
+  reason: "a push to another layout is unfinished; finish that one first",
+}
+
+fn Model.push(edit self, run: Run) -> Text {
+  original = @saved else @image
+  if original[0] != @image[0] {
+    if original[0] == run.from and @image == converted(original) {
+      @end_push()
+      return "already up to date"
+    }
+
+    if @is_undoing {
+      fail Failed { reason: "an undo is unfinished; run it again first" }
+    }
+
+    fail Failed {
+      reason: "its saved original may be another device's; run that push again, "
+        + "or delete pump-1.bin from the state folder",
+    }
+  }
+
+  if @image[0] != run.from {
+    if @saved is not none { fail other_push }
+    return "already up to date"
+  }
+
+  if not @is_partway_from(original) {
+    fail Failed { reason: "its image doesn't match the one saved by an unfinished push" }
+  }
+
+  @saved = original
+  @is_undoing = false
+  written = @write(converted(original), run)
+  @end_push()
+  "updated, {written}"
+}
+
+fn Model.end_push(edit self) {
+  @backup = @saved.take()
+  @is_undoing = false
+}
+
+fn Model.undo(edit self, run: Run) -> Text {
+  if @saved is some(saved) and saved[0] != run.from { fail other_push }
+
+  has_old_marker = @image[0] == run.from
+  if has_old_marker and (@saved is none or @saved == @image) {
+    @saved = none
+    @is_undoing = false
+    return "nothing to undo, its marker is 0{run.from}"
+  }
+
+  no_backup = Failed { reason: "there's no backup from that push" }
+  original = (@saved else @backup) else fail no_backup
+  if original[0] != run.from { fail no_backup }
+
+  is_as_left = if has_old_marker or @is_undoing {
+    @is_partway_from(original)
+  } else {
+    @image == converted(original)
+  }
+
+  if not is_as_left {
+    fail Failed { reason: "its image isn't as that push left it" }
+  }
+
+  if @saved is none { @saved = @backup.take() }
+  @is_undoing = true
+  written = @write(original, run)
+  @saved = none
+  @is_undoing = false
+  "restored, {written}"
+}
+
+fn Model.line(edit self, run: Run) -> Text {
+  if @image[0] != run.from and @image[0] != run.from + 1 {
+    return "FAILED: its marker is 0{@image[0]}, which is neither layout's"
+  }
+
+  (if run.is_undo { @undo(run) } else { @push(run) }) catch e { "FAILED: {e.reason}" }
+}
+
+// A run, and perhaps then a setting that the sensor changes itself.
+data Step { run: Run, change: (SettingPage, SettingValue)? }
+type SettingPage = Int where 1 <= it <= 3
+type SettingValue = u8 where 1 <= it <= 5
+
+test "pushes and undos print, send and keep what the model does" (steps: [Step; 10])
+    with scenarios {
+  with_mode_layouts(() => {
+    var model = Model {}
+    for step in steps {
+      Peers.images["pump-1"] = bytes_of(model.image)
+      expect step.run.carry_out() == model.line(step.run)
+      expect Peers.images.get("pump-1") == bytes_of(model.image)
+      expect Peers.writes.map(write => write.1) == model.written
+      expect read_file_bytes("state/pump-1.bin")?.first_items(16)
+        == model.saved.map(image => bytes_of(image))
+      expect read_file_bytes("state/pump-1.bak")?.first_items(16)
+        == model.backup.map(image => bytes_of(image))
+      if step.change is some((page, value)) { model.image[page] = value }
+    }
   })
 }
