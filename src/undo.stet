@@ -56,6 +56,41 @@ pub fn undo(device: Str, migration: Migration, originals: Originals) -> Outcome 
     id == device and (send_changes returned _ or is_as_saved(device, migration))
   }
 
+  claim if succeeds and not is_settled_in(device, migration.from) {
+    Originals.remove(device: device) called
+  }
+
+  // A restored device has each byte of its original, since the page either had it or was written.
+  claim if succeeds and result is :restored(_) {
+    any send_changes(_, image, original, _) returned _ {
+      image.size == original.size and every at in 0..original.size {
+        image[at] == original[at]
+          or Gateway.write_page(device, at / migration.from.page_size) returned :acknowledged
+      }
+    }
+  }
+
+  // No device is refused without cause. One that's as the push left it is put back, unless the disk
+  // or the gateway fails.
+  claim if fails {
+    Originals.load failed
+      or Originals.begin_undo failed
+      or Originals.begin_undo_from_backup failed
+      or (any Gateway.write_page(_, _, _) returned answer { answer is not :acknowledged })
+      or not (is_settled_in(device, migration.from)
+        or (any Originals.load(_, _, _) returned some(saved) {
+          is_restorable(device, migration, saved.image)
+        })
+        or any Originals.load_backup(_, _, _) returned some(backup) {
+          is_restorable_from_backup(device, migration, backup)
+        })
+  }
+
+  claim Gateway.read_image(device) called
+  claim Originals.load(device: device) called
+    or not (was_read_in(device, migration.from) or was_read_in(device, migration.to))
+  claim Originals.load_backup(device: device) called or not is_settled_in(device, migration.to)
+
   current = read_image(device, migration)
   marker = migration.from.marker_of(current)
   has_old_marker = marker == migration.from.marker.value
@@ -163,4 +198,27 @@ spec fn is_restorable_from_backup(device: Str, migration: Migration, original: [
     and any Gateway.read_image(id) returned :image(image) {
       id == device and image == migration.convert(original)
     }
+}
+
+// Wherever an undo stops, the next can go on from there. Whichever page is put back, and whether or
+// not that's acknowledged, the device is still as the undo expects, and has one of the two markers.
+pub proof fn write_leaves_it_restorable(
+  migration: Migration,
+  saved: Saved,
+  current: [u8],
+  index: Int,
+  written: [u8],
+) {
+  require saved.is_undoing and is_as_left(migration, saved, current)
+  require migration.from.marks(current) or migration.to.marks(current)
+  require written.size == current.size and every at in 0..written.size {
+    written[at] == if at / migration.to.page_size == index { saved.image[at] } else { current[at] }
+  }
+
+  claim is_as_left(migration, saved, written)
+  claim if index == migration.to.marker_page() or migration.from.marks(current) {
+    migration.from.marks(written)
+  } else {
+    migration.to.marks(written)
+  }
 }
