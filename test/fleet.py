@@ -1,7 +1,7 @@
 #!/usr/bin/env python3
-"""Moves a large fleet with the built program, $PROGRAM, through a real HTTP gateway.
+"""Moves a large fleet with the built program, $PROGRAM, through a real HTTP gateway, and back.
 
-The gateway drops some acknowledgments, and the first run is killed partway.
+The gateway drops some acknowledgments, and the first run in each direction is killed partway.
 """
 import json
 import os
@@ -55,6 +55,7 @@ for number in range(DEVICE_COUNT):
     values = {name: rng.randbytes(size) for name, size in sizes.items()}
     images[device] = image_of(1, old_offsets, values)
     targets[device] = image_of(2, new_offsets, values)
+originals = {device: bytes(image) for device, image in images.items()}
 
 lock = threading.Lock()
 write_times, violations = [], []
@@ -120,22 +121,39 @@ command = [
     "--rate", str(RATE), "--from", "v1.json", "--to", "v2.json", "--state", "state", *images,
 ]
 
-first = subprocess.Popen(command, stdout=subprocess.DEVNULL)
-was_reached = time_to_kill.wait(60)
-first.kill()
-first.wait()
-assert was_reached, "the first run stopped writing"
-assert os.listdir("state"), "the kill should have left some device half converted"
 
-second = subprocess.run(command, capture_output=True, text=True, timeout=300)
-assert (second.returncode, second.stderr) == (0, ""), second
-lines = second.stdout.splitlines()
-assert sorted(line.split(": ")[0] for line in lines[:-1]) == sorted(images), lines
-assert lines[-1].endswith(" 0 failed"), lines[-1]
+def saved_originals():
+    return [name for name in os.listdir("state") if name.endswith(".bin")]
 
-assert not violations, violations
-assert images == targets, "a setting lost its value"
-assert not [name for name in os.listdir("state") if name.endswith(".bin")]
-for earlier, later in zip(write_times, write_times[RATE:]):
-    assert later - earlier >= 1, f"{RATE + 1} writes arrived within {later - earlier:.4f} s"
-print(f"{lines[-1]}; {len(write_times)} writes in {write_times[-1] - write_times[0]:.1f} s")
+
+def kill_and_finish(command):
+    """Runs the command until it's killed, and then again, to bring each device to its target."""
+    write_times.clear()
+    time_to_kill.clear()
+    first = subprocess.Popen(command, stdout=subprocess.DEVNULL)
+    was_reached = time_to_kill.wait(60)
+    first.kill()
+    first.wait()
+    assert was_reached, "the first run stopped writing"
+    assert saved_originals(), "the kill should have left some device partway"
+
+    second = subprocess.run(command, capture_output=True, text=True, timeout=300)
+    assert (second.returncode, second.stderr) == (0, ""), second
+    lines = second.stdout.splitlines()
+    assert sorted(line.split(": ")[0] for line in lines[:-1]) == sorted(images), lines
+    assert lines[-1].endswith(" 0 failed"), lines[-1]
+
+    assert not violations, violations
+    assert images == targets, "a setting lost its value"
+    assert not saved_originals()
+    for earlier, later in zip(write_times, write_times[RATE:]):
+        assert later - earlier >= 1, f"{RATE + 1} writes arrived within {later - earlier:.4f} s"
+    print(f"{lines[-1]}; {len(write_times)} writes in {write_times[-1] - write_times[0]:.1f} s")
+
+
+kill_and_finish(command)
+assert all(os.path.exists(f"state/{device}.bak") for device in images)
+
+targets = originals
+kill_and_finish([*command, "--undo"])
+assert not [name for name in os.listdir("state") if name.endswith(".bak")]
