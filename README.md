@@ -1,6 +1,6 @@
 # layout-push
 
-Moves a fleet of sensors to a new parameter layout. It reads each device's image through a gateway, converts it, and sends only the pages that changed. It keeps to the gateway's rate limit, and writes the page with the version marker last.
+Moves a fleet of sensors to a new parameter layout. It reads each device's image through a gateway, converts it, and sends only the pages that changed. It keeps to the gateway's rate limit, and writes the page with the version marker last. A push can be undone.
 
 ## Running it
 `stet release -o out/layout-push` builds it. Keep the files in out/ together.
@@ -16,17 +16,49 @@ It prints a line as each device finishes, and then the totals:
     1 updated, 1 already up to date, 1 failed
 
 - `--rate` is the gateway's limit, in page writes per second.
-- `--state` is a folder that keeps each device's original image, as DEVICE.bin, until the device is updated. The file's last 16 bytes come after the image, and give its marker's offset and size. **If a push is interrupted, run it again with the same folder,** since that file may hold the only copy of a setting. Use one folder for each gateway, and keep nothing else in it. Only one run can use it at a time.
+- `--state` is a folder that keeps each device's original image, as DEVICE.bin, until the device is updated, and then keeps it as a backup. The 16 bytes after the image give its marker's offset and size, and the word `undo` follows them once an undo has begun. **If a push or an undo is interrupted, run it again with the same folder,** since that file may hold the only copy of a setting. Use one folder for each gateway, and keep nothing else in it. Only one run can use it at a time.
 - `--parallel` is how many devices to work on at once, 8 by default.
 
-It exits with 0 if every device is in the new layout, 1 if any failed, 2 if it couldn't start, and 3 if the summary couldn't be written.
+It exits with 0 if every device is in the new layout (or the old one, after an undo), 1 if any failed, 2 if it couldn't start, and 3 if the summary couldn't be written.
+
+## Undoing a push
+Run the push's command again with `--undo` added. `--from` and `--to` stay as they were.
+
+    out/layout-push --gateway http://localhost:8080 --rate 20 \
+      --from v1.json --to v2.json --state state --undo pump-1 pump-2 pump-3
+
+    pump-1: restored, 4 pages written
+    pump-2: nothing to undo, its marker is 01
+    pump-3: FAILED: there's no backup from that push
+    1 restored, 1 with nothing to undo, 1 failed
+
+It works from the device's saved original if its push is unfinished, and otherwise from its backup. It sends the pages that differ, with the marker page last, and then removes the file that it worked from.
+
+**An undo needs the layouts as they were, slips included,** since it works out from them what the push left. So undo first, and mend the layout afterward.
+
+With these failures, no page or file has changed:
+
+| The line says | Why |
+|-|-|
+| `a push to another layout is unfinished; finish that one first` | The device's saved original lacks the old marker. Finish that push, or undo it. |
+| `there's no backup from that push` | It wasn't pushed with this folder, or its backup has been replaced or deleted. |
+| `its image isn't as that push left it` | It has changed since, and the undo would lose that change. Or the layouts aren't the push's. |
+
+If an undo stops partway, run it again. Until then the device may have the new marker and pages of both layouts, so its image is kept as DEVICE.bin, like any saved original, and mustn't be deleted. The same push can still go on if the device has the old marker, or find it exactly converted, and either ends the undo. Otherwise a push fails, usually with:
+
+    pump-1: FAILED: an undo is unfinished; run it again first
+
+### Backups
+A device's backup is DEVICE.bak in the `--state` folder, with the id in lower case. There's one for each device, and each push that finishes replaces it, so only the latest finished push can be undone. Pushes that were finished by earlier versions of this program left none.
+
+A .bak file may be deleted once you're sure that you won't undo its push, at any time when no run is using the folder. No push reads it, and no unfinished undo needs it. But it's the only copy of the bytes that the push overwrote.
 
 ## If a saved original may be another device's
     pump-1: FAILED: its saved original may be another device's; run that push again, or delete pump-1.bin from the state folder
 
-The device has one of the run's two markers, and its saved original has a different one. If the original has the old marker and the device is exactly its conversion, the device is up to date and the file is removed. Otherwise you get this line, nothing is written to the device, and the file stays as it was. It may hold the only copy of a setting, so before you delete it:
+The device has one of the run's two markers, and its saved original has a different one. If the original has the old marker and the device is exactly its conversion, the device is up to date and the file becomes its backup. Otherwise you get this line, nothing is written to the device, and the file stays as it was. It may hold the only copy of a setting, so before you delete it:
 
-1. Find every gateway that this folder has been used with, and run the push that saved the file again on each, with the same layouts. Start with the one whose push failed. Once that push finishes, or finds that it had, it removes the file.
+1. Find every gateway that this folder has been used with, and run the push that saved the file again on each, with the same layouts. Start with the one whose push failed. Once that push finishes, or finds that it had, the file becomes a backup.
 2. If the file is still there, check that it's this sensor's, and that no sensor with this id at another site is half converted. The file starts with the image in its old layout, so compare its settings with the sensor's.
 3. Delete it only if the sensor has every setting that it should, as when it changed one itself after a push whose last acknowledgment was lost. If in doubt, move the file out of the folder and keep it.
 
@@ -59,7 +91,7 @@ A device has one id, apart from case. So `a:1` and `a-1` are two devices, while 
 
 A write that has had no answer in 10 seconds goes on counting toward `--rate`, since a stalled gateway may carry it out later. So does one whose connection breaks with no answer. It stops counting a second after the gateway answers, with any status, a call that was made after the pusher gave up on it. The pusher may read an image again to get such an answer. If the gateway stays silent, the devices fail and the run ends.
 
-**That rule has a limit.** A gateway that answers newer calls while it holds an older write, or that holds one past the end of a run, can still go over its limit or overwrite a later push.
+**That rule has a limit.** A gateway that answers newer calls while it holds an older write, or that holds one past the end of a run, can still go over its limit or overwrite a later push or undo.
 
 ## What's proved
 **Converting**
@@ -67,18 +99,28 @@ A write that has had no answer in 10 seconds goes on counting toward `--rate`, s
 - Converting an image keeps every setting's value, at its offset in the new layout. It gives new settings their defaults, sets the new marker, and leaves every other byte as it was.
 
 **Pushing**
-- Only a device whose image has the right size and the old marker is written to. Only one that has the new marker is called up to date, and only if it has no saved original or is exactly that original's conversion.
+- A push only writes to a device whose image has the right size and the old marker. Only one that has the new marker is called up to date, and only if it has no saved original or is exactly that original's conversion.
 - A push sends only the pages in which the device differs from its converted original, and only after that original has been saved.
 - It sends the marker page only after every other changed page has been acknowledged, and no other page after it.
-- It counts the device as updated only if that page was acknowledged too, and a device's line is made from its own push's outcome.
+- It counts the device as updated only if that page was acknowledged too, and a device's line is made from the outcome of its own push or undo.
 - A page counts as acknowledged exactly when a PUT of its bytes got a 200 or 204 that didn't break off, and an image is only taken from a 200.
 
 **Resuming**
 - If a device has a saved original, a push can only go on from that original, and saves no other image over it. Unless both have the old marker, it saves nothing and writes nothing. A file that can't be read, or has the wrong size, isn't taken to be missing.
 - A saved original records where its marker is, and layouts of its size that have the marker elsewhere can't load it. A push that can't load the file neither changes it nor writes to the device.
-- A saved original is removed only after the marker page was acknowledged, or when it has the old marker and the device is read as exactly its conversion. Only a push changes those files.
+- A push makes a saved original the backup only after the marker page was acknowledged, or when it has the old marker and the device is read as exactly its conversion. It always tries to then, and never removes one. Only a push or an undo changes those files.
+- A push never loads a backup.
 - Wherever a push stops, the device has the new marker or is in a state that the next push goes on from.
 - Once a device has been read in that state, or in the old layout with no saved original, its push fails only if a page isn't acknowledged or its file can't be loaded or saved.
+
+**Undoing**
+- A run with `--undo` never pushes, and one without it never undoes.
+- An undo works from the saved original, or from the backup if there's none, and only from one that has the old size and marker.
+- It only writes to a device that's exactly that image's conversion. With a saved original, if the device has the old marker or an undo is unfinished, it's enough that each page is as in the original or the conversion. It changes no file of a device that it refuses.
+- Before its first write, that image has been saved as the device's original, with the note that an undo has begun. So the rules for resuming cover it, and no push calls a half-restored device up to date or converts it as it is.
+- It sends only the pages that differ from that image, each with that image's bytes, and the marker page only after all the others have been acknowledged.
+- A device counts as restored only if each of its bytes either was as in that image, or is in a page that was acknowledged. It has nothing to undo only if it has the old marker, and either has no saved original or is exactly that. Only in those two cases does an undo remove a saved original.
+- Wherever an undo stops, the device is in a state that the next undo accepts. Once a device has been read in such a state, its undo fails only if a page isn't acknowledged or a file can't be loaded or saved.
 
 **The rate limit**
 - A run has one count of writes, with `--rate` as its limit. Every page write, including each retry, is in it from before it's sent until it has ended.
@@ -88,8 +130,8 @@ A write that has had no answer in 10 seconds goes on counting toward `--rate`, s
 
 ## Where the proofs stop
 - The rate limit is proved for one run. It relies on nobody else writing through the gateway, and on the gateway counting a write before it answers either that write or a call made after the pusher gave up on it. That the clock never goes back is checked on every write and every answer.
-- The rules for pushing and resuming are proved for one push of one device, given what the gateway and the disk answer. They rely on a device storing a page whole or not at all, on its not changing its own image, and on no write from an earlier push arriving late.
-- A saved original doesn't record its gateway, or anything of its layouts but the marker's place. A later run has to use the same folder, gateway and device id. Another site's device with that id is taken for the same one if its image is the original, its conversion or a mix of their pages.
+- The rules for pushing, resuming and undoing are proved for one push or undo of one device, given what the gateway and the disk answer. They rely on a device storing a page whole or not at all, on its not changing its own image, and on no write from an earlier run arriving late.
+- A saved original or a backup doesn't record its gateway, or anything of its layouts but the marker's place. A later run has to use the same folder, gateway and device id. Another site's device with that id is taken for the same one if its image is the original, its conversion or a mix of their pages.
 - A file that holds just an image, as earlier versions saved, is taken to have its marker where the run's layouts do.
 - Nothing is proved about Stet's HTTP client or file calls beyond what Stet claims of them, or that a push ever ends.
 
@@ -97,5 +139,6 @@ A write that has had no answer in 10 seconds goes on counting toward `--rate`, s
 - That the whole allowance can be used, that devices take turns, and that the limit holds across a restart or two runs at once.
 - That an unanswered write does stop counting, when the extra reads are made, and that a silent device or gateway doesn't make other devices fail or keep the run from ending.
 - That the HTTP calls are made at all, and that a good image isn't turned down. Their addresses, the retries and the waits, and what's done about an answer that breaks off.
-- That each device has a file of its own, that the file outlasts a kill or a power cut, and that an id in another case doesn't miss it.
+- That each device has files of its own, that they outlast a kill or a power cut, and that an id in another case doesn't miss them.
+- Whole series of pushes and undos: that they lose no setting, that an undo finds the image that its push began with, and that an older backup stays. Which reason a refused device is given.
 - Reading the options and the layout files, the summary's wording and totals, and the exit code.

@@ -86,7 +86,7 @@ data Options {
   to: cli.File,               // the layout to move them to
   state: cli.File,            // the folder that keeps each device's original image and backup
   parallel: DeviceCount = 8,  // how many devices to work on at once
-  undo: Bool,                 // put the devices back as they were before this push
+  undo: Bool,                 // undo the push that had this --from and --to
   devices: Devices,
 }
 

@@ -34,6 +34,7 @@ const interrupted = "the call was interrupted"
 
 pub fn push(device: Str, migration: Migration, originals: Originals) -> Outcome {
   claim never uses Gateway.write_page except [send_changes]
+  claim never uses Originals.load_backup
   claim if succeeds and result is :updated(_) {
     Gateway.write_page(device, migration.to.marker_page()) returned :acknowledged
   }
