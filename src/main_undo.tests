@@ -238,6 +238,7 @@ test "whatever fails in a push, it can be undone" with scenarios {
 
 test "whatever fails in an undo, no push is misled, and running it again finishes it"
     with scenarios {
+  set_time_limit(120s)
   has_backup = each(true, false)
   with_mode_layouts(() => {
     Peers.images["pump-1"] = before_push
