@@ -1,21 +1,23 @@
 # Notes
 
 ## Open questions
-None.
+- With `--verify`, should a page be sent again if it reads back right, and then wrong once the marker page has been sent? The ticket sends any wrong page again, but the spec has the marker page strictly last. For now the spec wins: the device fails with `didn't keep its bytes`, and its saved original stays.
 
 ## Rules that must always hold
-1. A device's marker page is written only after every other changed page of that device has been acknowledged.
+1. A device's marker page is written only after every other changed page of that device has been acknowledged, and with `--verify`, read back right. No other page follows it in that run.
 2. Every setting keeps its value, at its offset in the new layout.
 3. The pages that a push or an undo sends are exactly the ones that differ.
 4. The gateway never gets more page writes in any one second than its limit, even if it stalls and then carries out its backlog.
 5. However pushes and undos are interrupted and mixed, no setting of the old layout is lost. Running an interrupted one again finishes it.
 6. A device is reported as updated only if its marker page was acknowledged.
-7. A saved original becomes the backup only after a push from it had its marker page acknowledged, or its device was read as exactly its conversion. It's removed only after an undo had every page acknowledged, or read the device as exactly that original. No other image replaces it.
+7. A saved original becomes the backup only after a push from it had its marker page acknowledged, or its device was read as exactly its conversion. It's removed only after an undo had every page acknowledged, or read the device as exactly that original. No other image replaces it, and it stays if the device fails `--verify`.
 8. A push writes only to a device that has the old marker, and calls only one that has the new marker up to date.
 9. An undo writes only to a device that's exactly the conversion of its saved original or backup, so that a later change is never lost. If the device has the old marker, or its undo is unfinished, it's enough that each page is as in the original or the conversion.
 10. A device that's reported as restored holds, byte for byte, the image that it had before the push.
 11. A half-restored device is never called up to date, or converted as if it were whole.
 12. A backup never changes what a push prints or sends.
+13. A device is called verified only if every page that the run wrote to it was read back with the right bytes, after that page's last write.
+14. A page gets at most three acknowledged writes in a run. Without `--verify` it gets one, and nothing is read back.
 
 ## Other rules
 - A push that stops halfway leaves the device with the old marker and pages of both layouts. The next run finishes from the saved original, and what the sensor does in the meantime is up to its firmware.
@@ -25,6 +27,9 @@ None.
 - The last page is shorter if the page size doesn't divide the image size.
 - A device whose image has the wrong size, or neither layout's marker, fails and isn't written to.
 - A device's push or undo stops at the first page that can't be acknowledged. The other devices carry on.
+- With `--verify`, wrong pages are sent again in increasing order, and then the image is read again. The device fails once none of its wrong pages may be sent again.
+- An image that's read back may have any marker. A garbled one is just a wrong page.
+- If a page isn't acknowledged when it's sent again, its earlier acknowledgment still counts, so the line may say `after 4 of 4 were`.
 - An unfinished push is only resumed if each of the device's pages is as in the saved original or as in its conversion. Otherwise the device fails, and its file is kept for the engineer. Deleting the file starts again from what the device holds, which is only safe if none of its pages was written.
 - A device that's partway out of a layout isn't called up to date by a push to that layout. It fails.
 - So does a device whose original was saved by layouts that have the marker elsewhere, even if that push did finish. Running that push again clears it.
@@ -35,7 +40,7 @@ None.
 - An image or an acknowledgment that breaks off counts as a connection failure. A refusal or a request to wait stands, whatever happens to its body. If the gateway gives no length, a short image is read up to 5 times before it's called short.
 - A requested wait holds back all devices, lasts from a second to a day, and is reported on standard error. It doesn't use up a try, but a call is given up once it has been asked to wait 20 times.
 - A write counts toward the limit until a second after its answer, so a slow gateway gets somewhat less than `--rate`. Reads don't count.
-- An extra read is made only when unanswered writes take up the whole limit. Each device that's waiting to write then reads its own image. If that read gets no answer, it uses up one of the page's tries, so a silent device spends only its own. If it asks for a wait, that's kept to.
+- Apart from `--verify`, an extra read is made only when unanswered writes take up the whole limit. Each device that's waiting to write then reads its own image. If that read gets no answer, it uses up one of the page's tries, so a silent device spends only its own. If it asks for a wait, that's kept to.
 - Each run waits a second before its first call, in case another has only just ended.
 - A device's id starts with an ASCII letter or digit, and has only those and `._:-`. No two ids may be the same but for case. Nor may an id differ only in case from one that has a saved original, since the gateway or the disk may ignore case. The run then doesn't start.
 - A device whose saved original can't be made its backup, or removed after an undo, still counts as done, with a message on standard error. Running that command again clears the file, and other pushes may fail the device until then.
