@@ -58,12 +58,18 @@ pub shared type FakeGateway {
   pub image: List<u8> = image_v1.bytes,
   pub bad_page: Int? = none,
   pub stores_bad_page: Bool = false,
+  pub drops: List<Int> = [],  // Each is a page whose next write is acknowledged, but not kept.
 }
 
 pub FakeGateway is Gateway {
   fn read_image(self, _device: Str) -> Gateway.read_image { :image(@image) }
 
   fn write_page(edit self, _device: Str, index: Int, bytes: [u8]) -> Gateway.write_page {
+    if @drops.find(index) is some(at) {
+      _ = @drops.remove(at)
+      return :acknowledged
+    }
+
     if index != @bad_page or @stores_bad_page { @image[index * 4..index * 4 + 4].copy_from(bytes) }
     if index == @bad_page { :failed("out of range") } else { :acknowledged }
   }

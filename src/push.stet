@@ -19,6 +19,8 @@ pub type Problem =
   | wrong_size(actual: Int, expected: Int)
   | unknown_marker(Hex)
   | unacknowledged(Stall)
+  | not_kept(page: Int)  // The page was acknowledged, but reads back with other bytes.
+  | unverifiable(reason: Text)
   | storage(io.Error)
   | differs_from_original  // The device isn't partway between its saved original and the target.
   | other_push_unfinished
@@ -32,7 +34,12 @@ pub data Stall { page: Int, reason: Text, acknowledged_count: Int, changed_count
 
 const interrupted = "the call was interrupted"
 
-pub fn push(device: Str, migration: Migration, originals: Originals) -> Outcome {
+pub fn push(
+  device: Str,
+  migration: Migration,
+  originals: Originals,
+  verify: Bool = false,
+) -> Outcome {
   claim never uses Gateway.write_page except [send_changes]
   claim never uses Originals.load_backup
   claim if succeeds and result is :updated(_) {
@@ -57,7 +64,7 @@ pub fn push(device: Str, migration: Migration, originals: Originals) -> Outcome 
 
   // What's sent is the difference between the device's image and the conversion of its original,
   // which is safely saved by then. Each of the device's pages is from one of those two.
-  claim before send_changes(id, image, target, layout) {
+  claim before send_changes(id, image, target, layout, _) {
     id == device
       and identical(layout, migration.to)
       and Gateway.read_image(device) returned :image(image)
@@ -143,7 +150,7 @@ pub fn push(device: Str, migration: Migration, originals: Originals) -> Outcome 
   // synced, or may have been an undo.
   originals.save(device, original, migration.from) catch e { fail Problem.storage(e) }
 
-  page_count = send_changes(device, current, target, migration.to)
+  page_count = send_changes(device, current, target, migration.to, verify)
   retire_original(device, originals)
   :updated(page_count)
 }
@@ -227,8 +234,8 @@ pub fn read_image(device: Str, migration: Migration) -> List<u8> {
 }
 
 // Sends the pages of `target` that differ from `current`, and returns how many there were. Stops at
-// the first one that isn't acknowledged.
-pub fn send_changes(device: Str, current: [u8], target: [u8], layout: Layout) -> Int {
+// the first one that isn't acknowledged. With `verify`, it also fails unless the device kept them.
+pub fn send_changes(device: Str, current: [u8], target: [u8], layout: Layout, verify: Bool) -> Int {
   require current.size == target.size
   spec changed = pages.changed(current, target, layout.page_size)
   spec marker_page = layout.marker.offset / layout.page_size
@@ -263,6 +270,11 @@ pub fn send_changes(device: Str, current: [u8], target: [u8], layout: Layout) ->
       Gateway.write_page(device, order[at]) returned :acknowledged
     }
 
+    // The marker vouches for the other pages, so they have to be right before it's sent.
+    if verify and page == layout.marker_page() and acknowledged_count > 0 {
+      verify_pages(device, order[..acknowledged_count], target, layout)
+    }
+
     reason = match Gateway.write_page(device, page, pages.page(target, page, layout.page_size)) {
       :acknowledged => continue
       :failed(reason) => reason
@@ -277,7 +289,34 @@ pub fn send_changes(device: Str, current: [u8], target: [u8], layout: Layout) ->
     })
   }
 
+  if verify { verify_pages(device, order, target, layout) }
   order.size
+}
+
+// Fails unless the `written` pages read back as they are in `target`.
+fn verify_pages(device: Str, written: [Int], target: [u8], layout: Layout) {
+  image = read_back(device, target.size)
+  wrong = written.filter(
+    index => pages.page(image, index, layout.page_size)
+      != pages.page(target, index, layout.page_size)
+  )
+  if wrong.min() is some(lowest) { fail Problem.not_kept(lowest) }
+}
+
+// Any marker will do here, since a garbled one is just a page that wasn't kept.
+fn read_back(device: Str, size: Int) -> List<u8> {
+  reason = match Gateway.read_image(device) {
+    :image(image) if image.size == size => return image
+    :image(image) => describe_size(image.size, expected: size)
+    :failed(reason) => reason
+    :timed_out | :canceled | :malformed => interrupted
+  }
+
+  fail Problem.unverifiable(reason)
+}
+
+pub fn describe_size(actual: Int, expected: Int) -> Text {
+  "its image has {actual} bytes, not {expected}"
 }
 
 // Moves `last` to the end, if it's there.

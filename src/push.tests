@@ -337,3 +337,73 @@ test "so does one that goes on from the old marker, even if it then stops" {
   expect push_v2() == :updated(1)
   expect Gateway.image == image_v2.bytes
 }
+
+fn push_verified() -> Outcome { push("a", v1_to_v2(), Originals.open("state"), verify: true) }
+
+fn answer_reads(images: [Str]) {
+  for image in images { Gateway.read_image.answer_next(:image(image.bytes)) }
+}
+
+// The device once it has every page but the marker's.
+const all_but_marker = "Rr..v1..nameGg.."
+
+test "a sound device is read back before its marker page and after it" {
+  expect push_verified() == :updated(3)
+  expect written_pages() == [0, 3, marker_page]
+  expect Gateway.read_image.calls.map(call => call.result)
+    == [:image(image_v1.bytes), :image(all_but_marker.bytes), :image(image_v2.bytes)]
+  expect saved_original() is none
+}
+
+test "it's read back once if only the marker page changes, and not at all if none does" {
+  Gateway.image = "xx..v1..namexx..".bytes
+  expect push_verified() == :updated(1)
+  expect Gateway.read_image.calls.size == 2
+  expect push_verified() == :up_to_date
+  expect Gateway.read_image.calls.size == 3
+}
+
+test "nothing is read back unless that's asked for" {
+  Gateway.drops = [0]
+  expect push_v2() == :updated(3)
+  expect Gateway.read_image.calls.size == 1
+}
+
+test "a device that doesn't keep a page gets no marker, and a later push finishes it" {
+  Gateway.drops = [3, 3, 3, 0, 0, 0]
+  expect push_verified() fails Problem.not_kept(0)
+  expect Gateway.write_page(index: marker_page) never called
+  expect saved_original() == copy image_v1.bytes
+
+  Gateway.drops = []
+  expect push_verified() == :updated(3)
+  expect Gateway.image == image_v2.bytes
+}
+
+test "nor does one that can't be read back" {
+  (answer, reason): (Gateway.read_image, Str) = each(
+    (:failed("out of range"), "out of range"),
+    (:image(image_v1.bytes[..12]), "its image has 12 bytes, not 16"),
+    (:canceled, "the call was interrupted"),
+  )
+
+  answer_reads([image_v1])
+  Gateway.read_image.answer_next(answer)
+  expect push_verified() fails Problem.unverifiable(reason)
+  expect written_pages() == [0, 3]
+  expect saved_original() == copy image_v1.bytes
+}
+
+test "only the pages that the run wrote are compared" {
+  answer_reads([image_v1, "Rr..v?..NAMEGg..", "Rr..v2.MNAMEGg.."])
+  expect push_verified() == :updated(3)
+  expect written_pages() == [0, 3, marker_page]
+}
+
+test "a page that goes wrong once the marker page has been sent fails the device" {
+  (image, lowest) = each(("Rr..v2.MnameRr..", 3), ("Rr..v1..nameRr..", marker_page))
+  answer_reads([image_v1, all_but_marker, image])
+  expect push_verified() fails Problem.not_kept(lowest)
+  expect written_pages() == [0, 3, marker_page]
+  expect saved_original() == copy image_v1.bytes
+}

@@ -1,5 +1,5 @@
 // The lines that tell the engineer how each device's push or undo went.
-import ./push { Outcome, Problem }
+import ./push { Outcome, Problem, describe_size }
 import ./undo
 
 pub type Result = done(Outcome) | undone(undo.Outcome) | failed(Problem)
@@ -19,10 +19,12 @@ pub fn device_line(device: Str, result: Result) -> Text {
 fn describe(device: Str, problem: Problem) -> Text {
   match problem {
     :unreadable(reason) => "can't read its image ({reason})"
-    :wrong_size(actual, expected) => "its image has {actual} bytes, not {expected}"
+    :wrong_size(actual, expected) => describe_size(actual, expected)
     :unknown_marker(marker) => "its marker is {marker}, which is neither layout's"
     :unacknowledged(stall) => "page {stall.page} wasn't acknowledged ({stall.reason}), after "
       + "{stall.acknowledged_count} of {stall.changed_count} were; run again to finish"
+    :not_kept(page) => "page {page} didn't keep its bytes"
+    :unverifiable(reason) => "can't verify it ({reason})"
     :storage(error) => "can't keep its original image ({error})"
     :differs_from_original => "its image doesn't match the one saved by an unfinished push"
     :other_push_unfinished => "a push to another layout is unfinished; finish that one first"

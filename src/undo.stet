@@ -10,7 +10,12 @@ import ./push {
 pub type Outcome = restored(page_count: Int) | nothing_to_undo(marker: Hex)
 
 // `migration` is the push's, so the device goes back to its `from`.
-pub fn undo(device: Str, migration: Migration, originals: Originals) -> Outcome {
+pub fn undo(
+  device: Str,
+  migration: Migration,
+  originals: Originals,
+  verify: Bool = false,
+) -> Outcome {
   claim never uses Gateway.write_page except [send_changes]
 
   // The device and its files are read once each, so all of these claims are about the same images.
@@ -22,7 +27,7 @@ pub fn undo(device: Str, migration: Migration, originals: Originals) -> Outcome 
   // What's sent is the difference between the device's image and its original. By then the undo is
   // safely recorded, so no later run takes a half-restored device for a whole one.
   claim send_changes.calls.size <= 1
-  claim before send_changes(id, image, original, layout) {
+  claim before send_changes(id, image, original, layout, _) {
     id == device
       and identical(layout, migration.from)
       and Gateway.read_image(device) returned :image(image)
@@ -62,7 +67,7 @@ pub fn undo(device: Str, migration: Migration, originals: Originals) -> Outcome 
 
   // A restored device has each byte of its original, since the page either had it or was written.
   claim if succeeds and result is :restored(_) {
-    any send_changes(_, image, original, _) returned _ {
+    any send_changes(_, image, original, _, _) returned _ {
       image.size == original.size and every at in 0..original.size {
         image[at] == original[at]
           or Gateway.write_page(device, at / migration.from.page_size) returned :acknowledged
@@ -97,7 +102,7 @@ pub fn undo(device: Str, migration: Migration, originals: Originals) -> Outcome 
 
   saved = load_original(device, migration.from, originals) else {
     if has_old_marker { return :nothing_to_undo(marker) }
-    return restore_backup(device, current, migration, originals)
+    return restore_backup(device, current, migration, originals, verify)
   }
 
   original = saved.image
@@ -122,7 +127,7 @@ pub fn undo(device: Str, migration: Migration, originals: Originals) -> Outcome 
   // synced.
   originals.begin_undo(device, original, migration.from) catch e { fail Problem.storage(e) }
 
-  restore(device, current, original, migration.from, originals)
+  restore(device, current, original, migration.from, originals, verify)
 }
 
 fn restore_backup(
@@ -130,6 +135,7 @@ fn restore_backup(
   current: [u8],
   migration: Migration,
   originals: Originals,
+  verify: Bool,
 ) -> Outcome {
   backup = originals.load_backup(device, migration.from) catch e { fail Problem.storage(e) }
   original = backup else fail Problem.no_backup
@@ -139,7 +145,7 @@ fn restore_backup(
     fail Problem.storage(e)
   }
 
-  restore(device, current, original, migration.from, originals)
+  restore(device, current, original, migration.from, originals, verify)
 }
 
 fn restore(
@@ -148,8 +154,9 @@ fn restore(
   original: [u8],
   layout: Layout,
   originals: Originals,
+  verify: Bool,
 ) -> Outcome {
-  page_count = send_changes(device, current, original, layout)
+  page_count = send_changes(device, current, original, layout, verify)
   forget_original(device, originals)
   :restored(page_count)
 }

@@ -198,3 +198,26 @@ test "a backup stays the backup if the undo can't be recorded" {
   expect Gateway.write_page never called
   expect io.list_names("state") == ["a.bak"]
 }
+
+fn undo_verified() -> Outcome { undo("a", v1_to_v2(), Originals.open("state"), verify: true) }
+
+test "an undo stays unfinished if the device doesn't keep a page" {
+  if each(false, true) { leave_push_finished() } else { leave_push_unfinished(image_v2) }
+  page = each(3, marker_page)
+  Gateway.drops = [page, page, page]
+  expect undo_verified() fails Problem.not_kept(page)
+  expect written_pages().has(marker_page) == (page == marker_page)
+  expect saved_original() == Saved { image: image_v1.bytes, is_undoing: true }
+
+  Gateway.drops = []
+  expect undo_verified() is :restored(_)
+  expect Gateway.image == image_v1.bytes
+  expect io.list_names("state").is_empty()
+}
+
+test "an undo that has no marker page to send is verified too" {
+  leave_push_unfinished("Rr..v1..nameRr..")
+  Gateway.drops = [0, 0, 0]
+  expect undo_verified() fails Problem.not_kept(0)
+  expect saved_original() is not none
+}
