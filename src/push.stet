@@ -34,6 +34,9 @@ pub data Stall { page: Int, reason: Text, acknowledged_count: Int, changed_count
 
 const interrupted = "the call was interrupted"
 
+// The most acknowledged writes that a page gets in one run.
+const max_writes = 3
+
 pub fn push(
   device: Str,
   migration: Migration,
@@ -272,35 +275,55 @@ pub fn send_changes(device: Str, current: [u8], target: [u8], layout: Layout, ve
 
     // The marker vouches for the other pages, so they have to be right before it's sent.
     if verify and page == layout.marker_page() and acknowledged_count > 0 {
-      verify_pages(device, order[..acknowledged_count], target, layout)
+      verify_pages(device, order[..acknowledged_count], order.size, target, layout)
     }
 
-    reason = match Gateway.write_page(device, page, pages.page(target, page, layout.page_size)) {
-      :acknowledged => continue
-      :failed(reason) => reason
-      :timed_out | :canceled | :malformed => interrupted
-    }
-
-    fail Problem.unacknowledged(Stall {
+    send_page(
+      device,
       page,
-      reason,
+      pages.page(target, page, layout.page_size),
       acknowledged_count,
-      changed_count: order.size,
-    })
+      order.size,
+    )
   }
 
-  if verify { verify_pages(device, order, target, layout) }
+  if verify { verify_pages(device, order, order.size, target, layout) }
   order.size
 }
 
-// Fails unless the `written` pages read back as they are in `target`.
-fn verify_pages(device: Str, written: [Int], target: [u8], layout: Layout) {
-  image = read_back(device, target.size)
-  wrong = written.filter(
-    index => pages.page(image, index, layout.page_size)
-      != pages.page(target, index, layout.page_size)
-  )
-  if wrong.min() is some(lowest) { fail Problem.not_kept(lowest) }
+// The counts are of different pages, and are only for the failure.
+fn send_page(device: Str, page: Int, bytes: [u8], acknowledged_count: Int, changed_count: Int) {
+  reason = match Gateway.write_page(device, page, bytes) {
+    :acknowledged => return
+    :failed(reason) => reason
+    :timed_out | :canceled | :malformed => interrupted
+  }
+
+  fail Problem.unacknowledged(Stall { page, reason, acknowledged_count, changed_count })
+}
+
+// Returns once the `written` pages all read back as they are in `target`, and sends again those
+// that don't.
+fn verify_pages(device: Str, written: [Int], changed_count: Int, target: [u8], layout: Layout) {
+  (page_size, marker_page) = (layout.page_size, layout.marker_page())
+  var write_counts = Map.of(written, page => (page, 1))
+  loop {
+    image = read_back(device, target.size)
+    wrong = written.filter(
+      page => pages.page(image, page, page_size) != pages.page(target, page, page_size)
+    )
+    lowest = wrong.min() else return
+
+    // No other page may follow the marker's, and that isn't sent while another is wrong.
+    if written.has(marker_page) and wrong != [marker_page] { fail Problem.not_kept(lowest) }
+
+    resendable = wrong.filter(page => write_counts[page] < max_writes)
+    if resendable.is_empty() { fail Problem.not_kept(lowest) }
+    for page in resendable {
+      send_page(device, page, pages.page(target, page, page_size), written.size, changed_count)
+      write_counts.increment(page)
+    }
+  }
 }
 
 // Any marker will do here, since a garbled one is just a page that wasn't kept.

@@ -372,7 +372,7 @@ test "nothing is read back unless that's asked for" {
 test "a device that doesn't keep a page gets no marker, and a later push finishes it" {
   Gateway.drops = [3, 3, 3, 0, 0, 0]
   expect push_verified() fails Problem.not_kept(0)
-  expect Gateway.write_page(index: marker_page) never called
+  expect written_pages() == [0, 3, 0, 3, 0, 3]
   expect saved_original() == copy image_v1.bytes
 
   Gateway.drops = []
@@ -405,5 +405,55 @@ test "a page that goes wrong once the marker page has been sent fails the device
   answer_reads([image_v1, all_but_marker, image])
   expect push_verified() fails Problem.not_kept(lowest)
   expect written_pages() == [0, 3, marker_page]
+  expect saved_original() == copy image_v1.bytes
+}
+
+test "wrong pages are sent again before the marker page, and count once" {
+  Gateway.drops = [0, 3, 3, marker_page, marker_page]
+  expect push_verified() == :updated(3)
+  expect written_pages() == [0, 3, 0, 3, 3, marker_page, marker_page, marker_page]
+  expect Gateway.image == image_v2.bytes
+}
+
+test "each page has three writes of its own, even if it was right at first" {
+  answer_reads([
+    image_v1,
+    "Gg..v1..nameGg..",
+    "Gg..v1..nameGg..",
+    "Rr..v1..name??..",
+    "Rr..v1..name??..",
+  ])
+  expect push_verified() == :updated(3)
+  expect written_pages() == [0, 3, 0, 0, 3, 3, marker_page]
+}
+
+test "a garbled marker is sent again" {
+  answer_reads([image_v1, all_but_marker, "Rr..??.MnameGg.."])
+  expect push_verified() == :updated(3)
+  expect written_pages() == [0, 3, marker_page, marker_page]
+}
+
+test "a page that was sent again counts once if another isn't acknowledged" {
+  Gateway.drops = [0, 0]
+  Gateway.bad_page = marker_page
+  expect push_verified() fails Problem.unacknowledged(Stall {
+    page: 1,
+    acknowledged_count: 2,
+    changed_count: 3,
+    ..,
+  })
+}
+
+test "and if it isn't acknowledged itself" {
+  (page, acknowledged_count) = each((0, 2), (marker_page, 3))
+  Gateway.drops = [page]
+  Gateway.bad_page = page
+  expect push_verified() fails Problem.unacknowledged(Stall {
+    page,
+    reason: "out of range",
+    acknowledged_count,
+    changed_count: 3,
+  })
+
   expect saved_original() == copy image_v1.bytes
 }

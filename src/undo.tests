@@ -221,3 +221,11 @@ test "an undo that has no marker page to send is verified too" {
   expect undo_verified() fails Problem.not_kept(0)
   expect saved_original() is not none
 }
+
+test "an undo sends wrong pages again, with the marker page last" {
+  leave_push_finished()
+  Gateway.drops = [0, marker_page]
+  expect undo_verified() == :restored(3)
+  expect written_pages() == [0, 3, 0, marker_page, marker_page]
+  expect Gateway.image == image_v1.bytes
+}
