@@ -1,70 +1,11 @@
 // These tests run the real main with --undo, on a simulated machine.
-import codec
 import server/scenarios {
-  CommandResult, FakeResponse, PeerRequest, Peers, checkpoint, peer_address, read_file_bytes,
-  run_command, write_file,
+  CommandResult, Peers, checkpoint, read_file_bytes, run_command, write_file,
 }
-import ./helpers { busiest_second, pump_layout }
-import ./main
-
-// A gateway that ignores case, and whose images needn't be text.
-shared type Pumps {
-  images: Map<Text, List<u8>> = Map(),
-  writes: List<(Text, Int)> = [],  // the id and page of each one that came
-  refused_page: Int? = none,       // Writes to it get a 403.
-  stores_refused_page: Bool = false,
-}
-
-Pumps is Peers {
-  fn respond(edit self, request: PeerRequest) -> FakeResponse {
-    id = request.route[2].lower_ascii()
-    edit image = @images.get(id) else return FakeResponse { status: 404 }
-    ["PUT", _, _, "pages", number] = request.route else return FakeResponse { binary_body: image }
-    index = number.to_int() else panic("a page has a number")
-    @writes.push((id, index))
-    if index != @refused_page or @stores_refused_page {
-      image[index * 4..index * 4 + 4].copy_from(request.binary_body else request.body.bytes)
-    }
-
-    FakeResponse { status: if index == @refused_page { 403 } else { 204 } }
-  }
-}
+import ./helpers { busiest_second }
+import ./pumps { Pumps, after_push, before_push, expect_line, hex, pump_command, with_mode_layouts }
 
 with Peers = Pumps {}
-
-fn hex(pages: Str) -> List<u8> {
-  codec.from_hex(pages.replace(" ", "")) else panic("it's hex")
-}
-
-const before_push = hex("01000000 aaaaaaaa bbbbbbbb cccccccc")
-const after_push = hex("02000000 bbbbbbbb aaaaaaaa 00000001")
-
-fn with_mode(layout: Str) -> Text {
-  mode = "\"mode\": \{\"offset\": 12, \"size\": 4, \"default\": \"00000001\"}"
-  layout.replace(`"gain":`, "{mode}, \"gain\":")
-}
-
-fn with_mode_layouts(story: fn()) {
-  _ = peer_address("gateway")
-  scenarios.run(main.main, autostart: false, () => {
-    write_file("v1.json", pump_layout("01", gain_at: 4, rate_at: 8))
-    write_file("v2.json", with_mode(pump_layout("02", gain_at: 8, rate_at: 4)))
-    write_file("v3.json", with_mode(pump_layout("03", gain_at: 4, rate_at: 8)))
-    story()
-  })
-}
-
-fn pump_command(from: Int, to: Int, rest: Str) -> Text {
-  "--gateway {peer_address("gateway")} --rate 20 --from v{from}.json --to v{to}.json "
-    + "--state state {rest}"
-}
-
-// Runs a command on one device, and checks its line and exit code.
-fn expect_line(from: Int, to: Int, rest: Str, line: Str) {
-  result = run_command(pump_command(from, to, rest))
-  expect result.stdout.lines()[0] == line and result.stderr == ""
-  expect result.exit_code == if line.contains("FAILED") { 1 } else { 0 }
-}
 
 // Begins by pushing pump-1 from v1 to v2.
 fn with_pushed_pump(story: fn()) {

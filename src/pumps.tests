@@ -1,0 +1,62 @@
+// The pumps and layouts of the tickets' cases, for tests that run the real main.
+import codec
+import server/scenarios { FakeResponse, PeerRequest, Peers, peer_address, run_command, write_file }
+import ./helpers { pump_layout }
+import ./main
+
+// A gateway that ignores case, and whose images needn't be text.
+pub shared type Pumps {
+  pub images: Map<Text, List<u8>> = Map(),
+  pub writes: List<(Text, Int)> = [],  // the id and page of each one that came
+  pub refused_page: Int? = none,       // Writes to it get a 403.
+  pub stores_refused_page: Bool = false,
+}
+
+pub Pumps is Peers {
+  fn respond(edit self, request: PeerRequest) -> FakeResponse {
+    id = request.route[2].lower_ascii()
+    edit image = @images.get(id) else return FakeResponse { status: 404 }
+    ["PUT", _, _, "pages", number] = request.route else return FakeResponse { binary_body: image }
+    index = number.to_int() else panic("a page has a number")
+    @writes.push((id, index))
+    if index != @refused_page or @stores_refused_page {
+      image[index * 4..index * 4 + 4].copy_from(request.binary_body else request.body.bytes)
+    }
+
+    FakeResponse { status: if index == @refused_page { 403 } else { 204 } }
+  }
+}
+
+pub fn hex(pages: Str) -> List<u8> {
+  codec.from_hex(pages.replace(" ", "")) else panic("it's hex")
+}
+
+pub const before_push = hex("01000000 aaaaaaaa bbbbbbbb cccccccc")
+pub const after_push = hex("02000000 bbbbbbbb aaaaaaaa 00000001")
+
+fn with_mode(layout: Str) -> Text {
+  mode = "\"mode\": \{\"offset\": 12, \"size\": 4, \"default\": \"00000001\"}"
+  layout.replace(`"gain":`, "{mode}, \"gain\":")
+}
+
+pub fn with_mode_layouts(story: fn()) {
+  _ = peer_address("gateway")
+  scenarios.run(main.main, autostart: false, () => {
+    write_file("v1.json", pump_layout("01", gain_at: 4, rate_at: 8))
+    write_file("v2.json", with_mode(pump_layout("02", gain_at: 8, rate_at: 4)))
+    write_file("v3.json", with_mode(pump_layout("03", gain_at: 4, rate_at: 8)))
+    story()
+  })
+}
+
+pub fn pump_command(from: Int, to: Int, rest: Str) -> Text {
+  "--gateway {peer_address("gateway")} --rate 20 --from v{from}.json --to v{to}.json "
+    + "--state state {rest}"
+}
+
+// Runs a command on one device, and checks its line and exit code.
+pub fn expect_line(from: Int, to: Int, rest: Str, line: Str) {
+  result = run_command(pump_command(from, to, rest))
+  expect result.stdout.lines()[0] == line and result.stderr == ""
+  expect result.exit_code == if line.contains("FAILED") { 1 } else { 0 }
+}
