@@ -87,6 +87,7 @@ data Options {
   state: cli.File,            // the folder that keeps each device's original image and backup
   parallel: DeviceCount = 8,  // how many devices to work on at once
   undo: Bool,                 // undo the push that had this --from and --to
+  verify: Bool,               // read the written pages back, and send wrong ones again
   devices: Devices,
 }
 
@@ -157,7 +158,14 @@ fn run(options: Options) -> u8 {
 
   with Http = client.new_pool(quiet: true), Pacing = Pace.new(options.rate) {
     with Gateway = HttpGateway.new(site, migration.from.image_size) {
-      run_all(options.devices, options.parallel, migration, originals, is_undo: options.undo)
+      run_all(
+        options.devices,
+        options.parallel,
+        migration,
+        originals,
+        is_undo: options.undo,
+        verify: options.verify,
+      )
     }
   }
 }
@@ -170,10 +178,11 @@ fn run_all(
   migration: Migration,
   originals: Originals,
   is_undo: Bool,
+  verify: Bool,
 ) -> u8 {
   reports = tasks.map(devices, max_tasks: parallel, device => {
     // A device's line is made from how its own push or undo ended.
-    claim before summary.device_line(id, reported) {
+    claim before summary.device_line(id, reported, _) {
       id == device and match reported {
         :done(outcome) => push.push(device) returned outcome
         :undone(outcome) => undo.undo(device) returned outcome
@@ -183,15 +192,15 @@ fn run_all(
 
     result = {
       if is_undo {
-        summary.Result.undone(undo.undo(device, migration, originals))
+        summary.Result.undone(undo.undo(device, migration, originals, verify))
       } else {
-        summary.Result.done(push.push(device, migration, originals))
+        summary.Result.done(push.push(device, migration, originals, verify))
       }
     } catch e {
       :failed(e)
     }
 
-    is_printed = print_line(summary.device_line(device, result))
+    is_printed = print_line(summary.device_line(device, result, verify))
     Report { result, is_printed }
   })
 

@@ -10,16 +10,24 @@ pub shared type Pumps {
   pub writes: List<(Text, Int)> = [],  // the id and page of each one that came
   pub refused_page: Int? = none,       // Writes to it get a 403.
   pub stores_refused_page: Bool = false,
+  pub drops: List<Int> = [],  // Each is a page whose next write is acknowledged, but not kept.
+  pub v2_answer: FakeResponse? = none,  // It's what any read of a pump with the marker 02 gets.
 }
 
 pub Pumps is Peers {
   fn respond(edit self, request: PeerRequest) -> FakeResponse {
     id = request.route[2].lower_ascii()
     edit image = @images.get(id) else return FakeResponse { status: 404 }
-    ["PUT", _, _, "pages", number] = request.route else return FakeResponse { binary_body: image }
+    ["PUT", _, _, "pages", number] = request.route else {
+      if image[0] == 2 and @v2_answer is some(answer) { return answer }
+      return FakeResponse { binary_body: image }
+    }
+
     index = number.to_int() else panic("a page has a number")
     @writes.push((id, index))
-    if index != @refused_page or @stores_refused_page {
+    if index != @refused_page and @drops.find(index) is some(at) {
+      _ = @drops.remove(at)
+    } else if index != @refused_page or @stores_refused_page {
       image[index * 4..index * 4 + 4].copy_from(request.binary_body else request.body.bytes)
     }
 

@@ -4,16 +4,19 @@ import ./undo
 
 pub type Result = done(Outcome) | undone(undo.Outcome) | failed(Problem)
 
-pub fn device_line(device: Str, result: Result) -> Text {
+pub fn device_line(device: Str, result: Result, verify: Bool) -> Text {
   match result {
-    :done(:updated(page_count)) =>
-      "{device}: updated, {page_count.with_noun("page", "pages")} written"
+    :done(:updated(page_count)) => "{device}: updated, {describe_writes(page_count, verify)}"
     :done(:up_to_date) => "{device}: already up to date"
-    :undone(:restored(page_count)) =>
-      "{device}: restored, {page_count.with_noun("page", "pages")} written"
+    :undone(:restored(page_count)) => "{device}: restored, {describe_writes(page_count, verify)}"
     :undone(:nothing_to_undo(marker)) => "{device}: nothing to undo, its marker is {marker}"
     :failed(problem) => "{device}: FAILED: {describe(device, problem)}"
   }
+}
+
+fn describe_writes(page_count: Int, verify: Bool) -> Text {
+  written = "{page_count.with_noun("page", "pages")} written"
+  if verify { "{written}, verified" } else { written }
 }
 
 fn describe(device: Str, problem: Problem) -> Text {

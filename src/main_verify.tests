@@ -1,0 +1,121 @@
+// These tests run the real main with --verify, on a simulated machine.
+import server/scenarios { CommandResult, FakeResponse, Peers, checkpoint, run_command }
+import ./pumps { Pumps, after_push, before_push, expect_line, pump_command, with_mode_layouts }
+
+with Peers = Pumps {}
+
+fn with_pump(story: fn()) {
+  with_mode_layouts(() => {
+    Peers.images["pump-1"] = before_push
+    story()
+  })
+}
+
+fn run_verified(rest: Str) -> CommandResult {
+  run_command(pump_command(1, 2, "--verify --parallel 1 {rest}"))
+}
+
+fn written_pages() -> List<Int> { Peers.writes.map(write => write.1) }
+
+fn failed_push(reason: Str) -> CommandResult {
+  CommandResult {
+    exit_code: 1,
+    stdout: "pump-1: FAILED: {reason}\n0 updated, 0 already up to date, 1 failed\n",
+  }
+}
+
+test "a run has the same checks and totals with --verify" with scenarios {
+  no_gateway = "--gateway http://127.0.0.1:1 --rate 20 --state state --verify"
+  unreadable = "can't read its image (not sent, because the connection failed: connection refused)"
+  with_mode_layouts(() => {
+    expect run_command("{no_gateway} --from v1.json --to v2.json pump-1") == failed_push(unreadable)
+    expect run_command("{no_gateway} --from v1.json --to v2.json --undo pump-1") == CommandResult {
+      exit_code: 1,
+      stdout: "pump-1: FAILED: {unreadable}\n0 restored, 0 with nothing to undo, 1 failed\n",
+    }
+
+    nameless = run_command("{no_gateway} --from v1.json --to v2.json")
+    expect nameless.exit_code == 2 and nameless.stdout == "" and nameless.stderr.contains("DEVICE")
+
+    swapped = run_command("{no_gateway} --from v2.json --to v1.json pump-1")
+    expect swapped.exit_code == 2 and swapped.stdout == "" and swapped.stderr.contains("mode")
+  })
+}
+
+test "a sound pump is verified, and one that gets no write keeps its line" with scenarios {
+  with_pump(() => {
+    Peers.images["pump-2"] = after_push
+    calls = checkpoint()
+    expect run_verified("pump-1 pump-2") == CommandResult {
+      stdout: """
+        pump-1: updated, 4 pages written, verified
+        pump-2: already up to date
+        1 updated, 1 already up to date, 0 failed
+
+        """,
+    }
+
+    expect Peers.writes == [("pump-1", 1), ("pump-1", 2), ("pump-1", 3), ("pump-1", 0)]
+    expect Peers.images.get("pump-1") == after_push
+    expect calls.outgoing_calls("GET").count(call => call.contains("pump-2")) == 1
+
+    expect_line(1, 2, "--verify --undo pump-1", "pump-1: restored, 4 pages written, verified")
+    expect Peers.images.get("pump-1") == before_push
+    expect_line(1, 2, "--verify --undo pump-1", "pump-1: nothing to undo, its marker is 01")
+  })
+}
+
+test "a page that's kept on its third write is verified" with scenarios {
+  with_pump(() => {
+    Peers.drops = [0, 0]
+    expect_line(1, 2, "--verify --parallel 1 pump-1", "pump-1: updated, 4 pages written, verified")
+    expect written_pages() == [1, 2, 3, 0, 0, 0]
+    expect Peers.images.get("pump-1") == after_push
+  })
+}
+
+test "one that's never kept fails the pump, which can then be undone" with scenarios {
+  with_pump(() => {
+    Peers.drops = List.filled(99, 0)
+    expect run_verified("pump-1") == failed_push("page 0 didn't keep its bytes")
+    expect written_pages() == [1, 2, 3, 0, 0, 0]
+
+    expect_line(1, 2, "--verify --undo pump-1", "pump-1: restored, 3 pages written, verified")
+    expect Peers.images.get("pump-1") == before_push
+  })
+}
+
+test "a pump that drops a setting is never called up to date afterward" with scenarios {
+  with_pump(() => {
+    Peers.drops = List.filled(99, 2)
+    for _ in 0..2 {
+      expect run_verified("pump-1") == failed_push("page 2 didn't keep its bytes")
+    }
+
+    expect written_pages() == [1, 2, 3, 2, 2, 2, 2, 2]
+
+    expect_line(1, 2, "--verify --undo pump-1", "pump-1: restored, 2 pages written, verified")
+    expect Peers.images.get("pump-1") == before_push
+  })
+}
+
+test "a pump that can't be read back fails, with a read's usual tries" with scenarios {
+  (answer, reason, try_count) = each(
+    (FakeResponse { status: 403 }, "answered 403", 1),
+    (FakeResponse { status: 500 }, "answered 500", 5),
+    (FakeResponse { binary_body: after_push[..12] }, "its image has 12 bytes, not 16", 1),
+    (FakeResponse { binary_body: after_push + [0] }, "its image has 17 bytes, not 16", 1),
+  )
+
+  with_pump(() => {
+    Peers.v2_answer = answer
+    calls = checkpoint()
+    expect run_verified("pump-1") == failed_push("can't verify it ({reason})")
+    expect written_pages() == [1, 2, 3, 0]
+    expect calls.outgoing_calls("GET").size == 2 + try_count
+
+    Peers.v2_answer = none
+    expect_line(1, 2, "--verify pump-1", "pump-1: already up to date")
+    expect_line(1, 2, "--verify --undo pump-1", "pump-1: restored, 4 pages written, verified")
+  })
+}
