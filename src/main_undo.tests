@@ -128,18 +128,33 @@ test "a later change is never lost, and only the latest push can be undone" with
 }
 
 // A push from one version to the next, or its undo, which may stop at a page.
-data Run { from: Version, is_undo: Bool, refused_page: PageIndex? = none, is_stored: Bool = false }
+data Run {
+  from: Version,
+  is_undo: Bool,
+  refused_page: PageIndex? = none,
+  is_stored: Bool = false,
+  verified_drops: [DropCount; 4]? = none,  // With --verify, how many writes each page doesn't keep.
+}
+
+type DropCount = Int where 0 <= it <= 3
 type Version = Int where 1 <= it <= 2
 type PageIndex = Int where 0 <= it < 4
 
 fn Run.command(self) -> Text {
-  pump_command(@from, @from + 1, if @is_undo { "--undo pump-1" } else { "pump-1" })
+  undo = if @is_undo { "--undo " } else { "" }
+  verify = if @verified_drops is none { "" } else { "--verify " }
+  pump_command(@from, @from + 1, "{undo}{verify}pump-1")
 }
 
 // Returns what pump-1's line says of it.
 fn Run.carry_out(self) -> Text {
   Peers.refused_page = @refused_page
   Peers.stores_refused_page = @is_stored
+  Peers.drops.clear()
+  if @verified_drops is some(counts) {
+    for page, count in counts { Peers.drops.grow_by(count, page) }
+  }
+
   run_command(@command()).stdout.lines()[0].trim_prefix("pump-1: ")
 }
 
@@ -219,7 +234,7 @@ test "devices that are undone together share the gateway's limit" with scenarios
   })
 }
 
-// A plain model of one device and its files, from the ticket's words. Each page holds one setting
+// A plain model of one device and its files, from the tickets' words. Each page holds one setting
 // or the marker, so an image is just four numbers.
 type Image = [u8; 4]
 
@@ -250,9 +265,12 @@ type Failed { reason: Text }
 
 fn Model.write(edit self, target: Image, run: Run) -> Text {
   changed = [1, 2, 3, 0].filter(page => @image[page] != target[page])
+  drops = run.verified_drops else [0; 4]
   for count, page in changed {
+    if page == 0 { @resend(changed[..count], target, drops) }
     @written.push(page)
-    if page != run.refused_page or run.is_stored { @image[page] = target[page] }
+    is_kept = if page == run.refused_page { run.is_stored } else { drops[page] == 0 }
+    if is_kept { @image[page] = target[page] }
     if page == run.refused_page {
       fail Failed {
         reason: "page {page} wasn't acknowledged (answered 403), after {count} of {changed.size} "
@@ -261,7 +279,26 @@ fn Model.write(edit self, target: Image, run: Run) -> Text {
     }
   }
 
-  "{changed.size.with_noun("page", "pages")} written"
+  @resend(changed, target, drops)
+  verified = if run.verified_drops is none { "" } else { ", verified" }
+  "{changed.size.with_noun("page", "pages")} written{verified}"
+}
+
+// Gives those of `pages` that are wrong their second and third writes.
+fn Model.resend(edit self, pages: [Int], target: Image, drops: [DropCount; 4]) {
+  for write_number in 2..=3 {
+    for page in pages {
+      if @image[page] == target[page] { continue }
+      @written.push(page)
+      if write_number > drops[page] { @image[page] = target[page] }
+    }
+  }
+
+  for page in 0..4 {
+    if pages.has(page) and @image[page] != target[page] {
+      fail Failed { reason: "page {page} didn't keep its bytes" }
+    }
+  }
 }
 
 const other_push = Failed {

@@ -1,5 +1,6 @@
 // These tests run the real main with --verify, on a simulated machine.
 import server/scenarios { CommandResult, FakeResponse, Peers, checkpoint, run_command }
+import ./helpers { busiest_second }
 import ./pumps { Pumps, after_push, before_push, expect_line, pump_command, with_mode_layouts }
 
 with Peers = Pumps {}
@@ -117,5 +118,35 @@ test "a pump that can't be read back fails, with a read's usual tries" with scen
     Peers.v2_answer = none
     expect_line(1, 2, "--verify pump-1", "pump-1: already up to date")
     expect_line(1, 2, "--verify --undo pump-1", "pump-1: restored, 4 pages written, verified")
+  })
+}
+
+test "whatever fails, a verified pump is right, and running again finishes it" with scenarios {
+  set_time_limit(120s)
+  (command, target) = each(("pump-1", after_push), ("--undo pump-1", before_push))
+  with_pump(() => {
+    if target == before_push { expect run_verified("pump-1").exit_code == 0 }
+    Peers.drops = [2, 0]
+    if simulate(() => run_verified(command)).stdout.contains("verified") {
+      expect Peers.images.get("pump-1") == target
+    }
+
+    expect run_verified(command).exit_code == 0
+    expect Peers.images.get("pump-1") == target
+  })
+}
+
+test "pumps that are verified together share the limit, resent pages included" with scenarios {
+  with_mode_layouts(() => {
+    ids = List.filled_by(12, index => "pump-{index}")
+    for id in ids { Peers.images[id] = before_push }
+    Peers.drops = [0, 0, 1, 1, 2, 2, 3, 3]
+
+    calls = checkpoint()
+    result = run_command(pump_command(1, 2, "--verify {ids.join(" ")}"))
+    expect result.stdout.count("updated, 4 pages written, verified") == 12
+    expect Peers.images.values() == List.filled(12, copy after_push)
+    expect Peers.writes.size == 12 * 4 + 8
+    expect busiest_second(calls.outgoing_calls("PUT").map(call => call.at)) == 20
   })
 }
