@@ -141,6 +141,8 @@ fn run(options: Options) -> u8 {
   claim before Pace.new(rate) { rate == options.rate and Originals.open returned _ }
 
   claim if options.undo { push.push never called } else { undo.undo never called }
+  claim before push.push(_, _, _, verify) { verify == options.verify }
+  claim before undo.undo(_, _, _, verify) { verify == options.verify }
 
   url = settings.parse_url(options.gateway.setting())
     else fail CannotStart { message: "--gateway must be an http or https URL" }
@@ -182,10 +184,10 @@ fn run_all(
 ) -> u8 {
   reports = tasks.map(devices, max_tasks: parallel, device => {
     // A device's line is made from how its own push or undo ended.
-    claim before summary.device_line(id, reported, _) {
+    claim before summary.device_line(id, reported, says_verified) {
       id == device and match reported {
-        :done(outcome) => push.push(device) returned outcome
-        :undone(outcome) => undo.undo(device) returned outcome
+        :done(outcome) => push.push(device, verify: says_verified) returned outcome
+        :undone(outcome) => undo.undo(device, verify: says_verified) returned outcome
         :failed(_) => push.push(device) failed or undo.undo(device) failed
       }
     }

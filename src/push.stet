@@ -3,7 +3,7 @@ import io
 import ./layout { Hex, Layout }
 import ./migration { Migration }
 import ./originals { MarkerElsewhere, Originals, Saved }
-import ./pages
+import ./pages { PageSize }
 
 // A provider does its own pacing and retries, so `:failed` means that it has given up.
 pub port Gateway {
@@ -44,13 +44,23 @@ pub fn push(
   verify: Bool = false,
 ) -> Outcome {
   claim never uses Gateway.write_page except [send_changes]
+
+  // With `verify`, every page is read back right after its last write. Without it, none is read
+  // back.
+  claim if succeeds and verify { is_verified(device, migration.to.page_size) }
+  claim if not verify {
+    verify_pages never called and Gateway.read_image.calls.size <= 1
+  }
+
   claim never uses Originals.load_backup
   claim if succeeds and result is :updated(_) {
     Gateway.write_page(device, migration.to.marker_page()) returned :acknowledged
   }
 
-  // The device and its file are read once each, so all of these claims are about the same images.
-  claim Gateway.read_image.calls.size <= 1 and Originals.load.calls.size <= 1
+  // The device and its file are read once each, apart from reading back, so all of these claims are
+  // about the same images.
+  claim read_image.calls.size <= 1 and Originals.load.calls.size <= 1
+  claim before read_image(_, _) { Gateway.write_page never called }
 
   // The file is kept with this push's marker, so it isn't used by a push that has it elsewhere.
   claim before Originals.load(_, _, layout) { identical(layout, migration.from) }
@@ -67,10 +77,12 @@ pub fn push(
 
   // What's sent is the difference between the device's image and the conversion of its original,
   // which is safely saved by then. Each of the device's pages is from one of those two.
-  claim before send_changes(id, image, target, layout, _) {
+  claim send_changes.calls.size <= 1
+  claim before send_changes(id, image, target, layout, is_verifying) {
     id == device
+      and is_verifying == verify
       and identical(layout, migration.to)
-      and Gateway.read_image(device) returned :image(image)
+      and read_image(device) returned image
       and any Originals.save(_, saved_id, original, _) returned _ {
         saved_id == device
           and target == migration.convert(original)
@@ -85,7 +97,7 @@ pub fn push(
       and was_read_in(device, migration.from)
       and Gateway.write_page never called
       and if is_settled_in(device, migration.from) {
-        Gateway.read_image(device) returned :image(image)
+        read_image(device) returned image
       } else {
         migration.from.marks(image)
           and any Originals.load(_, loaded_id, _) returned some(saved) {
@@ -98,7 +110,8 @@ pub fn push(
   // layout.
   claim before Originals.keep_as_backup(_, id) {
     id == device
-      and (Gateway.write_page(device, migration.to.marker_page()) returned :acknowledged
+      and ((Gateway.write_page(device, migration.to.marker_page()) returned :acknowledged
+          and send_changes returned _)
         or is_converted(device, migration))
   }
 
@@ -107,18 +120,19 @@ pub fn push(
   }
 
   // No device is refused without cause. One in the old layout is updated if it has no saved
-  // original, or is partway through this push, unless the disk or the gateway fails.
+  // original, or is partway through this push, unless the disk, the gateway or verifying fails.
   claim if fails {
     Originals.load failed
       or Originals.save failed
       or (any Gateway.write_page(_, _, _) returned answer { answer is not :acknowledged })
+      or verify_pages failed
       or not (is_settled_in(device, migration.from)
         or is_partway(device, migration)
         or is_converted(device, migration)
         or is_settled_in(device, migration.to))
   }
 
-  claim Gateway.read_image(device) called
+  claim read_image(device) called
   claim Originals.load(device: device) called
     or not (was_read_in(device, migration.from) or was_read_in(device, migration.to))
 
@@ -158,9 +172,18 @@ pub fn push(
   :updated(page_count)
 }
 
+// Whether each write so far has been followed by a read that had its bytes in its page.
+pub spec fn is_verified(device: Str, page_size: Int) -> Bool {
+  after Gateway.write_page(_, index, bytes) returned _ {
+    any Gateway.read_image(id) returned :image(image) {
+      id == device and appears_at(image, bytes, index * page_size)
+    }
+  }
+}
+
 // Whether the device has been read, and had this layout's marker.
 pub spec fn was_read_in(device: Str, layout: Layout) -> Bool {
-  any Gateway.read_image(id) returned :image(image) { id == device and layout.marks(image) }
+  any read_image(id, _) returned image { id == device and layout.marks(image) }
 }
 
 // Whether the device was read in this layout, and is known to have no saved original.
@@ -174,7 +197,7 @@ spec fn is_converted(device: Str, migration: Migration) -> Bool {
   any Originals.load(_, id, _) returned some(saved) {
     id == device
       and migration.from.marks(saved.image)
-      and any Gateway.read_image(read_id) returned :image(image) {
+      and any read_image(read_id, _) returned image {
         read_id == device and image == migration.convert(saved.image)
       }
   }
@@ -183,7 +206,7 @@ spec fn is_converted(device: Str, migration: Migration) -> Bool {
 // Whether the device was read with the old marker, and with each page as in its saved original or
 // as in that original's conversion.
 spec fn is_partway(device: Str, migration: Migration) -> Bool {
-  any Gateway.read_image(_) returned :image(image) {
+  any read_image(_, _) returned image {
     migration.from.marks(image)
       and any Originals.load(_, id, _) returned some(saved) {
         id == device
@@ -219,6 +242,13 @@ fn retire_original(device: Str, originals: Originals) {
 
 // Fails unless the image has the layouts' size, and one of their markers.
 pub fn read_image(device: Str, migration: Migration) -> List<u8> {
+  claim Gateway.read_image.calls.size <= 1 and Gateway.read_image(device) called
+  claim if succeeds { Gateway.read_image(device) returned :image(result) }
+  claim succeeds
+    == any Gateway.read_image(_) returned :image(image) {
+      migration.from.marks(image) or migration.to.marks(image)
+    }
+
   image = match Gateway.read_image(device) {
     :image(image) => image
     :failed(reason) => fail Problem.unreadable(reason)
@@ -248,47 +278,93 @@ pub fn send_changes(device: Str, current: [u8], target: [u8], layout: Layout, ve
     id == device and changed.has(index) and bytes == pages.page(target, index, layout.page_size)
   }
 
-  // The marker page waits until all the others have been acknowledged, and nothing follows it.
+  // The marker page waits until all the others have been acknowledged, and no other follows it.
   claim before Gateway.write_page(_, index, _) {
     index != marker_page or every other in changed {
       other == marker_page or Gateway.write_page(device, other) returned :acknowledged
     }
   }
 
-  claim before Gateway.write_page(_, _, _) { Gateway.write_page(index: marker_page) never called }
+  claim before Gateway.write_page(_, index, _) {
+    index == marker_page or Gateway.write_page(index: marker_page) never called
+  }
 
-  // It succeeds only if every changed page was acknowledged, and fails only if one wasn't.
+  // A page is written once, or up to three times with `verify`.
+  claim before Gateway.write_page(_, index, _) {
+    Gateway.write_page(index: index).calls.size < if verify { 3 } else { 1 }
+  }
+
+  // With `verify`, the marker page is only sent if the latest read had all the others right. So a
+  // device that drops a setting doesn't get a marker that would hide it.
+  claim before Gateway.write_page(_, index, _) {
+    not verify or index != marker_page or every other in changed {
+      other == marker_page
+        or (last read_back(device) returned image
+          and has_page(image, target, other, layout.page_size))
+    }
+  }
+
+  claim if succeeds and verify { is_verified(device, layout.page_size) }
+  claim if not verify {
+    verify_pages never called and Gateway.read_image never called
+  }
+
+  // It succeeds only if every changed page was acknowledged, and fails only if one wasn't, or can't
+  // be verified.
   claim if succeeds {
     result == changed.size
       and every index in changed { Gateway.write_page(device, index) returned :acknowledged }
   }
 
   claim if fails {
-    any Gateway.write_page(_, _, _) returned answer { answer is not :acknowledged }
+    verify_pages failed
+      or any Gateway.write_page(_, _, _) returned answer { answer is not :acknowledged }
   }
 
-  order = with_last(pages.changed(current, target, layout.page_size), layout.marker_page())
-  for acknowledged_count, page in order {
+  indices = pages.changed(current, target, layout.page_size)
+  last = layout.marker_page()
+  others = indices.filter(page => page != last)
+  prove is_increasing(indices)
+
+  prove is_increasing(others)
+
+  prove every page in others { changed.has(page) and page != marker_page }
+  prove every page in changed { page == marker_page or others.has(page) }
+  for acknowledged_count, page in others {
     invariant every at in 0..acknowledged_count {
-      Gateway.write_page(device, order[at]) returned :acknowledged
+      Gateway.write_page(device, others[at]) returned :acknowledged
     }
 
-    // The marker vouches for the other pages, so they have to be right before it's sent.
-    if verify and page == layout.marker_page() and acknowledged_count > 0 {
-      verify_pages(device, order[..acknowledged_count], order.size, target, layout)
+    invariant every index: Int {
+      Gateway.write_page(index: index).calls.size
+        == if others[..acknowledged_count].has(index) { 1 } else { 0 }
     }
+
+    invariant wrote_only(others, target, layout.page_size)
 
     send_page(
       device,
       page,
       pages.page(target, page, layout.page_size),
       acknowledged_count,
-      order.size,
+      indices.size,
     )
   }
 
-  if verify { verify_pages(device, order, order.size, target, layout) }
-  order.size
+  prove every page in others { Gateway.write_page(device, page) returned :acknowledged }
+  if indices.has(last) {
+    // The marker vouches for the other pages, so they have to be right before it's sent.
+    if verify and not others.is_empty() {
+      verify_pages(device, others, indices.size, target, layout)
+    }
+
+    send_page(device, last, pages.page(target, last, layout.page_size), others.size, indices.size)
+  }
+
+  prove wrote_only(indices, target, layout.page_size)
+
+  if verify { verify_pages(device, indices, indices.size, target, layout) }
+  indices.size
 }
 
 // The counts are of different pages, and are only for the failure.
@@ -305,29 +381,124 @@ fn send_page(device: Str, page: Int, bytes: [u8], acknowledged_count: Int, chang
 // Returns once the `written` pages all read back as they are in `target`, and sends again those
 // that don't.
 fn verify_pages(device: Str, written: [Int], changed_count: Int, target: [u8], layout: Layout) {
+  proved require is_increasing(written)
+
+  // Only those pages are sent again, twice at most.
+  claim before Gateway.write_page(_, index, _) { Gateway.write_page(index: index).calls.size < 2 }
+  claim if succeeds { wrote_only(written, target, layout.page_size) }
+  claim if succeeds {
+    every page: Int {
+      written.has(page) or Gateway.write_page(index: page) never called
+    }
+  }
+
+  // It ends with a read that has all of them right.
+  claim if succeeds {
+    last read_back(device) returned image
+      and every page in written { has_page(image, target, page, layout.page_size) }
+  }
+
+  claim if succeeds { is_verified(device, layout.page_size) }
+  claim if succeeds {
+    any Gateway.read_image(id) returned :image(image) {
+      id == device and every page in written {
+        appears_at(image, pages.page(target, page, layout.page_size), page * layout.page_size)
+      }
+    }
+  }
+
+  // No device fails without cause, and a page is only blamed if it was written and last read wrong.
+  claim if fails {
+    read_back failed
+      or (any Gateway.write_page(_, _, _) returned answer { answer is not :acknowledged })
+      or (last read_back(device) returned image
+        and any page in written { not has_page(image, target, page, layout.page_size) })
+  }
+
   (page_size, marker_page) = (layout.page_size, layout.marker_page())
   var write_counts = Map.of(written, page => (page, 1))
   loop {
+    invariant every page in written {
+      write_counts.get(page) is some(count)
+        and count == Gateway.write_page(index: page).calls.size + 1
+    }
+
+    invariant wrote_only(written, target, page_size)
+
     image = read_back(device, target.size)
-    wrong = written.filter(
-      page => pages.page(image, page, page_size) != pages.page(target, page, page_size)
-    )
-    lowest = wrong.min() else return
+    wrong = wrong_pages(written, image, target, page_size)
+    lowest = wrong.first() else return
+    prove written.has(lowest) and not has_page(image, target, lowest, page_size)
 
     // No other page may follow the marker's, and that isn't sent while another is wrong.
-    if written.has(marker_page) and wrong != [marker_page] { fail Problem.not_kept(lowest) }
+    if written.has(marker_page) and wrong.any(page => page != marker_page) {
+      fail Problem.not_kept(lowest)
+    }
 
     resendable = wrong.filter(page => write_counts[page] < max_writes)
     if resendable.is_empty() { fail Problem.not_kept(lowest) }
-    for page in resendable {
+    prove is_increasing(resendable)
+
+    for at, page in resendable {
+      invariant every other in written {
+        write_counts.get(other) is some(count)
+          and count == Gateway.write_page(index: other).calls.size + 1
+      }
+
+      invariant wrote_only(written, target, page_size)
+
+      invariant every later in at..resendable.size { write_counts[resendable[later]] < max_writes }
+
       send_page(device, page, pages.page(target, page, page_size), written.size, changed_count)
       write_counts.increment(page)
     }
   }
 }
 
+// Returns those of the `written` pages in which `image` differs from `target`, in the same order.
+fn wrong_pages(written: [Int], image: [u8], target: [u8], page_size: PageSize) -> List<Int> {
+  require image.size == target.size
+  proved require is_increasing(written)
+
+  claim is_increasing(result)
+
+  claim every page in result {
+    written.has(page) and not has_page(image, target, page, page_size)
+  }
+
+  claim every page in written { result.has(page) or has_page(image, target, page, page_size) }
+
+  written.filter(page => pages.page(image, page, page_size) != pages.page(target, page, page_size))
+}
+
+spec fn is_increasing(indices: [Int]) -> Bool {
+  every i in 0..indices.size {
+    every j in 0..i { indices[j] < indices[i] }
+  }
+}
+
+// Whether each write so far was of one of these pages, with its bytes in `target`.
+spec fn wrote_only(indices: [Int], target: [u8], page_size: PageSize) -> Bool {
+  every Gateway.write_page(_, index, bytes) returned _ {
+    indices.has(index) and bytes == pages.page(target, index, page_size)
+  }
+}
+
+// Whether `image` is the same as `target` throughout this page.
+spec fn has_page(image: [u8], target: [u8], index: Int, page_size: Int) -> Bool {
+  page_size >= 1
+    and image.size == target.size
+    and every at in 0..image.size { at / page_size != index or image[at] == target[at] }
+}
+
 // Any marker will do here, since a garbled one is just a page that wasn't kept.
 fn read_back(device: Str, size: Int) -> List<u8> {
+  claim if succeeds {
+    Gateway.read_image(device) returned :image(result) and result.size == size
+  }
+
+  claim succeeds == any Gateway.read_image(_) returned :image(image) { image.size == size }
+
   reason = match Gateway.read_image(device) {
     :image(image) if image.size == size => return image
     :image(image) => describe_size(image.size, expected: size)
@@ -340,20 +511,6 @@ fn read_back(device: Str, size: Int) -> List<u8> {
 
 pub fn describe_size(actual: Int, expected: Int) -> Text {
   "its image has {actual} bytes, not {expected}"
-}
-
-// Moves `last` to the end, if it's there.
-fn with_last(take indices: List<Int>, last: Int) -> List<Int> {
-  require every i in 1..indices.size { indices[i - 1] < indices[i] }
-  claim is_permutation(result, old indices)
-  claim every at in 0..result.size - 1 { result[at] != last }
-
-  if indices.find(last) is some(at) {
-    _ = indices.remove(at)
-    indices.push(last)
-  }
-
-  indices
 }
 
 // Wherever a push stops, the next can go on from there. A device stays partway when any page but

@@ -4,7 +4,8 @@ import ./migration { Migration }
 import ./originals { Originals, Saved }
 import ./pages
 import ./push {
-  Gateway, Problem, is_settled_in, load_original, read_image, send_changes, was_read_in,
+  Gateway, Problem, is_settled_in, is_verified, load_original, read_image, send_changes,
+  was_read_in,
 }
 
 pub type Outcome = restored(page_count: Int) | nothing_to_undo(marker: Hex)
@@ -18,8 +19,17 @@ pub fn undo(
 ) -> Outcome {
   claim never uses Gateway.write_page except [send_changes]
 
-  // The device and its files are read once each, so all of these claims are about the same images.
-  claim Gateway.read_image.calls.size <= 1 and Originals.load.calls.size <= 1
+  // With `verify`, every page is read back right after its last write. Without it, none is read
+  // back.
+  claim if succeeds and verify { is_verified(device, migration.to.page_size) }
+  claim if not verify {
+    push.verify_pages never called and Gateway.read_image.calls.size <= 1
+  }
+
+  // The device and its files are read once each, apart from reading back, so all of these claims
+  // are about the same images.
+  claim read_image.calls.size <= 1 and Originals.load.calls.size <= 1
+  claim before read_image(_, _) { Gateway.write_page never called }
   claim Originals.load_backup.calls.size <= 1
   claim before Originals.load(_, _, layout) { identical(layout, migration.from) }
   claim before Originals.load_backup(_, _, layout) { identical(layout, migration.from) }
@@ -27,10 +37,11 @@ pub fn undo(
   // What's sent is the difference between the device's image and its original. By then the undo is
   // safely recorded, so no later run takes a half-restored device for a whole one.
   claim send_changes.calls.size <= 1
-  claim before send_changes(id, image, original, layout, _) {
+  claim before send_changes(id, image, original, layout, is_verifying) {
     id == device
+      and is_verifying == verify
       and identical(layout, migration.from)
-      and Gateway.read_image(device) returned :image(image)
+      and read_image(device) returned image
       and (Originals.begin_undo(device: device, image: original) returned _
         or Originals.begin_undo_from_backup(device: device, image: original) returned _)
   }
@@ -75,13 +86,14 @@ pub fn undo(
     }
   }
 
-  // No device is refused without cause. One that's as the push left it is put back, unless the disk
-  // or the gateway fails.
+  // No device is refused without cause. One that's as the push left it is put back, unless the
+  // disk, the gateway or verifying fails.
   claim if fails {
     Originals.load failed
       or Originals.begin_undo failed
       or Originals.begin_undo_from_backup failed
       or (any Gateway.write_page(_, _, _) returned answer { answer is not :acknowledged })
+      or push.verify_pages failed
       or not (is_settled_in(device, migration.from)
         or (any Originals.load(_, _, _) returned some(saved) {
           is_restorable(device, migration, saved.image)
@@ -91,7 +103,7 @@ pub fn undo(
         })
   }
 
-  claim Gateway.read_image(device) called
+  claim read_image(device) called
   claim Originals.load(device: device) called
     or not (was_read_in(device, migration.from) or was_read_in(device, migration.to))
   claim Originals.load_backup(device: device) called or not is_settled_in(device, migration.to)
@@ -169,9 +181,7 @@ fn forget_original(device: Str, originals: Originals) {
 // Whether the device was read with the old marker, and as exactly its saved original.
 spec fn is_as_saved(device: Str, migration: Migration) -> Bool {
   any Originals.load(_, id, _) returned some(saved) {
-    id == device
-      and migration.from.marks(saved.image)
-      and Gateway.read_image(device) returned :image(saved.image)
+    id == device and migration.from.marks(saved.image) and read_image(device) returned saved.image
   }
 }
 
@@ -179,11 +189,9 @@ spec fn is_as_saved(device: Str, migration: Migration) -> Bool {
 // of it could have left it.
 spec fn is_restorable(device: Str, migration: Migration, original: [u8]) -> Bool {
   any Originals.load(_, id, _) returned some(saved) {
-    id == device
-      and saved.image == original
-      and any Gateway.read_image(read_id) returned :image(image) {
-        read_id == device and is_as_left(migration, saved, image)
-      }
+    id == device and saved.image == original and any read_image(read_id, _) returned image {
+      read_id == device and is_as_left(migration, saved, image)
+    }
   }
 }
 
@@ -202,7 +210,7 @@ spec fn is_restorable_from_backup(device: Str, migration: Migration, original: [
   Originals.load(device: device) returned none
     and Originals.load_backup(device: device) returned some(original)
     and migration.from.marks(original)
-    and any Gateway.read_image(id) returned :image(image) {
+    and any read_image(id, _) returned image {
       id == device and image == migration.convert(original)
     }
 }
