@@ -2,6 +2,7 @@
 """Moves a large fleet with the built program, $PROGRAM, through a real HTTP gateway, and back.
 
 The gateway drops some acknowledgments, and the first run in each direction is killed partway.
+Then it's all done again with --verify, on sensors that don't keep some of their pages.
 """
 import json
 import os
@@ -59,6 +60,7 @@ originals = {device: bytes(image) for device, image in images.items()}
 
 lock = threading.Lock()
 write_times, violations = [], []
+is_worn, dropped = False, set()
 unacknowledged = {device: set() for device in images}
 time_to_kill = threading.Event()
 
@@ -91,11 +93,15 @@ class Gateway(BaseHTTPRequestHandler):
                 time_to_kill.set()
             if images[device][place] == page and index not in unacknowledged[device]:
                 violations.append(f"{device}: page {index} was sent, but hadn't changed")
+            held = images[device][place]
             images[device][place] = page
             unacknowledged[device].discard(index)
             if index == MARKER_OFFSET // PAGE_SIZE:
                 if unacknowledged[device] or images[device] != targets[device]:
                     violations.append(f"{device}: the marker page wasn't last")
+            if is_worn and len(write_times) % 37 == 0 and (device, index) not in dropped:
+                dropped.add((device, index))
+                images[device][place] = held
             if len(write_times) % 499 == 0:
                 unacknowledged[device].add(index)
                 self.close_connection = True
@@ -129,6 +135,7 @@ def saved_originals():
 def kill_and_finish(command):
     """Runs the command until it's killed, and then again, to bring each device to its target."""
     write_times.clear()
+    dropped.clear()
     time_to_kill.clear()
     first = subprocess.Popen(command, stdout=subprocess.DEVNULL)
     was_reached = time_to_kill.wait(60)
@@ -142,6 +149,8 @@ def kill_and_finish(command):
     lines = second.stdout.splitlines()
     assert sorted(line.split(": ")[0] for line in lines[:-1]) == sorted(images), lines
     assert lines[-1].endswith(" 0 failed"), lines[-1]
+    assert all(line.endswith(", verified") == is_worn for line in lines if "written" in line), lines
+    assert bool(dropped) == is_worn
 
     assert not violations, violations
     assert images == targets, "a setting lost its value"
@@ -151,9 +160,13 @@ def kill_and_finish(command):
     print(f"{lines[-1]}; {len(write_times)} writes in {write_times[-1] - write_times[0]:.1f} s")
 
 
-kill_and_finish(command)
-assert all(os.path.exists(f"state/{device}.bak") for device in images)
+converted = targets
+for is_worn in [False, True]:
+    options = ["--verify"] if is_worn else []
+    targets = converted
+    kill_and_finish([*command, *options])
+    assert all(os.path.exists(f"state/{device}.bak") for device in images)
 
-targets = originals
-kill_and_finish([*command, "--undo"])
-assert not [name for name in os.listdir("state") if name.endswith(".bak")]
+    targets = originals
+    kill_and_finish([*command, *options, "--undo"])
+    assert not [name for name in os.listdir("state") if name.endswith(".bak")]
