@@ -1,6 +1,6 @@
 # layout-push
 
-Moves a fleet of sensors to a new parameter layout. It reads each device's image through a gateway, converts it, and sends only the pages that changed. It keeps to the gateway's rate limit, and writes the page with the version marker last. A push can be undone.
+Moves a fleet of sensors to a new parameter layout. It reads each device's image through a gateway, converts it, and sends only the pages that changed. It keeps to the gateway's rate limit, and writes the page with the version marker last. A push can be verified, and undone.
 
 ## Running it
 `stet release -o out/layout-push` builds it. Keep the files in out/ together.
@@ -18,8 +18,32 @@ It prints a line as each device finishes, and then the totals:
 - `--rate` is the gateway's limit, in page writes per second.
 - `--state` is a folder that keeps each device's original image, as DEVICE.bin, until the device is updated, and then keeps it as a backup. The 16 bytes after the image give its marker's offset and size, and the word `undo` follows them once an undo has begun. **If a push or an undo is interrupted, run it again with the same folder,** since that file may hold the only copy of a setting. Use one folder for each gateway, and keep nothing else in it. Only one run can use it at a time.
 - `--parallel` is how many devices to work on at once, 8 by default.
+- `--verify` reads the written pages back (see below).
 
 It exits with 0 if every device is in the new layout (or the old one, after an undo), 1 if any failed, 2 if it couldn't start, and 3 if the summary couldn't be written.
+
+## Verifying
+A sensor with worn memory can acknowledge a page and not keep it. Add `--verify` to a push or an undo to find such sensors.
+
+    out/layout-push --gateway http://localhost:8080 --rate 20 \
+      --from v1.json --to v2.json --state state --verify pump-1 pump-2 pump-3 pump-4
+
+    pump-1: updated, 4 pages written, verified
+    pump-2: already up to date
+    pump-3: FAILED: page 0 didn't keep its bytes
+    pump-4: FAILED: can't verify it (answered 403)
+    1 updated, 1 already up to date, 2 failed
+
+An undo's line is like `pump-1: restored, 1 page written, verified`.
+
+It reads the image back before it sends the marker page, and again afterward, and sends again any page that isn't as it was written. So a sensor that drops a setting doesn't get the marker. A page gets three acknowledged writes at most, and counts once in the line. Only the pages that this run wrote are compared, so a device that gets no write isn't checked, and nor is what an earlier run finished.
+
+| The line says | Why |
+|-|-|
+| `page 0 didn't keep its bytes` | It's the lowest page that's still wrong. A page that only goes wrong once the marker page has been sent isn't sent again, since the marker page has to be last. |
+| `can't verify it (…)` | The image couldn't be read back, or has the wrong size, as in `(its image has 12 bytes, not 16)`. |
+
+After either, the push or undo is unfinished, and DEVICE.bin stays. Run it again with `--verify`, or undo the push. Both are refused if a page holds bytes from neither image, or if a push left the new marker beside a wrong page. Keep the file then, since it has the sensor's settings.
 
 ## Undoing a push
 Run the push's command again with `--undo` added. `--from` and `--to` stay as they were.
@@ -108,10 +132,10 @@ A write that has had no answer in 10 seconds goes on counting toward `--rate`, s
 **Resuming**
 - If a device has a saved original, a push can only go on from that original, and saves no other image over it. Unless both have the old marker, it saves nothing and writes nothing. A file that can't be read, or has the wrong size, isn't taken to be missing.
 - A saved original records where its marker is, and layouts of its size that have the marker elsewhere can't load it. A push that can't load the file neither changes it nor writes to the device.
-- A push makes a saved original the backup only after the marker page was acknowledged, or when it has the old marker and the device is read as exactly its conversion. It always tries to then, and never removes one. Only a push or an undo changes those files.
+- A push makes a saved original the backup only after the marker page was acknowledged, or when it has the old marker and the device is read as exactly its conversion. With `--verify`, a device that it wrote to has to be verified too. A push that succeeds leaves no saved original without trying that, and never removes one. Only a push or an undo changes those files.
 - A push never loads a backup.
 - Wherever a push stops, the device has the new marker or is in a state that the next push goes on from.
-- Once a device has been read in that state, or in the old layout with no saved original, its push fails only if a page isn't acknowledged or its file can't be loaded or saved.
+- Once a device has been read in that state, or in the old layout with no saved original, its push fails only if a page isn't acknowledged, its file can't be loaded or saved, or it fails `--verify`.
 
 **Undoing**
 - A run with `--undo` never pushes, and one without it never undoes.
@@ -120,7 +144,14 @@ A write that has had no answer in 10 seconds goes on counting toward `--rate`, s
 - Before its first write, that image has been saved as the device's original, with the note that an undo has begun. So the rules for resuming cover it, and no push calls a half-restored device up to date or converts it as it is.
 - It sends only the pages that differ from that image, each with that image's bytes, and the marker page only after all the others have been acknowledged.
 - A device counts as restored only if each of its bytes either was as in that image, or is in a page that was acknowledged. It has nothing to undo only if it has the old marker, and either has no saved original or is exactly that. Only in those two cases does an undo remove a saved original.
-- Wherever an undo stops, the device is in a state that the next undo accepts. Once a device has been read in such a state, its undo fails only if a page isn't acknowledged or a file can't be loaded or saved.
+- Wherever an undo stops, the device is in a state that the next undo accepts. Once a device has been read in such a state, its undo fails only if a page isn't acknowledged, a file can't be loaded or saved, or it fails `--verify`.
+
+**Verifying**
+- With `--verify`, a push or an undo succeeds only if each write that it made was followed by a read that had that write's bytes in its page. Until then, the saved original of a device that it wrote to stays.
+- The marker page is only sent if the latest read had every other changed page right.
+- No page is sent more than three times, not counting the retries of a write that wasn't acknowledged.
+- Verifying only fails if a page isn't acknowledged, the image can't be read back at its size, or the latest read had a written page wrong.
+- Without `--verify`, no page is sent twice and nothing is read back, apart from retries and the rate limit's extra reads.
 
 **The rate limit**
 - A run has one count of writes, with `--rate` as its limit. Every page write, including each retry, is in it from before it's sent until it has ended.
@@ -131,6 +162,7 @@ A write that has had no answer in 10 seconds goes on counting toward `--rate`, s
 ## Where the proofs stop
 - The rate limit is proved for one run. It relies on nobody else writing through the gateway, and on the gateway counting a write before it answers either that write or a call made after the pusher gave up on it. That the clock never goes back is checked on every write and every answer.
 - The rules for pushing, resuming and undoing are proved for one push or undo of one device, given what the gateway and the disk answer. They rely on a device storing a page whole or not at all, on its not changing its own image, and on no write from an earlier run arriving late.
+- Verifying relies on the gateway reading the device's own memory, and not a copy. It can't tell that a page will go wrong later.
 - A saved original or a backup doesn't record its gateway, or anything of its layouts but the marker's place. A later run has to use the same folder, gateway and device id. Another site's device with that id is taken for the same one if its image is the original, its conversion or a mix of their pages.
 - A file that holds just an image, as earlier versions saved, is taken to have its marker where the run's layouts do.
 - Nothing is proved about Stet's HTTP client or file calls beyond what Stet claims of them, or that a push ever ends.
@@ -141,4 +173,5 @@ A write that has had no answer in 10 seconds goes on counting toward `--rate`, s
 - That the HTTP calls are made at all, and that a good image isn't turned down. Their addresses, the retries and the waits, and what's done about an answer that breaks off.
 - That each device has files of its own, that they outlast a kill or a power cut, and that an id in another case doesn't miss them.
 - Whole series of pushes and undos: that they lose no setting, that an undo finds the image that its push began with, and that an older backup stays. Which reason a refused device is given.
+- That a wrong page does get its second and third writes, that a right one isn't sent again, and which page a failure names.
 - Reading the options and the layout files, the summary's wording and totals, and the exit code.
