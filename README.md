@@ -132,7 +132,7 @@ A write that has had no answer in 10 seconds goes on counting toward `--rate`, s
 **Resuming**
 - If a device has a saved original, a push can only go on from that original, and saves no other image over it. Unless both have the old marker, it saves nothing and writes nothing. A file that can't be read, or has the wrong size, isn't taken to be missing.
 - A saved original records where its marker is, and layouts of its size that have the marker elsewhere can't load it. A push that can't load the file neither changes it nor writes to the device.
-- A push makes a saved original the backup only after the marker page was acknowledged, or when it has the old marker and the device is read as exactly its conversion. With `--verify`, a device that it wrote to has to be verified too. A push that succeeds leaves no saved original without trying that, and never removes one. Only a push or an undo changes those files.
+- A push makes a saved original the backup only after the marker page was acknowledged, or when it has the old marker and the device is read as exactly its conversion. It always tries to then, unless the device fails `--verify`, and never removes one. Only a push or an undo changes those files.
 - A push never loads a backup.
 - Wherever a push stops, the device has the new marker or is in a state that the next push goes on from.
 - Once a device has been read in that state, or in the old layout with no saved original, its push fails only if a page isn't acknowledged, its file can't be loaded or saved, or it fails `--verify`.

@@ -19,8 +19,8 @@ pub fn undo(
 ) -> Outcome {
   claim never uses Gateway.write_page except [send_changes]
 
-  // With `verify`, every page is read back right after its last write. Without it, none is read
-  // back.
+  // With `verify`, each written page is later read back with the right bytes. Without it, none is
+  // read back.
   claim if succeeds and verify { is_verified(device, migration.to.page_size) }
   claim if not verify {
     push.verify_pages never called and Gateway.read_image.calls.size <= 1
