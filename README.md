@@ -43,7 +43,7 @@ It reads the image back before it sends the marker page, and again afterward, an
 | `page 0 didn't keep its bytes` | It's the lowest page that's still wrong. A page that only goes wrong once the marker page has been sent isn't sent again, since the marker page has to be last. |
 | `can't verify it (…)` | The image couldn't be read back, or has the wrong size, as in `(its image has 12 bytes, not 16)`. |
 
-After either, the push or undo is unfinished, and DEVICE.bin stays. Run it again with `--verify`, or undo the push. Both are refused if a page holds bytes from neither image, or if a push left the new marker beside a wrong page. Keep the file then, since it has the sensor's settings.
+After either, the push or undo is unfinished, and DEVICE.bin stays. Run it again, or undo the push, and **use `--verify` for both.** Without it, an undo removes that file even if the sensor drops its pages. Both are refused if a page holds bytes from neither image, or if a push left the new marker beside a wrong page. Keep the file then, even if the line suggests deleting it, since it has the sensor's settings.
 
 ## Undoing a push
 Run the push's command again with `--undo` added. `--from` and `--to` stay as they were.
@@ -118,24 +118,27 @@ A write that has had no answer in 10 seconds goes on counting toward `--rate`, s
 **That rule has a limit.** A gateway that answers newer calls while it holds an older write, or that holds one past the end of a run, can still go over its limit or overwrite a later push or undo.
 
 ## What's proved
+These rules are about what's sent and acknowledged. **Without `--verify`, nothing shows that a sensor kept a page.** One that drops a page is still called updated or restored, and an undo then removes what may be the only copy of a setting.
+
 **Converting**
 - The pages found to differ between two images are exactly those whose bytes differ, in increasing order, and there are none for identical images.
 - Converting an image keeps every setting's value, at its offset in the new layout. It gives new settings their defaults, sets the new marker, and leaves every other byte as it was.
 
 **Pushing**
-- A push only writes to a device whose image has the right size and the old marker. Only one that has the new marker is called up to date, and only if it has no saved original or is exactly that original's conversion.
+- A push only writes to a device whose image has the right size and the old marker. A device is only called up to date if it has the new marker. If it has a saved original, it also has to be exactly that original's conversion. If it has none, its settings aren't checked.
 - A push sends only the pages in which the device differs from its converted original, and only after that original has been saved.
 - It sends the marker page only after every other changed page has been acknowledged, and no other page after it.
-- It counts the device as updated only if that page was acknowledged too, and a device's line is made from the outcome of its own push or undo.
+- It counts the device as updated only if the marker page was acknowledged too.
+- A device's line is made from the outcome of its own push or undo.
 - A page counts as acknowledged exactly when a PUT of its bytes got a 200 or 204 that didn't break off, and an image is only taken from a 200.
 
 **Resuming**
 - If a device has a saved original, a push can only go on from that original, and saves no other image over it. Unless both have the old marker, it saves nothing and writes nothing. A file that can't be read, or has the wrong size, isn't taken to be missing.
 - A saved original records where its marker is, and layouts of its size that have the marker elsewhere can't load it. A push that can't load the file neither changes it nor writes to the device.
-- A push makes a saved original the backup only after the marker page was acknowledged, or when it has the old marker and the device is read as exactly its conversion. It always tries to then, unless the device fails `--verify`, and never removes one. Only a push or an undo changes those files.
-- A push never loads a backup.
-- Wherever a push stops, the device has the new marker or is in a state that the next push goes on from.
-- Once a device has been read in that state, or in the old layout with no saved original, its push fails only if a page isn't acknowledged, its file can't be loaded or saved, or it fails `--verify`.
+- A push makes a saved original the backup in just two cases: the marker page was acknowledged, or the original has the old marker and the device was read as exactly its conversion. In both it always tries to, unless the device fails `--verify`.
+- A push never deletes a saved original or loads a backup. Nothing but a push or an undo changes those files.
+- Wherever a push stops, the device has the new marker, or else is partway: it has the old marker, and each page is as in the original or the conversion.
+- Once a device has been read partway, or in the old layout with no saved original, its push fails only if a page isn't acknowledged, its file can't be loaded or saved, or it fails `--verify`.
 
 **Undoing**
 - A run with `--undo` never pushes, and one without it never undoes.
@@ -143,13 +146,15 @@ A write that has had no answer in 10 seconds goes on counting toward `--rate`, s
 - It only writes to a device that's exactly that image's conversion. With a saved original, if the device has the old marker or an undo is unfinished, it's enough that each page is as in the original or the conversion. It changes no file of a device that it refuses.
 - Before its first write, that image has been saved as the device's original, with the note that an undo has begun. So the rules for resuming cover it, and no push calls a half-restored device up to date or converts it as it is.
 - It sends only the pages that differ from that image, each with that image's bytes, and the marker page only after all the others have been acknowledged.
-- A device counts as restored only if each of its bytes either was as in that image, or is in a page that was acknowledged. It has nothing to undo only if it has the old marker, and either has no saved original or is exactly that. Only in those two cases does an undo remove a saved original.
+- A device counts as restored only if each of its bytes either was as in that image, or is in a page that was acknowledged.
+- A device has nothing to undo only if it has the old marker, and either has no saved original or is exactly that original.
+- An undo only removes a saved original if the device counts as restored, or has nothing to undo.
 - Wherever an undo stops, the device is in a state that the next undo accepts. Once a device has been read in such a state, its undo fails only if a page isn't acknowledged, a file can't be loaded or saved, or it fails `--verify`.
 
 **Verifying**
-- With `--verify`, a push or an undo succeeds only if each write that it made was followed by a read that had that write's bytes in its page. Until then, the saved original of a device that it wrote to stays.
-- The marker page is only sent if the latest read had every other changed page right.
-- No page is sent more than three times, not counting the retries of a write that wasn't acknowledged.
+- With `--verify`, a push or an undo succeeds only if each write that it made was followed by a read that had that write's bytes in its page. Until then, the device's saved original stays. The pages that it didn't write aren't checked.
+- With `--verify`, the marker page is only sent if the latest read had every other changed page right.
+- No page is sent more than three times, apart from retries. That only an unacknowledged write is retried is tested, not proved.
 - Verifying only fails if a page isn't acknowledged, the image can't be read back at its size, or the latest read had a written page wrong.
 - Without `--verify`, no page is sent twice and nothing is read back, apart from retries and the rate limit's extra reads.
 
@@ -157,21 +162,21 @@ A write that has had no answer in 10 seconds goes on counting toward `--rate`, s
 - A run has one count of writes, with `--rate` as its limit. Every page write, including each retry, is in it from before it's sent until it has ended.
 - A write that may have been sent, and got no status, doesn't end until a call that was made after it was given up on gets one.
 - No second, wherever it begins, has more writes under way than the limit. So the gateway counts no more than that, however slow each one is.
-- No write is let through during a pause, or in the first second after the run gets the `--state` folder.
+- No write starts in the first second after the run gets the `--state` folder, or while the run is paused. That it pauses when the gateway asks for a wait is only tested.
 
 ## Where the proofs stop
 - The rate limit is proved for one run. It relies on nobody else writing through the gateway, and on the gateway counting a write before it answers either that write or a call made after the pusher gave up on it. That the clock never goes back is checked on every write and every answer.
 - The rules for pushing, resuming and undoing are proved for one push or undo of one device, given what the gateway and the disk answer. They rely on a device storing a page whole or not at all, on its not changing its own image, and on no write from an earlier run arriving late.
 - Verifying relies on the gateway reading the device's own memory, and not a copy. It can't tell that a page will go wrong later.
-- A saved original or a backup doesn't record its gateway, or anything of its layouts but the marker's place. A later run has to use the same folder, gateway and device id. Another site's device with that id is taken for the same one if its image is the original, its conversion or a mix of their pages.
+- A saved original or a backup doesn't record its gateway, or anything of its layouts but the marker's place. A later run has to use the same folder, gateway and device id. With another folder, a push converts a half-converted device as if it were whole, and `--verify` doesn't notice. Another site's device with that id is taken for the same one if its image is the original, its conversion or a mix of their pages.
 - A file that holds just an image, as earlier versions saved, is taken to have its marker where the run's layouts do.
-- Nothing is proved about Stet's HTTP client or file calls beyond what Stet claims of them, or that a push ever ends.
+- Nothing is proved about Stet's HTTP client or file calls beyond what Stet claims of them, or that a run ends and doesn't crash.
 
 ## What's only tested
-- That the whole allowance can be used, that devices take turns, and that the limit holds across a restart or two runs at once.
+- That the whole allowance can be used, that devices take turns, and that the limit holds for two runs that share a folder, or across a restart if the gateway holds no write from before it.
 - That an unanswered write does stop counting, when the extra reads are made, and that a silent device or gateway doesn't make other devices fail or keep the run from ending.
 - That the HTTP calls are made at all, and that a good image isn't turned down. Their addresses, the retries and the waits, and what's done about an answer that breaks off.
 - That each device has files of its own, that they outlast a kill or a power cut, and that an id in another case doesn't miss them.
 - Whole series of pushes and undos: that they lose no setting, that an undo finds the image that its push began with, and that an older backup stays. Which reason a refused device is given.
-- That a wrong page does get its second and third writes, that a right one isn't sent again, and which page a failure names.
+- That a wrong page does get its second and third writes, that a right one isn't sent again, that the other pages are checked again after the marker page, and which page a failure names.
 - Reading the options and the layout files, the summary's wording and totals, and the exit code.
