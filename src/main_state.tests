@@ -1,0 +1,43 @@
+// These tests run the real main on a simulated machine, and look at what's left in its folder.
+import server/scenarios { CommandResult, Peers, checkpoint, run_command }
+import ./pumps { Pumps, after_push, before_push, expect_line, pump_command, with_mode_layouts }
+
+with Peers = Pumps {}
+
+const folder_missing = CommandResult {
+  exit_code: 2,
+  stderr: "layout-push: the --state folder \"sttae\" is missing; "
+    + "make it only for a gateway's first push\n",
+}
+
+fn run_mistyped(from: Int, to: Int, rest: Str) -> CommandResult {
+  run_command(pump_command(from, to, rest).replace("--state state", "--state sttae"))
+}
+
+test "a mistyped folder stops the run, so that a pump isn't converted twice" with scenarios {
+  options = each("", "--verify", "--verify --undo")
+  with_mode_layouts(() => {
+    Peers.images["pump-1"] = before_push
+    Peers.refused_page = 2
+    expect run_command(pump_command(1, 2, "pump-1")).exit_code == 1
+
+    Peers.refused_page = none
+    calls = checkpoint()
+    for _ in 0..2 {
+      expect run_mistyped(1, 2, "{options} pump-1") == folder_missing
+    }
+
+    expect calls.outgoing_calls("GET").is_empty() and calls.outgoing_calls("PUT").is_empty()
+
+    expect_line(1, 2, "--verify pump-1", "pump-1: updated, 3 pages written, verified")
+    expect Peers.images.get("pump-1") == after_push
+  })
+}
+
+test "bad options and layouts are reported before a missing folder" with scenarios {
+  with_mode_layouts(() => {
+    expect run_mistyped(1, 2, "").stderr.contains("DEVICE")
+    expect run_mistyped(1, 4, "pump-1").stderr.contains("v4.json")
+    expect run_mistyped(2, 1, "pump-1").stderr.contains("mode")
+  })
+}
