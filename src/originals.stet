@@ -8,12 +8,17 @@ pub type Originals { folder: Path, _lock: io.Lock }
 
 // Only one run can have the folder at a time. Fails with `:busy` if another has it.
 pub fn Originals.open(take folder: Path) -> Originals {
-  claim never uses files except [io.make_folders, io.lock]
+  // It creates nothing, since a new folder would hide every unfinished push. A lock's path that
+  // ends in a slash has to exist already.
+  claim never uses files except [io.lock, io.sync_parent]
+  claim before io.lock(path, _, _) { identical(path, lock_path(folder)) }
   claim if succeeds { io.lock returned _ }
 
   io.make_folders(folder)
-  Originals { _lock: io.lock("{folder}/", wait: 0s), folder }
+  Originals { _lock: io.lock(lock_path(folder), wait: 0s), folder }
 }
+
+fn lock_path(folder: Path) -> Path { "{folder}/" }
 
 // Returns the devices that have a saved original.
 pub fn Originals.devices(self) -> List<Text> {
