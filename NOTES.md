@@ -18,6 +18,7 @@
 12. A backup never changes what a push prints or sends.
 13. A device is called verified only if every page that the run wrote to it was read back with the right bytes, after that page's last write.
 14. A page gets at most three acknowledged writes in a run. Without `--verify` it gets one, and nothing is read back.
+15. A run never makes its `--state` folder, and makes no call without it.
 
 ## Other rules
 - A push that stops halfway leaves the device with the old marker and pages of both layouts. The next run finishes from the saved original, and what the sensor does in the meantime is up to its firmware.

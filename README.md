@@ -5,6 +5,7 @@ Moves a fleet of sensors to a new parameter layout. It reads each device's image
 ## Running it
 `stet release -o out/layout-push` builds it. Keep the files in out/ together.
 
+    mkdir state  # only before a gateway's first push
     out/layout-push --gateway http://localhost:8080 --rate 20 \
       --from v1.json --to v2.json --state state pump-1 pump-2 pump-3
 
@@ -16,7 +17,7 @@ It prints a line as each device finishes, and then the totals:
     1 updated, 1 already up to date, 1 failed
 
 - `--rate` is the gateway's limit, in page writes per second.
-- `--state` is a folder that keeps each device's original image, as DEVICE.bin, until the device is updated, and then keeps it as a backup. The 16 bytes after the image give its marker's offset and size, and the word `undo` follows them once an undo has begun. **If a push or an undo is interrupted, run it again with the same folder,** since that file may hold the only copy of a setting. Use one folder for each gateway, and keep nothing else in it. Only one run can use it at a time.
+- `--state` is a folder that keeps each device's original image, as DEVICE.bin, until the device is updated, and then keeps it as a backup. The 16 bytes after the image give its marker's offset and size, and the word `undo` follows them once an undo has begun. **If a push or an undo is interrupted, run it again with the same folder,** since that file may hold the only copy of a setting. A run doesn't make the folder, and doesn't start if it's missing. Use one for each gateway, and keep nothing else in it. Only one run can use it at a time.
 - `--parallel` is how many devices to work on at once, 8 by default.
 - `--verify` reads the written pages back (see below).
 

@@ -1,5 +1,7 @@
 // A small pair of layouts that the tests share. An image has four pages of four bytes, and the
 // marker is in page 1, so that writing the pages in order wouldn't write it last.
+import system { FakeDisk }
+import server/scenarios { main_host }
 import ./layout { Layout }
 import ./migration { Migration }
 import ./push { Gateway }
@@ -51,6 +53,17 @@ pub fn pump_layout(marker: Str, gain_at: Int, rate_at: Int) -> Text {
       }
     }
     """
+}
+
+pub fn disk_with_state_folder() -> FakeDisk {
+  var disk = FakeDisk.new()
+  disk.folders["state"] = true
+  disk
+}
+
+// The same, on a scenario's machine.
+pub fn make_state_folder() {
+  main_host().edit_disk(disk => { disk.folders["state"] = true })
 }
 
 // One device. Its gateway gives up on `bad_page`, which the device may have stored all the same.

@@ -1,15 +1,14 @@
 // These tests push one device through a gateway that's scripted at the level of its sockets.
 import client
 import fake_net
-import system { FakeDisk }
 import test_peers { Step, with_peers }
 import web { FakeHttp }
 import ./allowance { WritesPerSecond }
-import ./helpers { busiest_second, image_v1, v1_to_v2 }
+import ./helpers { disk_with_state_folder, busiest_second, image_v1, v1_to_v2 }
 import ./originals { Originals }
 import ./pacing { Pace }
 
-with fake_net, Fs, Disk, FileInfo, FileControl = FakeDisk.new()
+with fake_net, Fs, Disk, FileInfo, FileControl = disk_with_state_folder()
 
 type Reply =
   | normal  // the image, or an acknowledgment

@@ -121,6 +121,18 @@ fn read_layout(path: Path) -> Layout {
   Layout.parse(source) catch e { fail CannotStart { message: "{path}: {e}" } }
 }
 
+fn open_folder(path: Path) -> Originals {
+  Originals.open(path) catch e {
+    fail CannotStart {
+      message: match e.reason {
+        :busy => "another run is using the --state folder"
+        :missing => "the --state folder {path} is missing; make it only for a gateway's first push"
+        else => "{e}"
+      },
+    }
+  }
+}
+
 // If the gateway ignores case, a device that's named another way would miss its saved original, and
 // be converted twice. If the disk does, it could take another device's.
 fn check_spelling(devices: Devices, originals: Originals) {
@@ -150,12 +162,7 @@ fn run(options: Options) -> u8 {
   from = read_layout(options.from.path())
   to = read_layout(options.to.path())
   migration = Migration(from, to) catch e { fail CannotStart { message: "{e}" } }
-  originals = Originals.open(options.state.path()) catch e {
-    fail CannotStart {
-      message: if e.reason is :busy { "another run is using the --state folder" } else { "{e}" },
-    }
-  }
-
+  originals = open_folder(options.state.path())
   check_spelling(options.devices, originals)
 
   with Http = client.new_pool(quiet: true), Pacing = Pace.new(options.rate) {

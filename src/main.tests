@@ -1,11 +1,14 @@
 // These tests run the real main on a simulated machine, against a fake gateway.
-import system { FakeDisk, FakeStdout }
+import system { FakeStdout }
 import tasks
 import server/scenarios {
   CommandResult, FakeResponse, PeerRequest, Peers, checkpoint, peer_address, set_peer, read_file,
   run_command, start_command, wait, write_file,
 }
-import ./helpers { busiest_second, image_v1, image_v2, layout_v1, layout_v2, pump_layout, v1_to_v2 }
+import ./helpers {
+  busiest_second, disk_with_state_folder, make_state_folder, image_v1, image_v2, layout_v1,
+  layout_v2, pump_layout, v1_to_v2,
+}
 
 const rate = 2
 const marker_page = 1
@@ -65,7 +68,10 @@ fn with_fleet(story: fn()) {
     main,
     autostart: false,
     files: [("v1.json", layout_v1), ("v2.json", layout_v2)],
-    story,
+    () => {
+      make_state_folder()
+      story()
+    },
   )
 }
 
@@ -179,7 +185,8 @@ test "the devices are finished even if nobody reads the summary" with scenarios 
 }
 
 test "one lost line is reported, even if the later ones get through"
-    with Fs, Disk, FileInfo, FileControl = FakeDisk.new(), Stdout, Console = FakeStdout.new() {
+    with Fs, Disk, FileInfo, FileControl = disk_with_state_folder(),
+      Stdout, Console = FakeStdout.new() {
   for _ in 0..2 { Gateway.read_image.answer_next(:image(image_v2.bytes)) }
   Stdout.write_unbuffered.answer_next(:failed(:full))
   expect run_all(["a", "b"], 1, v1_to_v2(), Originals.open("state"), is_undo: false, verify: false)

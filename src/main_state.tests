@@ -6,7 +6,7 @@ with Peers = Pumps {}
 
 const folder_missing = CommandResult {
   exit_code: 2,
-  stderr: "layout-push: the --state folder \"sttae\" is missing; "
+  stderr: "layout-push: the --state folder sttae is missing; "
     + "make it only for a gateway's first push\n",
 }
 

@@ -6,7 +6,8 @@ import ./layout { Layout }
 
 pub type Originals { folder: Path, _lock: io.Lock }
 
-// Only one run can have the folder at a time. Fails with `:busy` if another has it.
+// Only one run can have the folder at a time. Fails with `:busy` if another has it, and with
+// `:missing` if it isn't there.
 pub fn Originals.open(take folder: Path) -> Originals {
   // It creates nothing, since a new folder would hide every unfinished push. A lock's path that
   // ends in a slash has to exist already.
@@ -14,8 +15,9 @@ pub fn Originals.open(take folder: Path) -> Originals {
   claim before io.lock(path, _, _) { identical(path, lock_path(folder)) }
   claim if succeeds { io.lock returned _ }
 
-  io.make_folders(folder)
-  Originals { _lock: io.lock(lock_path(folder), wait: 0s), folder }
+  lock = io.lock(lock_path(folder), wait: 0s)
+  io.sync_parent(folder)  // It may have only just been made, and has to outlast a power cut.
+  Originals { _lock: lock, folder }
 }
 
 fn lock_path(folder: Path) -> Path { "{folder}/" }

@@ -1,7 +1,7 @@
 // The pumps and layouts of the tickets' cases, for tests that run the real main.
 import codec
 import server/scenarios { FakeResponse, PeerRequest, Peers, peer_address, run_command, write_file }
-import ./helpers { pump_layout }
+import ./helpers { make_state_folder, pump_layout }
 import ./main
 
 // A gateway that ignores case, and whose images needn't be text.
@@ -53,6 +53,7 @@ pub fn with_mode_layouts(story: fn()) {
     write_file("v1.json", pump_layout("01", gain_at: 4, rate_at: 8))
     write_file("v2.json", with_mode(pump_layout("02", gain_at: 8, rate_at: 4)))
     write_file("v3.json", with_mode(pump_layout("03", gain_at: 4, rate_at: 8)))
+    make_state_folder()
     story()
   })
 }

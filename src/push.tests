@@ -1,7 +1,6 @@
-import system { FakeDisk }
-import ./helpers { FakeGateway, image_v1, image_v2, layout_v1, v1_to_v2 }
+import ./helpers { disk_with_state_folder, FakeGateway, image_v1, image_v2, layout_v1, v1_to_v2 }
 
-with Gateway = FakeGateway {}, Fs, Disk, FileInfo, FileControl = FakeDisk.new()
+with Gateway = FakeGateway {}, Fs, Disk, FileInfo, FileControl = disk_with_state_folder()
 
 fn push_v2() -> Outcome { push("a", v1_to_v2(), Originals.open("state")) }
 
@@ -9,10 +8,7 @@ fn saved_original() -> List<u8>? { Originals.open("state").load("a", v1_to_v2().
 
 fn save_original(image: [u8]) { Originals.open("state").save("a", image, v1_to_v2().from) }
 
-fn save_without_footer(image: [u8]) {
-  io.make_folders("state")
-  io.save("state/a.bin", image)
-}
+fn save_without_footer(image: [u8]) { io.save("state/a.bin", image) }
 
 const marker_page = 1
 
@@ -236,7 +232,6 @@ test "a finished push's original replaces the backup, whatever the id's case" {
 
 test "the backup stays until a push finishes, and makes no difference to one" {
   backup = each("", "12..v1..bbbb34..", "....v0..........", image_v2)
-  io.make_folders("state")
   io.save("state/a.bak", backup)
 
   Gateway.image = image_v2.bytes

@@ -1,9 +1,8 @@
 import io
-import system { FakeDisk }
-import ./helpers { FakeGateway, image_v1, image_v2, layout_v1, v1_to_v2 }
+import ./helpers { disk_with_state_folder, FakeGateway, image_v1, image_v2, layout_v1, v1_to_v2 }
 import ./push { Stall }
 
-with Gateway = FakeGateway {}, Fs, Disk, FileInfo, FileControl = FakeDisk.new()
+with Gateway = FakeGateway {}, Fs, Disk, FileInfo, FileControl = disk_with_state_folder()
 
 const marker_page = 1
 
@@ -163,7 +162,6 @@ test "a backup stays if the undo works from a saved original, or has nothing to 
 
 test "a backup from other layouts doesn't count" {
   Gateway.image = image_v2.bytes
-  _ = Originals.open("state")
   expect_refused(:no_backup)
 
   save_backup(each("Gg..v0..nameRr..", image_v1 + "...."), v1_to_v2().from)

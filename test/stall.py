@@ -69,6 +69,7 @@ class Gateway(BaseHTTPRequestHandler):
 ThreadingHTTPServer.request_queue_size = 64
 server = ThreadingHTTPServer(("127.0.0.1", 0), Gateway)
 threading.Thread(target=server.serve_forever, daemon=True).start()
+os.mkdir("state")
 command = [
     os.environ["PROGRAM"], "--gateway", f"http://127.0.0.1:{server.server_port}",
     "--rate", str(RATE), "--from", "v1.json", "--to", "v2.json", "--state", "state", *images,
