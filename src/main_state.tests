@@ -1,6 +1,10 @@
 // These tests run the real main on a simulated machine, and look at what's left in its folder.
-import server/scenarios { CommandResult, Peers, checkpoint, run_command }
-import ./pumps { Pumps, after_push, before_push, expect_line, pump_command, with_mode_layouts }
+import server/scenarios {
+  CommandResult, Peers, checkpoint, read_file_bytes, remove_file, run_command, write_file,
+}
+import ./pumps {
+  Pumps, after_push, before_push, expect_line, hex, pump_command, state_files, with_mode_layouts,
+}
 
 with Peers = Pumps {}
 
@@ -39,5 +43,28 @@ test "bad options and layouts are reported before a missing folder" with scenari
     expect run_mistyped(1, 2, "").stderr.contains("DEVICE")
     expect run_mistyped(1, 4, "pump-1").stderr.contains("v4.json")
     expect run_mistyped(2, 1, "pump-1").stderr.contains("mode")
+  })
+}
+
+test "an undo keeps its original, which can still restore a pump that dropped a page"
+    with scenarios {
+  with_mode_layouts(() => {
+    Peers.images["pump-1"] = before_push
+    Peers.drops = [2, 2, 2, 3, 3, 3]
+    expect_line(1, 2, "--verify pump-1", "pump-1: FAILED: page 2 didn't keep its bytes")
+
+    Peers.drops = [1]
+    expect_line(1, 2, "--undo pump-1", "pump-1: restored, 1 page written")
+    expect Peers.images.get("pump-1") == hex("01000000 bbbbbbbb bbbbbbbb cccccccc")
+    expect state_files() == ["pump-1.undone"]
+    undone = read_file_bytes("state/pump-1.undone") else panic("it's in the folder")
+    expect undone.starts_with(before_push)
+
+    // No run reads it until it's renamed.
+    expect_line(1, 2, "--undo pump-1", "pump-1: nothing to undo, its marker is 01")
+    write_file("state/pump-1.bin", undone)
+    remove_file("state/pump-1.undone")
+    expect_line(1, 2, "--undo --verify pump-1", "pump-1: restored, 1 page written, verified")
+    expect Peers.images.get("pump-1") == before_push
   })
 }
