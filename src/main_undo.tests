@@ -146,11 +146,12 @@ fn Run.command(self) -> Text {
   pump_command(@from, @from + 1, "{undo}{verify}pump-1")
 }
 
-// Returns what pump-1's line says of it.
-fn Run.carry_out(self) -> Text {
+// Returns what pump-1's line says of it. The pump doesn't keep its first write to `dropped_page`.
+fn Run.carry_out(self, dropped_page: Int? = none) -> Text {
   Peers.refused_page = @refused_page
   Peers.stores_refused_page = @is_stored
   Peers.drops.clear()
+  if dropped_page is some(page) { Peers.drops.push(page) }
   if @verified_drops is some(counts) {
     for page, count in counts { Peers.drops.grow_by(count, page) }
   }
@@ -183,6 +184,25 @@ test "however pushes and undos stop and are mixed, no setting is lost" (runs: [R
   })
 }
 
+fn image_in_file(extension: Str) -> List<u8>? {
+  copy (try read_file_bytes("state/pump-1.{extension}"))[..16]
+}
+
+test "whatever a pump drops, the image that an undo worked from stays in the folder" (
+  steps: [(Run, PageIndex?); 8],
+) with scenarios {
+  with_mode_layouts(() => {
+    Peers.images["pump-1"] = before_push
+    for (run, dropped_page) in steps {
+      source = image_in_file("bin") else image_in_file("bak")
+      _ = run.carry_out(dropped_page)
+      if run.is_undo and source is not none {
+        expect ["bin", "bak", "undone"].any(extension => image_in_file(extension) == source)
+      }
+    }
+  })
+}
+
 test "whatever fails in a push, it can be undone" with scenarios {
   with_mode_layouts(() => {
     Peers.images["pump-1"] = before_push
@@ -211,6 +231,8 @@ test "whatever fails in an undo, no push is misled, and running it again finishe
     if simulate(() => run_command(undo.command())).stdout.starts_with("pump-1: restored") {
       expect Peers.images.get("pump-1") == before_push
     }
+
+    expect ["bin", "bak", "undone"].any(extension => image_in_file(extension) == before_push)
 
     push = Run { from: 1, is_undo: false }
     expect_truthful(push, push.carry_out())
@@ -243,6 +265,7 @@ type Model {
   saved: Image? = none,
   is_undoing: Bool = false,
   backup: Image? = none,
+  undone: Image? = none,
   written: List<Int> = [],
 }
 
@@ -349,8 +372,7 @@ fn Model.undo(edit self, run: Run) -> Text {
 
   has_old_marker = @image[0] == run.from
   if has_old_marker and (@saved is none or @saved == @image) {
-    @saved = none
-    @is_undoing = false
+    @end_undo()
     return "nothing to undo, its marker is 0{run.from}"
   }
 
@@ -371,9 +393,13 @@ fn Model.undo(edit self, run: Run) -> Text {
   if @saved is none { @saved = @backup.take() }
   @is_undoing = true
   written = @write(original, run)
-  @saved = none
-  @is_undoing = false
+  @end_undo()
   "restored, {written}"
+}
+
+fn Model.end_undo(edit self) {
+  @undone = @saved.take() else @undone
+  @is_undoing = false
 }
 
 fn Model.line(edit self, run: Run) -> Text {
@@ -398,10 +424,9 @@ test "pushes and undos print, send and keep what the model does" (steps: [Step; 
       expect step.run.carry_out() == model.line(step.run)
       expect Peers.images.get("pump-1") == bytes_of(model.image)
       expect Peers.writes.map(write => write.1) == model.written
-      expect read_file_bytes("state/pump-1.bin")?.first_items(16)
-        == model.saved.map(image => bytes_of(image))
-      expect read_file_bytes("state/pump-1.bak")?.first_items(16)
-        == model.backup.map(image => bytes_of(image))
+      expect image_in_file("bin") == model.saved.map(image => bytes_of(image))
+      expect image_in_file("bak") == model.backup.map(image => bytes_of(image))
+      expect image_in_file("undone") == model.undone.map(image => bytes_of(image))
       if step.change is some((page, value)) { model.image[page] = value }
     }
   })

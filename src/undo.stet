@@ -1,4 +1,5 @@
 // Puts one device back as it was before a push.
+import io
 import ./layout { Hex, Layout }
 import ./migration { Migration }
 import ./originals { Originals, Saved }
@@ -18,6 +19,9 @@ pub fn undo(
   verify: Bool = false,
 ) -> Outcome {
   claim never uses Gateway.write_page except [send_changes]
+
+  // It deletes no file, since a device may not have kept what it acknowledged.
+  claim never uses files except [files.read, io.save_private, io.rename]
 
   // With `verify`, each written page is later read back with the right bytes. Without it, none is
   // read back.
