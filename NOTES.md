@@ -10,7 +10,7 @@
 4. The gateway never gets more page writes in any one second than its limit, even if it stalls and then carries out its backlog.
 5. However pushes and undos are interrupted and mixed, no setting of the old layout is lost. Running an interrupted one again finishes it.
 6. A device is reported as updated only if its marker page was acknowledged.
-7. A saved original becomes the backup only after a push from it had its marker page acknowledged, or its device was read as exactly its conversion. It's removed only after an undo had every page acknowledged, or read the device as exactly that original. No other image replaces it, and it stays if the device fails `--verify`.
+7. A saved original becomes the backup only after a push from it had its marker page acknowledged, or its device was read as exactly its conversion. It's set aside only after an undo had every page acknowledged, or read the device as exactly that original. No other image replaces it, and it stays if the device fails `--verify`.
 8. A push writes only to a device that has the old marker, and calls only one that has the new marker up to date.
 9. An undo writes only to a device that's exactly the conversion of its saved original or backup, so that a later change is never lost. If the device has the old marker, or its undo is unfinished, it's enough that each page is as in the original or the conversion.
 10. A device that's reported as restored holds, byte for byte, the image that it had before the push.
@@ -19,6 +19,7 @@
 13. A device is called verified only if every page that the run wrote to it was read back with the right bytes, after that page's last write.
 14. A page gets at most three acknowledged writes in a run. Without `--verify` it gets one, and nothing is read back.
 15. A run never makes its `--state` folder, and makes no call without it.
+16. The image that an undo worked from stays in the folder until a later push or undo of that device replaces it.
 
 ## Other rules
 - A push that stops halfway leaves the device with the old marker and pages of both layouts. The next run finishes from the saved original, and what the sensor does in the meantime is up to its firmware.
@@ -44,5 +45,5 @@
 - Apart from `--verify`, an extra read is made only when unanswered writes take up the whole limit. Each device that's waiting to write then reads its own image. If that read gets no answer, it uses up one of the page's tries, so a silent device spends only its own. If it asks for a wait, that's kept to.
 - Each run waits a second before its first call, in case another has only just ended.
 - A device's id starts with an ASCII letter or digit, and has only those and `._:-`. No two ids may be the same but for case. Nor may an id differ only in case from one that has a saved original, since the gateway or the disk may ignore case. The run then doesn't start.
-- A device whose saved original can't be made its backup, or removed after an undo, still counts as done, with a message on standard error. Running that command again clears the file, and other pushes may fail the device until then.
+- A device whose saved original can't be made its backup, or set aside after an undo, still counts as done, with a message on standard error. Running that command again clears the file, and other pushes may fail the device until then.
 - If the summary can't be written, the pushes or undos still go on to the end.

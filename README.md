@@ -44,7 +44,7 @@ It reads the image back before it sends the marker page, and again afterward, an
 | `page 0 didn't keep its bytes` | It's the lowest page that's still wrong. A page that only goes wrong once the marker page has been sent isn't sent again, since the marker page has to be last. |
 | `can't verify it (…)` | The image couldn't be read back, or has the wrong size, as in `(its image has 12 bytes, not 16)`. |
 
-After either, the push or undo is unfinished, and DEVICE.bin stays. Run it again, or undo the push, and **use `--verify` for both.** Without it, an undo removes that file even if the sensor drops its pages. Both are refused if a page holds bytes from neither image, or if a push left the new marker beside a wrong page. Keep the file then, even if the line suggests deleting it, since it has the sensor's settings.
+After either, the push or undo is unfinished, and DEVICE.bin stays. Run it again, or undo the push, and **use `--verify` for both.** Without it, an undo says `restored` even if the sensor drops its pages. Both are refused if a page holds bytes from neither image, or if a push left the new marker beside a wrong page. Keep the file then, even if the line suggests deleting it, since it has the sensor's settings.
 
 ## Undoing a push
 Run the push's command again with `--undo` added. `--from` and `--to` stay as they were.
@@ -57,7 +57,9 @@ Run the push's command again with `--undo` added. `--from` and `--to` stay as th
     pump-3: FAILED: there's no backup from that push
     1 restored, 1 with nothing to undo, 1 failed
 
-It works from the device's saved original if its push is unfinished, and otherwise from its backup. It sends the pages that differ, with the marker page last, and then removes the file that it worked from.
+It works from the device's saved original if its push is unfinished, and otherwise from its backup. It sends the pages that differ, with the marker page last, and then sets aside the file that it worked from as DEVICE.undone, with the id in lower case. That replaces any earlier one. A saved original is also set aside if there's nothing to undo.
+
+No run reads DEVICE.undone. If a sensor turns out not to have been restored, rename the file to DEVICE.bin, which makes it a saved original again, and undo with `--verify`. Do that before you push to the sensor again, or copy the file, since the next undo replaces it.
 
 **An undo needs the layouts as they were, slips included,** since it works out from them what the push left. So undo first, and mend the layout afterward.
 
@@ -119,7 +121,7 @@ A write that has had no answer in 10 seconds goes on counting toward `--rate`, s
 **That rule has a limit.** A gateway that answers newer calls while it holds an older write, or that holds one past the end of a run, can still go over its limit or overwrite a later push or undo.
 
 ## What's proved
-These rules are about what's sent and acknowledged. **Without `--verify`, nothing shows that a sensor kept a page.** One that drops a page is still called updated or restored, and an undo then removes what may be the only copy of a setting.
+These rules are about what's sent and acknowledged. **Without `--verify`, nothing shows that a sensor kept a page.** One that drops a page is still called updated or restored, and a setting may then be only in DEVICE.bak or DEVICE.undone.
 
 **Converting**
 - The pages found to differ between two images are exactly those whose bytes differ, in increasing order, and there are none for identical images.
@@ -149,7 +151,7 @@ These rules are about what's sent and acknowledged. **Without `--verify`, nothin
 - It sends only the pages that differ from that image, each with that image's bytes, and the marker page only after all the others have been acknowledged.
 - A device counts as restored only if each of its bytes either was as in that image, or is in a page that was acknowledged.
 - A device has nothing to undo only if it has the old marker, and either has no saved original or is exactly that original.
-- An undo only removes a saved original if the device counts as restored, or has nothing to undo.
+- An undo deletes no file. It only sets a saved original aside if the device counts as restored, or has nothing to undo, and then it always tries to.
 - Wherever an undo stops, the device is in a state that the next undo accepts. Once a device has been read in such a state, its undo fails only if a page isn't acknowledged, a file can't be loaded or saved, or it fails `--verify`.
 
 **Verifying**

@@ -22,7 +22,7 @@ claim never uses Originals.save except [push.push]
 claim never uses Originals.keep_as_backup except [push.push]
 claim never uses Originals.begin_undo except [undo.undo]
 claim never uses Originals.begin_undo_from_backup except [undo.undo]
-claim never uses Originals.remove except [undo.undo]
+claim never uses Originals.set_aside except [undo.undo]
 
 claim never uses files except [
   files.read,
@@ -31,7 +31,7 @@ claim never uses files except [
   Originals.keep_as_backup,
   Originals.begin_undo,
   Originals.begin_undo_from_backup,
-  Originals.remove,
+  Originals.set_aside,
 ]
 
 // Each page write has a turn of its own from the pacing, which lasts until the write has ended.

@@ -1,6 +1,6 @@
 // While a device is being pushed to, its pages are a mix of two layouts, and some of its settings
 // may be in neither. So the image that it had before is kept in a file until the push has finished.
-// That file then becomes the device's backup.
+// That file then becomes the device's backup, and is set aside once an undo has put it back.
 import io
 import ./layout { Layout }
 
@@ -170,16 +170,23 @@ pub fn Originals.keep_as_backup(self, device: Str) {
   io.rename(@path(device), @backup_path(device))
 }
 
-pub fn Originals.remove(self, device: Str) {
-  claim never uses files except [io.remove]
-  claim before io.remove(path, _) { identical(path, @path(device)) }
+// Ends an undo. The file replaces any earlier one that was set aside, and is only for the engineer.
+pub fn Originals.set_aside(self, device: Str) {
+  claim never uses files except [io.rename]
+  claim before io.rename(from, to, _) {
+    identical(from, @path(device)) and identical(to, @undone_path(device))
+  }
 
-  io.remove(@path(device))
+  claim if succeeds { io.rename returned _ }
+
+  io.rename(@path(device), @undone_path(device))
 }
 
 fn Originals.path(self, device: Str) -> Path { "{@folder}/{device}.bin" }
 
 fn Originals.backup_path(self, device: Str) -> Path { "{@folder}/{device.lower_ascii()}.bak" }
+
+fn Originals.undone_path(self, device: Str) -> Path { "{@folder}/{device.lower_ascii()}.undone" }
 
 const footer_size = 16
 

@@ -1,6 +1,8 @@
 // The pumps and layouts of the tickets' cases, for tests that run the real main.
 import codec
-import server/scenarios { FakeResponse, PeerRequest, Peers, main_host, peer_address, run_command, write_file }
+import server/scenarios {
+  FakeResponse, PeerRequest, Peers, main_host, peer_address, run_command, write_file,
+}
 import ./helpers { make_state_folder, pump_layout }
 import ./main
 
@@ -59,7 +61,8 @@ pub fn with_mode_layouts(story: fn()) {
 }
 
 pub fn state_files() -> List<Text> {
-  main_host().edit_disk(disk => disk.files.keys())
+  main_host()
+    .edit_disk(disk => disk.files.keys())
     .filter_map(path => copy try path.strip_prefix("state/"))
     .sorted()
 }

@@ -71,13 +71,13 @@ pub fn undo(
     }
   }
 
-  // The original is only removed once the device is known to hold all of it.
-  claim before Originals.remove(_, id) {
+  // The original is only set aside once the device has had all of it.
+  claim before Originals.set_aside(_, id) {
     id == device and (send_changes returned _ or is_as_saved(device, migration))
   }
 
   claim if succeeds and not is_settled_in(device, migration.from) {
-    Originals.remove(device: device) called
+    Originals.set_aside(device: device) called
   }
 
   // A restored device has each byte of its original, since the page either had it or was written.
@@ -127,7 +127,7 @@ pub fn undo(
   }
 
   if current == original {
-    forget_original(device, originals)
+    set_original_aside(device, originals)
     return :nothing_to_undo(marker)
   }
 
@@ -173,13 +173,13 @@ fn restore(
   verify: Bool,
 ) -> Outcome {
   page_count = send_changes(device, current, original, layout, verify)
-  forget_original(device, originals)
+  set_original_aside(device, originals)
   :restored(page_count)
 }
 
-// The device is restored even if this fails, and running the undo again removes the file.
-fn forget_original(device: Str, originals: Originals) {
-  originals.remove(device) catch e { Log.line("can't remove a saved original: {e}") }
+// The device is restored even if this fails, and running the undo again moves the file.
+fn set_original_aside(device: Str, originals: Originals) {
+  originals.set_aside(device) catch e { Log.line("can't remove a saved original: {e}") }
 }
 
 // Whether the device was read with the old marker, and as exactly its saved original.

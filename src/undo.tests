@@ -41,11 +41,13 @@ test "so is one whose last acknowledgment was lost, with the marker page last" {
   expect Gateway.image == image_v1.bytes
 }
 
-test "there's nothing to undo on a device that's as it began, and its original is removed" {
-  if each(false, true) { leave_push_unfinished(image_v1) }
+test "there's nothing to undo on a device that's as it began, and its original is set aside" {
+  has_original = each(false, true)
+  if has_original { leave_push_unfinished(image_v1) }
   expect undo_v2() == :nothing_to_undo(Hex { bytes: "v1".bytes })
   expect Gateway.write_page never called
   expect saved_original() is none
+  expect io.exists("state/a.undone") == has_original
 }
 
 test "a device that can't be read, or is in neither layout, is left alone" {
@@ -108,11 +110,13 @@ test "nothing is written if the undo can't be recorded" {
   expect saved_original() == Saved { image: image_v1.bytes, is_undoing: false }
 }
 
-test "a device is restored even if its original can't be removed" {
+test "a device is restored even if its original can't be set aside" {
   leave_push_unfinished(image_v2)
-  Fs.remove.answer_next(:failed(:denied))
+  io.make_folders("state/a.undone")
   expect undo_v2() == :restored(3)
   expect saved_original() is not none
+
+  io.remove("state/a.undone")
   expect undo_v2() is :nothing_to_undo(_)
   expect saved_original() is none
 }
@@ -129,11 +133,12 @@ fn leave_push_finished() {
   Gateway.image = image_v2.bytes
 }
 
-test "a device is restored from its backup, whatever the id's case, and the backup is removed" {
+test "a device is restored from its backup, whatever the id's case, and the backup is set aside" {
   leave_push_finished()
+  io.save("state/a.undone", "an earlier one")
   expect undo(each("a", "A"), v1_to_v2(), Originals.open("state")) == :restored(3)
   expect Gateway.image == image_v1.bytes
-  expect io.list_names("state").is_empty()
+  expect io.list_names("state") == ["a.undone"] and io.read("state/a.undone").starts_with(image_v1)
 }
 
 test "the marker page is last whichever calls or answers are lost" {
@@ -151,13 +156,15 @@ test "the marker page is last whichever calls or answers are lost" {
 test "a backup stays if the undo works from a saved original, or has nothing to do" {
   save_backup("12..v1..bbbb34..", v1_to_v2().from)
   backup = io.read("state/a.bak")
-  if each(false, true) {
+  has_original = each(false, true)
+  if has_original {
     leave_push_unfinished(each(image_v1, "Rr..v1..nameRr..", image_v2))
   }
 
   _ = undo_v2()
   expect Gateway.image == image_v1.bytes
-  expect io.list_names("state") == ["a.bak"] and io.read("state/a.bak") == backup
+  expect io.list_names("state").join(" ") == if has_original { "a.bak a.undone" } else { "a.bak" }
+  expect io.read("state/a.bak") == backup
 }
 
 test "a backup from other layouts doesn't count" {
@@ -210,7 +217,7 @@ test "an undo stays unfinished if the device doesn't keep a page" {
   Gateway.drops = []
   expect undo_verified() is :restored(_)
   expect Gateway.image == image_v1.bytes
-  expect io.list_names("state").is_empty()
+  expect io.list_names("state") == ["a.undone"]
 }
 
 test "an undo that has no marker page to send is verified too" {

@@ -171,3 +171,6 @@ for is_worn in [False, True]:
     targets = originals
     kill_and_finish([*command, *options, "--undo"])
     assert not [name for name in os.listdir("state") if name.endswith(".bak")]
+    for device, original in originals.items():
+        with open(f"state/{device}.undone", "rb") as file:
+            assert file.read(IMAGE_SIZE) == original, device
