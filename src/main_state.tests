@@ -68,3 +68,34 @@ test "an undo keeps its original, which can still restore a pump that dropped a 
     expect Peers.images.get("pump-1") == before_push
   })
 }
+
+const first_write_refused = "pump-1: FAILED: page 1 wasn't acknowledged (answered 403), "
+  + "after 0 of 4 were; run again to finish"
+
+test "a change is kept after a push or an undo that wrote nothing" with scenarios {
+  with_mode_layouts(() => {
+    Peers.images["pump-1"] = hex("01000000 00000001 00000000 cccccccc")
+    Peers.refused_page = 1
+    expect_line(1, 2, "pump-1", first_write_refused)
+    expect state_files().is_empty()
+
+    Peers.images["pump-1"] = hex("01000000 00000000 00000000 cccccccc")
+    Peers.writes.clear()
+    expect_line(1, 2, "pump-1", "pump-1: updated, 2 pages written")
+    expect Peers.writes == [("pump-1", 3), ("pump-1", 0)]
+    expect Peers.images.get("pump-1") == hex("02000000 00000000 00000000 00000001")
+
+    Peers.refused_page = 3
+    expect_line(
+      1,
+      2,
+      "--undo pump-1",
+      "pump-1: FAILED: page 3 wasn't acknowledged (answered 403), after 0 of 2 were; "
+        + "run again to finish",
+    )
+    expect state_files() == ["pump-1.bak"]
+
+    Peers.images["pump-1"] = hex("02000000 00000000 00000000 00000002")
+    expect_line(1, 2, "pump-1", "pump-1: already up to date")
+  })
+}
