@@ -3,7 +3,9 @@ import server/scenarios {
   CommandResult, Peers, checkpoint, read_file_bytes, run_command, write_file,
 }
 import ./helpers { busiest_second }
-import ./pumps { Pumps, after_push, before_push, expect_line, hex, pump_command, with_mode_layouts }
+import ./pumps {
+  Pumps, after_push, before_push, expect_line, hex, pump_command, state_files, with_mode_layouts,
+}
 
 with Peers = Pumps {}
 
@@ -203,6 +205,31 @@ test "whatever a pump drops, the image that an undo worked from stays in the fol
   })
 }
 
+type RefusalStatus = u16 where 400 <= it <= 499 and it != 408
+
+fn folder_contents() -> List<(Text, List<u8>?)> {
+  state_files().map(name => (copy name, image_in_file(name.trim_prefix("pump-1."))))
+}
+
+test "a run whose writes are all refused leaves nothing that could mislead the next" (
+  steps: [(Run, RefusalStatus); 5],
+) with scenarios {
+  with_mode_layouts(() => {
+    Peers.images["pump-1"] = before_push
+    for (run, status) in steps {
+      if image_in_file("bin") is none {
+        contents = folder_contents()
+        Peers.refusals = List.filled(99, status)
+        _ = run.carry_out()
+        expect folder_contents() == contents
+        Peers.refusals.clear()
+      }
+
+      _ = run.carry_out()
+    }
+  })
+}
+
 test "whatever fails in a push, it can be undone" with scenarios {
   with_mode_layouts(() => {
     Peers.images["pump-1"] = before_push
@@ -284,7 +311,7 @@ fn Model.is_partway_from(self, original: Image) -> Bool {
 }
 
 // Why the device's line says that it failed.
-type Failed { reason: Text }
+type Failed { reason: Text, wrote_nothing: Bool = false }
 
 fn Model.write(edit self, target: Image, run: Run) -> Text {
   changed = [1, 2, 3, 0].filter(page => @image[page] != target[page])
@@ -298,6 +325,7 @@ fn Model.write(edit self, target: Image, run: Run) -> Text {
       fail Failed {
         reason: "page {page} wasn't acknowledged (answered 403), after {count} of {changed.size} "
           + "were; run again to finish",
+        wrote_nothing: count == 0 and not is_kept,
       }
     }
   }
@@ -355,9 +383,14 @@ fn Model.push(edit self, run: Run) -> Text {
     fail Failed { reason: "its image doesn't match the one saved by an unfinished push" }
   }
 
+  had_original = @saved is not none
   @saved = original
   @is_undoing = false
-  written = @write(converted(original), run)
+  written = @write(converted(original), run) catch e {
+    if not had_original and e.wrote_nothing { @saved = none }
+    fail e
+  }
+
   @end_push()
   "updated, {written}"
 }
@@ -390,9 +423,18 @@ fn Model.undo(edit self, run: Run) -> Text {
     fail Failed { reason: "its image isn't as that push left it" }
   }
 
-  if @saved is none { @saved = @backup.take() }
+  had_original = @saved is not none
+  if not had_original { @saved = @backup.take() }
   @is_undoing = true
-  written = @write(original, run)
+  written = @write(original, run) catch e {
+    if not had_original and e.wrote_nothing {
+      @backup = @saved.take()
+      @is_undoing = false
+    }
+
+    fail e
+  }
+
   @end_undo()
   "restored, {written}"
 }

@@ -13,6 +13,7 @@ pub shared type Pumps {
   pub refused_page: Int? = none,       // Writes to it get a 403.
   pub stores_refused_page: Bool = false,
   pub drops: List<Int> = [],  // Each is a page whose next write is acknowledged, but not kept.
+  pub refusals: List<u16> = [],  // The next writes get these statuses, and aren't stored.
   pub v2_answer: FakeResponse? = none,  // It's what any read of a pump with the marker 02 gets.
 }
 
@@ -27,6 +28,7 @@ pub Pumps is Peers {
 
     index = number.to_int() else panic("a page has a number")
     @writes.push((id, index))
+    if not @refusals.is_empty() { return FakeResponse { status: @refusals.remove(0) } }
     if index != @refused_page and @drops.find(index) is some(at) {
       _ = @drops.remove(at)
     } else if index != @refused_page or @stores_refused_page {
