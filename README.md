@@ -21,6 +21,8 @@ It prints a line as each device finishes, and then the totals:
 - `--parallel` is how many devices to work on at once, 8 by default.
 - `--verify` reads the written pages back (see below).
 
+If a device had no saved original, and every try at its first write gets a 4xx other than 408, its image is read once more. If that's unchanged, the push or undo never began. The device's line still says that it failed, but no DEVICE.bin is left and its backup stays, so you can change its settings.
+
 It exits with 0 if every device is in the new layout (or the old one, after an undo), 1 if any failed, 2 if it couldn't start, and 3 if the summary couldn't be written.
 
 ## Verifying
@@ -139,7 +141,9 @@ These rules are about what's sent and acknowledged. **Without `--verify`, nothin
 - If a device has a saved original, a push can only go on from that original, and saves no other image over it. Unless both have the old marker, it saves nothing and writes nothing. A file that can't be read, or has the wrong size, isn't taken to be missing.
 - A saved original records where its marker is, and layouts of its size that have the marker elsewhere can't load it. A push that can't load the file neither changes it nor writes to the device.
 - A push makes a saved original the backup in just two cases: the marker page was acknowledged, or the original has the old marker and the device was read as exactly its conversion. In both it always tries to, unless the device fails `--verify`.
-- A push never deletes a saved original or loads a backup. Nothing but a push or an undo changes those files.
+- A push never loads a backup. Nothing but a push or an undo changes those files.
+- A push deletes a saved original, or an undo makes it the backup again, only if that run never began: the device had none before, its one write was refused, and it was then read as it had been at first. In that case it always tries to.
+- A write only counts as refused if every try at it got a 4xx other than 408. That each such write does count, and that the image is then read, is only tested.
 - Wherever a push stops, the device has the new marker, or else is partway: it has the old marker, and each page is as in the original or the conversion.
 - Once a device has been read partway, or in the old layout with no saved original, its push fails only if a page isn't acknowledged, its file can't be loaded or saved, or it fails `--verify`.
 
@@ -159,7 +163,7 @@ These rules are about what's sent and acknowledged. **Without `--verify`, nothin
 - With `--verify`, the marker page is only sent if the latest read had every other changed page right.
 - No page is sent more than three times, apart from retries. That only an unacknowledged write is retried is tested, not proved.
 - Verifying only fails if a page isn't acknowledged, the image can't be read back at its size, or the latest read had a written page wrong.
-- Without `--verify`, no page is sent twice and nothing is read back, apart from retries and the rate limit's extra reads.
+- Without `--verify`, no page is sent twice and nothing is read back, apart from retries, the rate limit's extra reads and one read after a refused first write.
 
 **The rate limit**
 - A run has one count of writes, with `--rate` as its limit. Every page write, including each retry, is in it from before it's sent until it has ended.

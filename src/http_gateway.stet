@@ -45,12 +45,19 @@ pub HttpGateway is Gateway {
     claim (result is :acknowledged)
       == any put_page(_, _, _, _) returned :response(response) { response.status is 200 | 204 }
 
+    // It's only refused if no try can have been carried out, or still be held.
+    claim if result is :refused(_) {
+      put_page called and every put_page(_, _, _, _) returned answer {
+        answer.status() is some(status) and 400 <= status < 500 and status != 408
+      }
+    }
+
     _ = with_retries(
       [200, 204],
       body_size: 0,
       () => try_write(self, device, index, bytes),
     ) catch e {
-      return :failed(e.reason)
+      return if e.is_refused { :refused(e.reason) } else { :failed(e.reason) }
     }
 
     :acknowledged
@@ -102,7 +109,8 @@ fn put_page(gateway: HttpGateway, device: Str, index: Int, bytes: [u8]) -> web.S
   gateway.api.send("/devices/{device}/pages/{index}", request)
 }
 
-type GaveUp { reason: Text }
+// `is_refused` is true if every try was.
+type GaveUp { reason: Text, is_refused: Bool = false }
 
 // Calls `send` until it gets a response with one of the `accepted` statuses.
 fn with_retries(
@@ -112,9 +120,10 @@ fn with_retries(
 ) -> web.Response {
   claim if succeeds { accepted.has(result.status) }
 
-  var failures = Backoff.new(max_failures, first_delay: 250ms), wait_count = 0
+  var failures = Backoff.new(max_failures, first_delay: 250ms), wait_count = 0, is_refused = true
   loop {
     answer = send() catch _ { fail GaveUp { reason: "the call was interrupted" } }
+    is_refused = is_refused and is_refusal(answer)
     if answer is :response(response) and accepted.has(response.status) {
       // If the gateway gave no length, a body that's too short may have broken off.
       if response.maybe_truncated and response.body.size < body_size and failures.wait() {
@@ -132,7 +141,7 @@ fn with_retries(
       continue
     }
 
-    fail GaveUp { reason: answer.describe() }
+    fail GaveUp { reason: answer.describe(), is_refused }
   }
 }
 
@@ -148,6 +157,10 @@ fn requested_wait(answer: web.SendResult, now: Moment) -> Duration? {
     (429, none) => min_wait
     else => none
   }
+}
+
+fn is_refusal(answer: web.SendResult) -> Bool {
+  answer.status() is some(status) and status is 400..=499 and status != 408
 }
 
 // Returns true for a failure that another try might not meet.

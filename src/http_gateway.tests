@@ -1,6 +1,7 @@
 // These tests push one device through a gateway that's scripted at the level of its sockets.
 import client
 import fake_net
+import io
 import test_peers { Step, with_peers }
 import web { FakeHttp }
 import ./allowance { WritesPerSecond }
@@ -137,10 +138,33 @@ test "a 503 that doesn't ask for a wait uses up a try" {
 }
 
 test "a page that's refused or only queued isn't acknowledged, or sent again" {
-  status = each(202, 302, 400, 404)
+  (status, second_reads) = each((202, 0), (302, 0), (400, 1), (404, 1))
   pushed = run([:normal, :status(status)])
-  expect pushed.calls() == [read, page_0]
+  expect pushed.calls() == [read, page_0] + List.filled(second_reads, copy read)
   expect pushed.outcome == "page 0: answered {status}"
+}
+
+test "a push never began only if every try at its first write got a 4xx other than 408" {
+  (replies, is_refused): (List<Reply>, Bool) = each(
+    ([:status(403)], true),
+    ([:status(499)], true),
+    ([:status(429), :status(400)], true),
+    (List.filled(20, Reply.wait(429, 1)), true),
+    ([:raw("HTTP/1.1 403 No\r\ncontent-length: 9\r\n\r\nno", :reset)], true),
+    ([:status(408), :status(403)], false),
+    ([:status(500), :status(403)], false),
+    ([:wait(503, 1), :status(403)], false),
+    ([:hang_up, :status(403)], false),
+    ([:silence, :status(429), :status(403)], false),
+    ([:status(429), :status(202)], false),
+    ([:redirect(307)], false),
+    ([:normal, :status(403)], false),
+  )
+
+  calls = run([Reply.normal] + replies).calls()
+  expect calls.count(call => call != read) == replies.size
+  expect calls.count(call => call == read) == if is_refused { 2 } else { 1 }
+  expect io.exists("state/a.bin") == not is_refused
 }
 
 // Following it would make a write that isn't counted, or take a read's 200 for an acknowledgment.
@@ -212,7 +236,10 @@ test "a request to wait is kept to even if its body breaks off" {
 
 // Returns the whole seconds from the end of `reply` to the next call, or none if there isn't one.
 fn seconds_until_retry(earlier: [Reply], reply: Str, ending: Ending) -> Int? {
-  heard = run(earlier + [Reply.raw(reply, ending)]).heard
+  pushed = run(earlier + [Reply.raw(reply, ending)])
+  if pushed.calls() == [read, page_0, read] { return none }  // It only checked for a change.
+
+  heard = pushed.heard
   (first, retry) = (heard[earlier.size], try heard.get(earlier.size + 1))
 
   // A stall ends 10 seconds after the call began, which is a little before the gateway heard it.

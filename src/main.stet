@@ -19,9 +19,11 @@ import ./undo
 // original or a backup.
 claim never uses Gateway.write_page except [push.push, undo.undo]
 claim never uses Originals.save except [push.push]
-claim never uses Originals.keep_as_backup except [push.push]
+claim never uses Originals.keep_as_backup except [push.push, Originals.cancel_undo]
+claim never uses Originals.remove except [push.push]
 claim never uses Originals.begin_undo except [undo.undo]
 claim never uses Originals.begin_undo_from_backup except [undo.undo]
+claim never uses Originals.cancel_undo except [undo.undo]
 claim never uses Originals.set_aside except [undo.undo]
 
 claim never uses files except [
@@ -29,8 +31,10 @@ claim never uses files except [
   Originals.open,
   Originals.save,
   Originals.keep_as_backup,
+  Originals.remove,
   Originals.begin_undo,
   Originals.begin_undo_from_backup,
+  Originals.cancel_undo,
   Originals.set_aside,
 ]
 

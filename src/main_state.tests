@@ -99,3 +99,23 @@ test "a change is kept after a push or an undo that wrote nothing" with scenario
     expect_line(1, 2, "pump-1", "pump-1: already up to date")
   })
 }
+
+test "whatever fails in a run that's refused, the next ones lose nothing" with scenarios {
+  set_time_limit(120s)
+  command = each("pump-1", "--undo pump-1")
+  with_mode_layouts(() => {
+    Peers.images["pump-1"] = before_push
+    if command != "pump-1" {
+      expect_line(1, 2, "pump-1", "pump-1: updated, 4 pages written")
+    }
+
+    Peers.refused_page = 1
+    _ = simulate(() => run_command(pump_command(1, 2, command)))
+
+    Peers.refused_page = none
+    expect run_command(pump_command(1, 2, "pump-1")).exit_code == 0
+    expect Peers.images.get("pump-1") == after_push
+    expect_line(1, 2, "--undo pump-1", "pump-1: restored, 4 pages written")
+    expect Peers.images.get("pump-1") == before_push
+  })
+}

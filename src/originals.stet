@@ -158,6 +158,23 @@ pub fn Originals.begin_undo_from_backup(self, device: Str, image: [u8], layout: 
   io.rename(@backup_path(device), @path(device))
 }
 
+// Reverses `begin_undo_from_backup`. The rename comes first, so that there's never a saved original
+// without the note.
+pub fn Originals.cancel_undo(self, device: Str, image: [u8], layout: Layout) {
+  claim never uses files except [Originals.keep_as_backup, io.save_private]
+  claim before Originals.keep_as_backup(_, id) { id == device }
+  claim before io.save_private(path, bytes) {
+    identical(path, @backup_path(device))
+      and bytes == image + footer(layout)
+      and Originals.keep_as_backup returned _
+  }
+
+  claim if succeeds { io.save_private returned _ }
+
+  @keep_as_backup(device)
+  io.save_private(@backup_path(device), image + footer(layout))
+}
+
 // Makes the saved original the backup, in place of any earlier one, in a single step.
 pub fn Originals.keep_as_backup(self, device: Str) {
   claim never uses files except [io.rename]
@@ -180,6 +197,13 @@ pub fn Originals.set_aside(self, device: Str) {
   claim if succeeds { io.rename returned _ }
 
   io.rename(@path(device), @undone_path(device))
+}
+
+pub fn Originals.remove(self, device: Str) {
+  claim never uses files except [io.remove]
+  claim before io.remove(path, _) { identical(path, @path(device)) }
+
+  io.remove(@path(device))
 }
 
 fn Originals.path(self, device: Str) -> Path { "{@folder}/{device}.bin" }

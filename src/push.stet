@@ -5,11 +5,12 @@ import ./migration { Migration }
 import ./originals { MarkerElsewhere, Originals, Saved }
 import ./pages { PageSize }
 
-// A provider does its own pacing and retries, so `:failed` means that it has given up.
+// A provider does its own pacing and retries, so `:failed` means that it has given up. So does
+// `:refused`, where the gateway also turned down every try, and so isn't holding one.
 pub port Gateway {
   read_image(device: Str) within forever -> image(List<u8>) | failed(reason: Text)
   write_page(device: Str, index: Int, bytes: [u8]) within forever
-    -> acknowledged | failed(reason: Text)
+    -> acknowledged | refused(reason: Text) | failed(reason: Text)
 }
 
 pub type Outcome = updated(page_count: Int) | up_to_date
@@ -30,7 +31,13 @@ pub type Problem =
   | changed_since_push  // An undo would overwrite a change that the push didn't make.
 
 // How far a push got before `page` went unacknowledged. That page may still have been written.
-pub data Stall { page: Int, reason: Text, acknowledged_count: Int, changed_count: Int }
+pub data Stall {
+  page: Int,
+  reason: Text,
+  acknowledged_count: Int,
+  changed_count: Int,
+  is_refused: Bool,
+}
 
 const interrupted = "the call was interrupted"
 
@@ -49,7 +56,7 @@ pub fn push(
   // read back.
   claim if succeeds and verify { is_verified(device, migration.to.page_size) }
   claim if not verify {
-    verify_pages never called and Gateway.read_image.calls.size <= 1
+    verify_pages never called and Gateway.read_image.calls.size <= most_unverified_reads()
   }
 
   claim never uses Originals.load_backup
@@ -119,6 +126,14 @@ pub fn push(
     Originals.keep_as_backup(device: device) called
   }
 
+  // It's only deleted if this push saved it and never began, and then it always is.
+  claim before Originals.remove(_, id) {
+    id == device and is_settled_in(device, migration.from) and has_not_begun(device)
+  }
+
+  claim Originals.remove(device: device) called
+    or not (is_settled_in(device, migration.from) and has_not_begun(device))
+
   // No device is refused without cause. One in the old layout is updated if it has no saved
   // original, or is partway through this push, unless the disk, the gateway or verifying fails.
   claim if fails {
@@ -167,9 +182,43 @@ pub fn push(
   // synced, or may have been an undo.
   originals.save(device, original, migration.from) catch e { fail Problem.storage(e) }
 
-  page_count = send_changes(device, current, target, migration.to, verify)
+  page_count = send_changes(device, current, target, migration.to, verify) catch problem {
+    if saved is none and never_began(device, current, problem) {
+      originals.remove(device) catch e { Log.line("can't remove a saved original: {e}") }
+    }
+
+    fail problem
+  }
+
   retire_original(device, originals)
   :updated(page_count)
+}
+
+// Whether a push or an undo that failed this way left the device as `current`. A later run would
+// take a change for this one's work, if it found a saved original.
+pub fn never_began(device: Str, current: [u8], problem: Problem) -> Bool {
+  problem is :unacknowledged(Stall { acknowledged_count: 0, is_refused: true, .. })
+    and Gateway.read_image(device) is :image(image)
+    and image == current
+}
+
+// Whether there has been just one write, and the gateway refused it.
+spec fn was_refused_at_once() -> Bool {
+  Gateway.write_page.calls.size == 1 and Gateway.write_page returned :refused(_)
+}
+
+// Whether the only write was refused, and the device was then read as it had been at first.
+pub spec fn has_not_begun(device: Str) -> Bool {
+  was_refused_at_once() and any read_image(id, _) returned image {
+    id == device
+      and after Gateway.write_page(_, _, _) returned _ {
+        Gateway.read_image(device) returned :image(image)
+      }
+  }
+}
+
+pub spec fn most_unverified_reads() -> Int {
+  if was_refused_at_once() { 2 } else { 1 }
 }
 
 // Whether each write so far has been followed by a read that had its bytes in its page.
@@ -321,6 +370,13 @@ pub fn send_changes(device: Str, current: [u8], target: [u8], layout: Layout, ve
       or any Gateway.write_page(_, _, _) returned answer { answer is not :acknowledged }
   }
 
+  // Its failure shows whether the first write was refused, and nothing is read back after that.
+  claim if fails Problem.unacknowledged(Stall { acknowledged_count: 0, is_refused: true, .. }) {
+    was_refused_at_once() and Gateway.read_image never called
+  } else {
+    not was_refused_at_once()
+  }
+
   indices = pages.changed(current, target, layout.page_size)
   last = layout.marker_page()
   others = indices.filter(page => page != last)
@@ -340,6 +396,7 @@ pub fn send_changes(device: Str, current: [u8], target: [u8], layout: Layout, ve
         == if others[..acknowledged_count].has(index) { 1 } else { 0 }
     }
 
+    invariant Gateway.write_page.calls.size == acknowledged_count
     invariant wrote_only(others, target, layout.page_size)
 
     send_page(
@@ -369,13 +426,15 @@ pub fn send_changes(device: Str, current: [u8], target: [u8], layout: Layout, ve
 
 // The counts are of different pages, and are only for the failure.
 fn send_page(device: Str, page: Int, bytes: [u8], acknowledged_count: Int, changed_count: Int) {
-  reason = match Gateway.write_page(device, page, bytes) {
+  answer = Gateway.write_page(device, page, bytes)
+  reason = match answer {
     :acknowledged => return
-    :failed(reason) => reason
+    :refused(reason) | :failed(reason) => reason
     :timed_out | :canceled | :malformed => interrupted
   }
 
-  fail Problem.unacknowledged(Stall { page, reason, acknowledged_count, changed_count })
+  is_refused = answer is :refused(_)
+  fail Problem.unacknowledged(Stall { page, reason, acknowledged_count, changed_count, is_refused })
 }
 
 // Returns once the `written` pages all read back as they are in `target`, and sends again those
@@ -414,6 +473,9 @@ fn verify_pages(device: Str, written: [Int], changed_count: Int, target: [u8], l
       or (last read_back(device) returned image
         and any page in written { not has_page(image, target, page, layout.page_size) })
   }
+
+  // A page that's sent again is never taken for a first write.
+  claim if fails Problem.unacknowledged(stall) { stall.acknowledged_count > 0 }
 
   (page_size, marker_page) = (layout.page_size, layout.marker_page())
   var write_counts = Map.of(written, page => (page, 1))

@@ -37,6 +37,7 @@ test "the marker page isn't written unless every other page was acknowledged" {
     reason: "out of range",
     acknowledged_count,
     changed_count: 3,
+    is_refused: false,
   })
 
   expect Gateway.write_page(index: marker_page) never called
@@ -286,6 +287,55 @@ test "nothing is written if the original can't be saved" {
   expect Gateway.write_page never called
 }
 
+fn push_refused(originals: Originals) {
+  Gateway.write_page.answer_next(:refused("answered 403"))
+  expect push("a", v1_to_v2(), originals) fails Problem.unacknowledged(Stall {
+    reason: "answered 403",
+    acknowledged_count: 0,
+    ..,
+  })
+}
+
+test "a push that never began leaves the folder as it was" {
+  io.save("state/a.bak", "a backup")
+  io.save("state/a.undone", "an undone push's")
+  files = copy Fs.files
+  push_refused(Originals.open("state"))
+  expect Fs.files == files
+}
+
+test "a refused push keeps its original unless the device is then read unchanged" {
+  answer_reads([image_v1])
+  Gateway.read_image.answer_next(
+    each(
+      :image("Rr..v1..nameRr..".bytes),
+      :image("Gg..v1..nameRr.?".bytes),
+      :image(image_v1.bytes[..15]),
+      :failed("out of range"),
+      :canceled,
+    )
+  )
+
+  push_refused(Originals.open("state"))
+  expect saved_original() == copy image_v1.bytes
+}
+
+test "and it keeps one that an earlier run saved, with no second read" {
+  if each(false, true) { push_halfway() } else { save_original(image_v1) }
+  read_count = Gateway.read_image.calls.size
+  push_refused(Originals.open("state"))
+  expect saved_original() == copy image_v1.bytes
+  expect Gateway.read_image.calls.size == read_count + 1
+}
+
+test "a page that's refused when it's sent again isn't a first write" {
+  Gateway.image = "xx..v1..namexx..".bytes
+  Gateway.write_page.answer_next(:acknowledged)
+  Gateway.write_page.answer_next(:refused("answered 403"))
+  expect push_verified() fails Problem.unacknowledged(_)
+  expect saved_original() is not none
+}
+
 fn leave_undo_unfinished(image: Str) {
   Originals.open("state").begin_undo("a", image_v1, v1_to_v2().from)
   Gateway.image = image.bytes
@@ -448,6 +498,7 @@ test "and if it isn't acknowledged itself" {
     reason: "out of range",
     acknowledged_count,
     changed_count: 3,
+    is_refused: false,
   })
 
   expect saved_original() == copy image_v1.bytes

@@ -5,8 +5,8 @@ import ./migration { Migration }
 import ./originals { Originals, Saved }
 import ./pages
 import ./push {
-  Gateway, Problem, is_settled_in, is_verified, load_original, read_image, send_changes,
-  was_read_in,
+  Gateway, Problem, has_not_begun, is_settled_in, is_verified, load_original, most_unverified_reads,
+  never_began, read_image, send_changes, was_read_in,
 }
 
 pub type Outcome = restored(page_count: Int) | nothing_to_undo(marker: Hex)
@@ -27,7 +27,7 @@ pub fn undo(
   // read back.
   claim if succeeds and verify { is_verified(device, migration.to.page_size) }
   claim if not verify {
-    push.verify_pages never called and Gateway.read_image.calls.size <= 1
+    push.verify_pages never called and Gateway.read_image.calls.size <= most_unverified_reads()
   }
 
   // The device and its files are read once each, apart from reading back, so all of these claims
@@ -79,6 +79,18 @@ pub fn undo(
   claim if succeeds and not is_settled_in(device, migration.from) {
     Originals.set_aside(device: device) called
   }
+
+  // It only goes back to being the backup if this undo took it from there and never began, and
+  // then it always does.
+  claim before Originals.cancel_undo(_, id, image, layout) {
+    id == device
+      and identical(layout, migration.from)
+      and Originals.begin_undo_from_backup(device: device, image: image) returned _
+      and has_not_begun(device)
+  }
+
+  claim Originals.cancel_undo(device: device) called
+    or not (is_settled_in(device, migration.to) and has_not_begun(device))
 
   // A restored device has each byte of its original, since the page either had it or was written.
   claim if succeeds and result is :restored(_) {
@@ -161,7 +173,15 @@ fn restore_backup(
     fail Problem.storage(e)
   }
 
-  restore(device, current, original, migration.from, originals, verify)
+  restore(device, current, original, migration.from, originals, verify) catch problem {
+    if never_began(device, current, problem) {
+      originals.cancel_undo(device, original, migration.from) catch e {
+        Log.line("can't remove a saved original: {e}")
+      }
+    }
+
+    fail problem
+  }
 }
 
 fn restore(

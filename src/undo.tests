@@ -204,6 +204,33 @@ test "a backup stays the backup if the undo can't be recorded" {
   expect io.list_names("state") == ["a.bak"]
 }
 
+fn undo_refused() {
+  Gateway.write_page.answer_next(:refused("answered 403"))
+  expect undo_v2() fails Problem.unacknowledged(Stall { acknowledged_count: 0, .. })
+}
+
+test "an undo that never began leaves the folder as it was" {
+  leave_push_finished()
+  io.save("state/a.undone", "an earlier one")
+  files = copy Fs.files
+  undo_refused()
+  expect Fs.files == files
+}
+
+test "a refused undo is unfinished if the device has changed, or had a saved original" {
+  if each(false, true) {
+    leave_push_unfinished(image_v2)
+  } else {
+    leave_push_finished()
+    Gateway.read_image.answer_next(:image(image_v2.bytes))
+    Gateway.read_image.answer_next(each(:image("Gg..v2.MnameGg..".bytes), :failed("out of range")))
+  }
+
+  undo_refused()
+  expect saved_original() == Saved { image: image_v1.bytes, is_undoing: true }
+  expect io.list_names("state") == ["a.bin"]
+}
+
 fn undo_verified() -> Outcome { undo("a", v1_to_v2(), Originals.open("state"), verify: true) }
 
 test "an undo stays unfinished if the device doesn't keep a page" {
