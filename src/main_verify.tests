@@ -1,7 +1,10 @@
 // These tests run the real main with --verify, on a simulated machine.
-import server/scenarios { CommandResult, FakeResponse, Peers, checkpoint, run_command }
-import ./helpers { busiest_second }
-import ./pumps { Pumps, after_push, before_push, expect_line, pump_command, with_mode_layouts }
+import server/scenarios { CommandResult, FakeResponse, Peers, checkpoint, run_command, write_file }
+import ./helpers { busiest_second, pump_layout }
+import ./pumps {
+  Erasure, Pumps, after_push, before_push, expect_line, hex, pump_command, state_files, with_mode,
+  with_mode_layouts,
+}
 
 with Peers = Pumps {}
 
@@ -118,6 +121,25 @@ test "a pump that can't be read back fails, with a read's usual tries" with scen
     Peers.v2_answer = none
     expect_line(1, 2, "--verify pump-1", "pump-1: already up to date")
     expect_line(1, 2, "--verify --undo pump-1", "pump-1: restored, 4 pages written, verified")
+  })
+}
+
+test "a pump fails if writing one page erases another that isn't written" with scenarios {
+  with_pump(() => {
+    write_file("v1.json", with_mode(pump_layout("01", gain_at: 4, rate_at: 8)))
+    expect_line(1, 2, "pump-1", "pump-1: updated, 3 pages written")
+    expect Peers.images.get("pump-1") == hex("02000000 bbbbbbbb aaaaaaaa cccccccc")
+
+    Peers.writes.clear()
+    Peers.erasure = Erasure { cause: 2, victim: 3 }
+    expect_line(
+      1,
+      2,
+      "--undo --verify pump-1",
+      "pump-1: FAILED: page 3 changed, though it wasn't written",
+    )
+    expect written_pages() == [1, 2]
+    expect state_files() == ["pump-1.bin"]
   })
 }
 

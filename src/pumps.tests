@@ -14,8 +14,12 @@ pub shared type Pumps {
   pub stores_refused_page: Bool = false,
   pub drops: List<Int> = [],  // Each is a page whose next write is acknowledged, but not kept.
   pub refusals: List<u16> = [],  // The next writes get these statuses, and aren't stored.
+  pub erasure: Erasure? = none,
   pub v2_answer: FakeResponse? = none,  // It's what any read of a pump with the marker 02 gets.
 }
+
+// Storing page `cause` also fills page `victim` with this byte.
+pub data Erasure { cause: Int, victim: Int, byte: u8 = 0xff }
 
 pub Pumps is Peers {
   fn respond(edit self, request: PeerRequest) -> FakeResponse {
@@ -33,6 +37,9 @@ pub Pumps is Peers {
       _ = @drops.remove(at)
     } else if index != @refused_page or @stores_refused_page {
       image[index * 4..index * 4 + 4].copy_from(request.binary_body else request.body.bytes)
+      if @erasure is some(Erasure { cause, victim, byte }) and cause == index {
+        image[victim * 4..victim * 4 + 4].fill(byte)
+      }
     }
 
     FakeResponse { status: if index == @refused_page { 403 } else { 204 } }
@@ -46,7 +53,7 @@ pub fn hex(pages: Str) -> List<u8> {
 pub const before_push = hex("01000000 aaaaaaaa bbbbbbbb cccccccc")
 pub const after_push = hex("02000000 bbbbbbbb aaaaaaaa 00000001")
 
-fn with_mode(layout: Str) -> Text {
+pub fn with_mode(layout: Str) -> Text {
   mode = "\"mode\": \{\"offset\": 12, \"size\": 4, \"default\": \"00000001\"}"
   layout.replace(`"gain":`, "{mode}, \"gain\":")
 }
