@@ -12,7 +12,7 @@ pub shared type Pumps {
   pub writes: List<(Text, Int)> = [],  // the id and page of each one that came
   pub refused_page: Int? = none,       // Writes to it get a 403.
   pub stores_refused_page: Bool = false,
-  pub drops: List<Int> = [],  // Each is a page whose next write is acknowledged, but not kept.
+  pub drops: List<Int> = [],     // Each is a page whose next write is acknowledged, but not kept.
   pub refusals: List<u16> = [],  // The next writes get these statuses, and aren't stored.
   pub erasure: Erasure? = none,
   pub v2_answer: FakeResponse? = none,  // It's what any read of a pump with the marker 02 gets.

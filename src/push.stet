@@ -52,9 +52,12 @@ pub fn push(
 ) -> Outcome {
   claim never uses Gateway.write_page except [send_changes]
 
-  // With `verify`, each written page is later read back with the right bytes. Without it, none is
-  // read back.
-  claim if succeeds and verify { is_verified(device, migration.to.page_size) }
+  // With `verify`, the whole image is read back right after the last write. Without it, no
+  // acknowledged page is read back.
+  claim if succeeds and verify {
+    every send_changes(_, _, target, _, _) returned _ { is_verified(device, target) }
+  }
+
   claim if not verify {
     verify_pages never called and Gateway.read_image.calls.size <= most_unverified_reads()
   }
@@ -221,13 +224,9 @@ pub spec fn most_unverified_reads() -> Int {
   if was_refused_at_once() { 2 } else { 1 }
 }
 
-// Whether each write so far has been followed by a read that had its bytes in its page.
-pub spec fn is_verified(device: Str, page_size: Int) -> Bool {
-  after Gateway.write_page(_, index, bytes) returned _ {
-    any Gateway.read_image(id) returned :image(image) {
-      id == device and appears_at(image, bytes, index * page_size)
-    }
-  }
+// Whether each write so far has been followed by a read of exactly this image.
+pub spec fn is_verified(device: Str, image: [u8]) -> Bool {
+  after Gateway.write_page(_, _, _) returned _ { Gateway.read_image(device) returned :image(image) }
 }
 
 // Whether the device has been read, and had this layout's marker.
@@ -353,7 +352,15 @@ pub fn send_changes(device: Str, current: [u8], target: [u8], layout: Layout, ve
     }
   }
 
-  claim if succeeds and verify { is_verified(device, layout.page_size) }
+  claim if succeeds and verify { is_verified(device, target) }
+
+  // Nothing more is written once a page that needs no write has been read back changed.
+  claim before Gateway.write_page(_, _, _) {
+    every read_back(_, _) returned image {
+      keeps_shared_pages(image, current, target, layout.page_size)
+    }
+  }
+
   claim if not verify {
     verify_pages never called and Gateway.read_image never called
   }
@@ -457,7 +464,6 @@ fn verify_pages(device: Str, written: [Int], changed_count: Int, target: [u8], l
       and every page in written { has_page(image, target, page, layout.page_size) }
   }
 
-  claim if succeeds { is_verified(device, layout.page_size) }
   claim if succeeds {
     any Gateway.read_image(id) returned :image(image) {
       id == device and every page in written {
@@ -551,6 +557,13 @@ spec fn has_page(image: [u8], target: [u8], index: Int, page_size: Int) -> Bool 
   page_size >= 1
     and image.size == target.size
     and every at in 0..image.size { at / page_size != index or image[at] == target[at] }
+}
+
+// Whether `image` is the same as `target` wherever a whole page of `current` was.
+spec fn keeps_shared_pages(image: [u8], current: [u8], target: [u8], page_size: Int) -> Bool {
+  page_size >= 1 and image.size == target.size and every at in 0..image.size {
+    image[at] == target[at] or not has_page(current, target, at / page_size, page_size)
+  }
 }
 
 // Any marker will do here, since a garbled one is just a page that wasn't kept.

@@ -23,9 +23,12 @@ pub fn undo(
   // It deletes no file, since a device may not have kept what it acknowledged.
   claim never uses files except [files.read, io.save_private, io.rename]
 
-  // With `verify`, each written page is later read back with the right bytes. Without it, none is
-  // read back.
-  claim if succeeds and verify { is_verified(device, migration.to.page_size) }
+  // With `verify`, the whole image is read back right after the last write. Without it, no
+  // acknowledged page is read back.
+  claim if succeeds and verify {
+    every send_changes(_, _, target, _, _) returned _ { is_verified(device, target) }
+  }
+
   claim if not verify {
     push.verify_pages never called and Gateway.read_image.calls.size <= most_unverified_reads()
   }
