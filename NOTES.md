@@ -16,7 +16,7 @@
 10. A device that's reported as restored holds, byte for byte, the image that it had before the push.
 11. A half-restored device is never called up to date, or converted as if it were whole.
 12. A backup never changes what a push prints or sends.
-13. A device is called verified only if every page that the run wrote to it was read back with the right bytes, after that page's last write.
+13. A device is called verified only if its whole image was read back right after the run's last write to it. It gets no more writes once a page that needs none has been read back changed.
 14. A page gets at most three acknowledged writes in a run. Without `--verify` it gets one, and no acknowledged page is read back.
 15. A run never makes its `--state` folder, and makes no call without it.
 16. The image that an undo worked from stays in the folder until a later push or undo of that device replaces it.
@@ -31,7 +31,7 @@
 - A device whose image has the wrong size, or neither layout's marker, fails and isn't written to.
 - A device's push or undo stops at the first page that can't be acknowledged. The other devices carry on.
 - With `--verify`, wrong pages are sent again in increasing order, and then the image is read again. The device fails once none of its wrong pages may be sent again.
-- An image that's read back may have any marker. A garbled one is just a wrong page.
+- An image that's read back may have any marker. A garbled one is just a wrong page, and a marker page that's still to be sent isn't compared.
 - If a page isn't acknowledged when it's sent again, its earlier acknowledgment still counts, so the line may say `after 4 of 4 were`.
 - An unfinished push is only resumed if each of the device's pages is as in the saved original or as in its conversion. Otherwise the device fails, and its file is kept for the engineer. Deleting the file starts again from what the device holds, which is only safe if none of its pages was written.
 - A device that's partway out of a layout isn't called up to date by a push to that layout. It fails.

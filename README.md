@@ -19,7 +19,7 @@ It prints a line as each device finishes, and then the totals:
 - `--rate` is the gateway's limit, in page writes per second.
 - `--state` is a folder that keeps each device's original image, as DEVICE.bin, until the device is updated, and then keeps it as a backup. The 16 bytes after the image give its marker's offset and size, and the word `undo` follows them once an undo has begun. **If a push or an undo is interrupted, run it again with the same folder,** since that file may hold the only copy of a setting. A run doesn't make the folder, and doesn't start if it's missing. Use one for each gateway, and keep nothing else in it. Only one run can use it at a time.
 - `--parallel` is how many devices to work on at once, 8 by default.
-- `--verify` reads the written pages back (see below).
+- `--verify` reads the image back after writing (see below).
 
 If a device had no saved original, and every try at its first write gets a 4xx other than 408, its image is read once more. If that's unchanged, the push or undo never began. The device's line still says that it failed, but no DEVICE.bin is left and its backup stays, so you can change its settings.
 
@@ -39,14 +39,15 @@ A sensor with worn memory can acknowledge a page and not keep it. Add `--verify`
 
 An undo's line is like `pump-1: restored, 1 page written, verified`.
 
-It reads the image back before it sends the marker page, and again afterward, and sends again any page that isn't as it was written. So a sensor that drops a setting doesn't get the marker. A page gets three acknowledged writes at most, and counts once in the line. Only the pages that this run wrote are compared, so a device that gets no write isn't checked, and nor is what an earlier run finished.
+It reads the image back before it sends the marker page, and again afterward, and sends again any page that isn't as it was written. So a sensor that drops a setting doesn't get the marker. A page gets three acknowledged writes at most, and counts once in the line. Each page that needs no write has to read back as it was first read. A device that gets no write isn't checked.
 
 | The line says | Why |
 |-|-|
 | `page 0 didn't keep its bytes` | It's the lowest page that's still wrong. A page that only goes wrong once the marker page has been sent isn't sent again, since the marker page has to be last. |
+| `page 3 changed, though it wasn't written` | It's the lowest page that needed no write, and isn't as it was first read. The device gets no more writes, whatever else is wrong. |
 | `can't verify it (…)` | The image couldn't be read back, or has the wrong size, as in `(its image has 12 bytes, not 16)`. |
 
-After either, the push or undo is unfinished, and DEVICE.bin stays. Run it again, or undo the push, and **use `--verify` for both.** Without it, an undo says `restored` even if the sensor drops its pages. Both are refused if a page holds bytes from neither image, or if a push left the new marker beside a wrong page. Keep the file then, even if the line suggests deleting it, since it has the sensor's settings.
+After any of these, the push or undo is unfinished, and DEVICE.bin stays. Run it again, or undo the push, and **use `--verify` for both.** Without it, an undo says `restored` even if the sensor drops its pages. Both are refused if a page holds bytes from neither image, or if a push left the new marker beside a wrong page. Keep the file then, even if the line suggests deleting it, since it has the sensor's settings.
 
 ## Undoing a push
 Run the push's command again with `--undo` added. `--from` and `--to` stay as they were.
@@ -159,10 +160,11 @@ These rules are about what's sent and acknowledged. **Without `--verify`, nothin
 - Wherever an undo stops, the device is in a state that the next undo accepts. Once a device has been read in such a state, its undo fails only if a page isn't acknowledged, a file can't be loaded or saved, or it fails `--verify`.
 
 **Verifying**
-- With `--verify`, a push or an undo succeeds only if each write that it made was followed by a read that had that write's bytes in its page. Until then, the device's saved original stays. The pages that it didn't write aren't checked.
+- With `--verify`, a push or an undo that writes succeeds only if its last write was followed by a read that had every byte right. Until then, the device's saved original stays, unless the run never began.
+- Nothing more is written to a device once a page that needs no write has been read back changed.
 - With `--verify`, the marker page is only sent if the latest read had every other changed page right.
 - No page is sent more than three times, apart from retries. That only an unacknowledged write is retried is tested, not proved.
-- Verifying only fails if a page isn't acknowledged, the image can't be read back at its size, or the latest read had a written page wrong.
+- Verifying only fails if a page isn't acknowledged, the image can't be read back at its size, or the latest read had a page wrong that was written or needed no write.
 - Without `--verify`, no page is sent twice and nothing is read back, apart from retries, the rate limit's extra reads and one read after a refused first write.
 
 **The rate limit**
@@ -185,5 +187,5 @@ These rules are about what's sent and acknowledged. **Without `--verify`, nothin
 - That the HTTP calls are made at all, and that a good image isn't turned down. Their addresses, the retries and the waits, and what's done about an answer that breaks off.
 - That each device has files of its own, that they outlast a kill or a power cut, and that an id in another case doesn't miss them.
 - Whole series of pushes and undos: that they lose no setting, that an undo finds the image that its push began with, and that an older backup stays. Which reason a refused device is given.
-- That a wrong page does get its second and third writes, that a right one isn't sent again, that the other pages are checked again after the marker page, and which page a failure names.
+- That a wrong page does get its second and third writes, that a right one isn't sent again, and which page a failure names.
 - Reading the options and the layout files, the summary's wording and totals, and the exit code.

@@ -91,7 +91,7 @@ data Options {
   state: cli.File,            // the folder that keeps each device's original image and backup
   parallel: DeviceCount = 8,  // how many devices to work on at once
   undo: Bool,                 // undo the push that had this --from and --to
-  verify: Bool,               // read the written pages back, and send wrong ones again
+  verify: Bool,               // read the image back, and send wrong pages again
   devices: Devices,
 }
 

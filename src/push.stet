@@ -20,7 +20,8 @@ pub type Problem =
   | wrong_size(actual: Int, expected: Int)
   | unknown_marker(Hex)
   | unacknowledged(Stall)
-  | not_kept(page: Int)  // The page was acknowledged, but reads back with other bytes.
+  | not_kept(page: Int)   // The page was acknowledged, but reads back with other bytes.
+  | disturbed(page: Int)  // The page needed no write, but doesn't read back as it was.
   | unverifiable(reason: Text)
   | storage(io.Error)
   | differs_from_original  // The device isn't partway between its saved original and the target.
@@ -355,11 +356,7 @@ pub fn send_changes(device: Str, current: [u8], target: [u8], layout: Layout, ve
   claim if succeeds and verify { is_verified(device, target) }
 
   // Nothing more is written once a page that needs no write has been read back changed.
-  claim before Gateway.write_page(_, _, _) {
-    every read_back(_, _) returned image {
-      keeps_shared_pages(image, current, target, layout.page_size)
-    }
-  }
+  claim before Gateway.write_page(_, _, _) { is_undisturbed(current, target, layout.page_size) }
 
   claim if not verify {
     verify_pages never called and Gateway.read_image never called
@@ -419,15 +416,16 @@ pub fn send_changes(device: Str, current: [u8], target: [u8], layout: Layout, ve
   if indices.has(last) {
     // The marker vouches for the other pages, so they have to be right before it's sent.
     if verify and not others.is_empty() {
-      verify_pages(device, others, indices.size, target, layout)
+      verify_pages(device, others, indices.size, current, target, layout)
     }
 
     send_page(device, last, pages.page(target, last, layout.page_size), others.size, indices.size)
   }
 
-  prove wrote_only(indices, target, layout.page_size)
+  if verify {
+    verify_pages(device, indices, indices.size, current, target, layout)
+  }
 
-  if verify { verify_pages(device, indices, indices.size, target, layout) }
   indices.size
 }
 
@@ -445,8 +443,16 @@ fn send_page(device: Str, page: Int, bytes: [u8], acknowledged_count: Int, chang
 }
 
 // Returns once the `written` pages all read back as they are in `target`, and sends again those
-// that don't.
-fn verify_pages(device: Str, written: [Int], changed_count: Int, target: [u8], layout: Layout) {
+// that don't. Fails at once if a page that needed no write has changed.
+fn verify_pages(
+  device: Str,
+  written: [Int],
+  changed_count: Int,
+  current: [u8],
+  target: [u8],
+  layout: Layout,
+) {
+  require current.size == target.size
   proved require is_increasing(written)
 
   // Only those pages are sent again, twice at most.
@@ -464,20 +470,26 @@ fn verify_pages(device: Str, written: [Int], changed_count: Int, target: [u8], l
       and every page in written { has_page(image, target, page, layout.page_size) }
   }
 
-  claim if succeeds {
-    any Gateway.read_image(id) returned :image(image) {
-      id == device and every page in written {
-        appears_at(image, pages.page(target, page, layout.page_size), page * layout.page_size)
-      }
-    }
+  // Once every changed page has been written, that read has the whole image right.
+  spec is_complete = every at in 0..target.size {
+    current[at] == target[at] or written.has(at / layout.page_size)
   }
 
-  // No device fails without cause, and a page is only blamed if it was written and last read wrong.
+  claim if succeeds and is_complete {
+    Gateway.read_image(device) returned :image(target) and is_verified(device, target)
+  }
+
+  // It goes no further than a read in which a page that needed no write has changed.
+  claim before Gateway.write_page(_, _, _) { is_undisturbed(current, target, layout.page_size) }
+  claim if succeeds { is_undisturbed(current, target, layout.page_size) }
+
+  // No device fails without cause, and a page is only blamed if it was last read wrong.
   claim if fails {
     read_back failed
       or (any Gateway.write_page(_, _, _) returned answer { answer is not :acknowledged })
       or (last read_back(device) returned image
-        and any page in written { not has_page(image, target, page, layout.page_size) })
+        and (not keeps_shared_pages(image, current, target, layout.page_size)
+          or any page in written { not has_page(image, target, page, layout.page_size) }))
   }
 
   // A page that's sent again is never taken for a first write.
@@ -492,8 +504,13 @@ fn verify_pages(device: Str, written: [Int], changed_count: Int, target: [u8], l
     }
 
     invariant wrote_only(written, target, page_size)
+    invariant is_undisturbed(current, target, page_size)
 
     image = read_back(device, target.size)
+    if first_disturbed(image, current, target, page_size) is some(page) {
+      fail Problem.disturbed(page)
+    }
+
     wrong = wrong_pages(written, image, target, page_size)
     lowest = wrong.first() else return
     prove written.has(lowest) and not has_page(image, target, lowest, page_size)
@@ -539,6 +556,16 @@ fn wrong_pages(written: [Int], image: [u8], target: [u8], page_size: PageSize) -
   written.filter(page => pages.page(image, page, page_size) != pages.page(target, page, page_size))
 }
 
+// Returns the lowest page that's the same in `current` and `target`, but not in `image`.
+fn first_disturbed(image: [u8], current: [u8], target: [u8], page_size: PageSize) -> Int? {
+  require image.size == current.size == target.size
+  claim (result is none) == keeps_shared_pages(image, current, target, page_size)
+
+  pages.changed(image, target, page_size).first_where(
+    page => pages.page(current, page, page_size) == pages.page(target, page, page_size)
+  )
+}
+
 spec fn is_increasing(indices: [Int]) -> Bool {
   every i in 0..indices.size {
     every j in 0..i { indices[j] < indices[i] }
@@ -564,6 +591,10 @@ spec fn keeps_shared_pages(image: [u8], current: [u8], target: [u8], page_size: 
   page_size >= 1 and image.size == target.size and every at in 0..image.size {
     image[at] == target[at] or not has_page(current, target, at / page_size, page_size)
   }
+}
+
+spec fn is_undisturbed(current: [u8], target: [u8], page_size: Int) -> Bool {
+  every read_back(_, _) returned image { keeps_shared_pages(image, current, target, page_size) }
 }
 
 // Any marker will do here, since a garbled one is just a page that wasn't kept.

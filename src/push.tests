@@ -439,10 +439,32 @@ test "nor does one that can't be read back" {
   expect saved_original() == copy image_v1.bytes
 }
 
-test "only the pages that the run wrote are compared" {
-  answer_reads([image_v1, "Rr..v?..NAMEGg..", "Rr..v2.MNAMEGg.."])
+test "the marker page isn't compared until it has been written" {
+  answer_reads([image_v1, "Rr..v?..nameGg..", image_v2])
   expect push_verified() == :updated(3)
   expect written_pages() == [0, 3, marker_page]
+}
+
+test "a page that needed no write fails the device at any read that finds it changed" {
+  (images, written): (List<Str>, List<Int>) = each(
+    (["Rr..v1..NameGg.."], [0, 3]),
+    (["Gg..v1..namEGg.."], [0, 3]),  // Page 0 isn't sent again.
+    (["Gg..v1..nameGg..", "Rr..v1..NameGg.."], [0, 3, 0]),
+    ([all_but_marker, "Rr..v2.MNameGg.."], [0, 3, marker_page]),
+    ([all_but_marker, "Rr..v1..NameGg.."], [0, 3, marker_page]),  // Nor is the marker page.
+  )
+
+  answer_reads([image_v1])
+  answer_reads(images)
+  expect push_verified() fails Problem.disturbed(2)
+  expect written_pages() == written
+  expect saved_original() == copy image_v1.bytes
+}
+
+test "the lowest such page is named, even if an earlier run wrote it" {
+  push_halfway()
+  answer_reads(["Rr..v1..nameRr..", "Rr.?v1..NameGg.."])
+  expect push_verified() fails Problem.disturbed(0)
 }
 
 test "a page that goes wrong once the marker page has been sent fails the device" {

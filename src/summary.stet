@@ -27,6 +27,7 @@ fn describe(device: Str, problem: Problem) -> Text {
     :unacknowledged(stall) => "page {stall.page} wasn't acknowledged ({stall.reason}), after "
       + "{stall.acknowledged_count} of {stall.changed_count} were; run again to finish"
     :not_kept(page) => "page {page} didn't keep its bytes"
+    :disturbed(page) => "page {page} changed, though it wasn't written"
     :unverifiable(reason) => "can't verify it ({reason})"
     :storage(error) => "can't keep its original image ({error})"
     :differs_from_original => "its image doesn't match the one saved by an unfinished push"

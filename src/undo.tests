@@ -254,6 +254,15 @@ test "an undo that has no marker page to send is verified too" {
   expect saved_original() is not none
 }
 
+test "and its marker page has to stay as it was" {
+  leave_push_unfinished("Rr..v1..nameRr..")
+  Gateway.read_image.answer_next(:image(Gateway.image))
+  Gateway.read_image.answer_next(:image("Gg..v?..nameRr..".bytes))
+  expect undo_verified() fails Problem.disturbed(marker_page)
+  expect written_pages() == [0]
+  expect saved_original() is not none
+}
+
 test "an undo sends wrong pages again, with the marker page last" {
   leave_push_finished()
   Gateway.drops = [0, marker_page]
