@@ -2,7 +2,8 @@
 import server/scenarios { CommandResult, Peers, run_command, write_file }
 import ./helpers { pump_layout }
 import ./pumps {
-  Erasure, Pumps, before_push, expect_line, hex, state_files, with_mode, with_mode_layouts,
+  Erasure, Pumps, after_push, pump_command, before_push, expect_line, hex, state_files, with_mode,
+  with_mode_layouts,
 }
 
 with Peers = Pumps {}
@@ -92,6 +93,49 @@ test "and one that had a page erased during an undo" with scenarios {
       "pump-1: restored, 2 pages written, verified",
     )
     expect written_pages() == [3, 0]
+    expect Peers.images.get("pump-1") == before_push
+  })
+}
+
+// A run's write to this page gets a 403, and may be stored all the same.
+data Stop { page: PageIndex, is_stored: Bool }
+type PageIndex = Int where 0 <= it < 4
+type ByteAfterMarker = Int where 1 <= it < 16
+
+fn run_until(stop: Stop?, from: Int, options: Str) -> CommandResult {
+  Peers.refused_page = stop?.page
+  Peers.stores_refused_page = stop?.is_stored else false
+  Peers.writes.clear()
+  result = run_command(pump_command(from, from + 1, "{options} pump-1"))
+  expect not result.stdout.contains("delete")
+  expect written_pages().find(0) is not some(at) or at == Peers.writes.size - 1
+  result
+}
+
+test "any damage but to the marker can be mended, and no push is misled meanwhile" (
+  last_page: PageIndex?,
+  damage: [(ByteAfterMarker, u8); 3],
+  stops: [Stop; 2],
+) with scenarios {
+  with_pump(() => {
+    _ = run_until(last_page.map(page => Stop { page, is_stored: true }), 1, "")
+    var image = copy (Peers.images.get("pump-1") else panic("there's a pump"))
+    for (at, byte) in damage { image[at] = byte }
+    Peers.images["pump-1"] = image
+
+    for stop in stops {
+      _ = run_until(stop, 1, "--undo --force")
+      if not state_files().has("pump-1.bin") {
+        // It finished, or it never began.
+        expect Peers.images.get("pump-1") == before_push or Peers.writes.size == 1
+        continue
+      }
+
+      expect run_until(none, 2, "").exit_code == 1
+      if run_until(none, 1, "").exit_code == 0 { expect Peers.images.get("pump-1") == after_push }
+    }
+
+    expect run_until(none, 1, "--undo --force --verify").exit_code == 0
     expect Peers.images.get("pump-1") == before_push
   })
 }

@@ -133,6 +133,7 @@ test "a later change is never lost, and only the latest push can be undone" with
 data Run {
   from: Version,
   is_undo: Bool,
+  is_forced: Bool = false,  // This means nothing in a push.
   refused_page: PageIndex? = none,
   is_stored: Bool = false,
   verified_drops: [DropCount; 4]? = none,  // With --verify, how many writes each page doesn't keep.
@@ -143,7 +144,7 @@ type Version = Int where 1 <= it <= 2
 type PageIndex = Int where 0 <= it < 4
 
 fn Run.command(self) -> Text {
-  undo = if @is_undo { "--undo " } else { "" }
+  undo = if not @is_undo { "" } else if @is_forced { "--undo --force " } else { "--undo " }
   verify = if @verified_drops is none { "" } else { "--verify " }
   pump_command(@from, @from + 1, "{undo}{verify}pump-1")
 }
@@ -369,8 +370,8 @@ fn Model.push(edit self, run: Run) -> Text {
     }
 
     fail Failed {
-      reason: "its saved original may be another device's; run that push again, "
-        + "or delete pump-1.bin from the state folder",
+      reason: "its saved original may be another device's, or a page has gone wrong; "
+        + "keep pump-1.bin",
     }
   }
 
@@ -419,7 +420,7 @@ fn Model.undo(edit self, run: Run) -> Text {
     @image == converted(original)
   }
 
-  if not is_as_left {
+  if not is_as_left and not run.is_forced {
     fail Failed { reason: "its image isn't as that push left it" }
   }
 
