@@ -8,11 +8,11 @@
 2. Every setting keeps its value, at its offset in the new layout.
 3. The pages that a push or an undo sends are exactly the ones that differ.
 4. The gateway never gets more page writes in any one second than its limit, even if it stalls and then carries out its backlog.
-5. However pushes and undos are interrupted and mixed, no setting of the old layout is lost. Running an interrupted one again finishes it.
+5. However pushes and undos are interrupted and mixed, no setting of the old layout is lost. Running an interrupted one again, with the same options, finishes it.
 6. A device is reported as updated only if its marker page was acknowledged.
 7. A saved original becomes the backup only after a push from it had its marker page acknowledged, or its device was read as exactly its conversion. It's set aside only after an undo had every page acknowledged, or read the device as exactly that original. It's deleted, or goes back to being the backup, only if the run that saved it never began (rule 17). No other image replaces it, and it stays if the device fails `--verify`.
 8. A push writes only to a device that has the old marker, and calls only one that has the new marker up to date.
-9. An undo writes only to a device that's exactly the conversion of its saved original or backup, so that a later change is never lost. If the device has the old marker, or its undo is unfinished, it's enough that each page is as in the original or the conversion.
+9. Unless it's forced, an undo writes only to a device that's exactly the conversion of its saved original or backup, so that a later change is never lost. If the device has the old marker, or its undo is unfinished, it's enough that each page is as in the original or the conversion.
 10. A device that's reported as restored holds, byte for byte, the image that it had before the push.
 11. A half-restored device is never called up to date, or converted as if it were whole.
 12. A backup never changes what a push prints or sends.
@@ -21,6 +21,7 @@
 15. A run never makes its `--state` folder, and makes no call without it.
 16. The image that an undo worked from stays in the folder until a later push or undo of that device replaces it.
 17. A push or an undo never began if its device had no saved original, every try at its first write got a 4xx other than 408, and the image was then read unchanged. It leaves no saved original, and the backup stays.
+18. `--force` lifts only rule 9. A forced undo keeps to the rate limit and writes the marker last, and its half-restored device is never taken for whole.
 
 ## Other rules
 - A push that stops halfway leaves the device with the old marker and pages of both layouts. The next run finishes from the saved original, and what the sensor does in the meantime is up to its firmware.
@@ -33,7 +34,7 @@
 - With `--verify`, wrong pages are sent again in increasing order, and then the image is read again. The device fails once none of its wrong pages may be sent again.
 - An image that's read back may have any marker. A garbled one is just a wrong page, and a marker page that's still to be sent isn't compared.
 - If a page isn't acknowledged when it's sent again, its earlier acknowledgment still counts, so the line may say `after 4 of 4 were`.
-- An unfinished push is only resumed if each of the device's pages is as in the saved original or as in its conversion. Otherwise the device fails, and its file is kept for the engineer. Deleting the file starts again from what the device holds, which is only safe if none of its pages was written.
+- An unfinished push is only resumed if each of the device's pages is as in the saved original or as in its conversion. Otherwise the device fails, and its file is kept for the engineer, who can force an undo. Moving the file away starts again from what the device holds, which is only safe if none of its pages was written.
 - A device that's partway out of a layout isn't called up to date by a push to that layout. It fails.
 - So does a device whose original was saved by layouts that have the marker elsewhere, even if that push did finish. Running that push again clears it.
 - An undo is unfinished from just before its first write, unless it turns out never to have begun. Until it ends, its image is a saved original, with all the rules for those, and is no longer the backup.

@@ -20,6 +20,7 @@ It prints a line as each device finishes, and then the totals:
 - `--state` is a folder that keeps each device's original image, as DEVICE.bin, until the device is updated, and then keeps it as a backup. The 16 bytes after the image give its marker's offset and size, and the word `undo` follows them once an undo has begun. **If a push or an undo is interrupted, run it again with the same folder,** since that file may hold the only copy of a setting. A run doesn't make the folder, and doesn't start if it's missing. Use one for each gateway, and keep nothing else in it. Only one run can use it at a time.
 - `--parallel` is how many devices to work on at once, 8 by default.
 - `--verify` reads the image back after writing (see below).
+- `--force` lets an undo mend one damaged sensor (see below).
 
 If a device had no saved original, and every try at its first write gets a 4xx other than 408, its image is read once more. If that's unchanged, the push or undo never began. The device's line still says that it failed, but no DEVICE.bin is left and its backup stays, so you can change its settings.
 
@@ -47,7 +48,7 @@ It reads the image back before it sends the marker page, and again afterward, an
 | `page 3 changed, though it wasn't written` | It's the lowest page that needed no write, and isn't as it was first read. The device gets no more writes, whatever else is wrong. |
 | `can't verify it (…)` | The image couldn't be read back, or has the wrong size, as in `(its image has 12 bytes, not 16)`. |
 
-After any of these, the push or undo is unfinished, and DEVICE.bin stays. Run it again, or undo the push, and **use `--verify` for both.** Without it, an undo says `restored` even if the sensor drops its pages. Both are refused if a page holds bytes from neither image, or if a push left the new marker beside a wrong page. Keep the file then, even if the line suggests deleting it, since it has the sensor's settings.
+After any of these, the push or undo is unfinished, and DEVICE.bin stays. Run it again, or undo the push, and **use `--verify` for both.** Without it, an undo says `restored` even if the sensor drops its pages. Both are refused if a page holds bytes from neither image, or if a push left the new marker beside a wrong page. Keep the file then, since it has the sensor's settings, and force an undo.
 
 ## Undoing a push
 Run the push's command again with `--undo` added. `--from` and `--to` stay as they were.
@@ -72,11 +73,19 @@ With these failures, no page or file has changed:
 |-|-|
 | `a push to another layout is unfinished; finish that one first` | The device's saved original lacks the old marker. Finish that push, or undo it. |
 | `there's no backup from that push` | It wasn't pushed with this folder, or its backup has been replaced or deleted. |
-| `its image isn't as that push left it` | It has changed since, and the undo would lose that change. Or the layouts aren't the push's. |
+| `its image isn't as that push left it` | It has changed since, and the undo would lose that change. Or a page has gone wrong, or the layouts aren't the push's. |
 
 If an undo stops partway, run it again. Until then the device may have the new marker and pages of both layouts, so its image is kept as DEVICE.bin, like any saved original, and mustn't be deleted. The same push can still go on if the device has the old marker, or find it exactly converted, and either ends the undo. Otherwise a push fails, usually with:
 
     pump-1: FAILED: an undo is unfinished; run it again first
+
+### Forcing an undo
+The program can't tell a damaged page from a setting that you changed. If you know that it's damage, add `--force` to the undo, and name just that device.
+
+    out/layout-push --gateway http://localhost:8080 --rate 20 \
+      --from v1.json --to v2.json --state state --undo --force --verify pump-1
+
+It goes on where it would say `its image isn't as that push left it`, and lifts no other refusal. **Every byte goes back to what it was before the push, and no copy is kept of what it overwrites.** So check first that the file is this sensor's. A forced undo that stops may need forcing again.
 
 ### Backups
 A device's backup is DEVICE.bak in the `--state` folder, with the id in lower case. There's one for each device, and each push that finishes replaces it, so only the latest finished push can be undone. Pushes that were finished by earlier versions of this program left none.
@@ -84,13 +93,14 @@ A device's backup is DEVICE.bak in the `--state` folder, with the id in lower ca
 A .bak file may be deleted once you're sure that you won't undo its push, at any time when no run is using the folder. No push reads it, and no unfinished undo needs it. But it's the only copy of the bytes that the push overwrote.
 
 ## If a saved original may be another device's
-    pump-1: FAILED: its saved original may be another device's; run that push again, or delete pump-1.bin from the state folder
+    pump-1: FAILED: its saved original may be another device's, or a page has gone wrong; keep pump-1.bin
 
-The device has one of the run's two markers, and its saved original has a different one. If the original has the old marker and the device is exactly its conversion, the device is up to date and the file becomes its backup. Otherwise you get this line, nothing is written to the device, and the file stays as it was. It may hold the only copy of a setting, so before you delete it:
+The device has one of the run's two markers, and its saved original has a different one. If the original has the old marker and the device is exactly its conversion, the device is up to date and the file becomes its backup. Otherwise you get this line, nothing is written to the device, and the file stays as it was. It may hold the only copy of a setting.
 
 1. Find every gateway that this folder has been used with, and run the push that saved the file again on each, with the same layouts. Start with the one whose push failed. Once that push finishes, or finds that it had, the file becomes a backup.
 2. If the file is still there, check that it's this sensor's, and that no sensor with this id at another site is half converted. The file starts with the image in its old layout, so compare its settings with the sensor's.
-3. Delete it only if the sensor has every setting that it should, as when it changed one itself after a push whose last acknowledgment was lost. If in doubt, move the file out of the folder and keep it.
+3. If it's this sensor's and a page has gone wrong, force an undo and push again.
+4. If the sensor has every setting that it should, as when it changed one itself after a push whose last acknowledgment was lost, move the file out of the folder and keep it.
 
 ## A layout
 Offsets and sizes are in bytes, and values are in hex. This is a v2.json:
@@ -151,13 +161,14 @@ These rules are about what's sent and acknowledged. **Without `--verify`, nothin
 **Undoing**
 - A run with `--undo` never pushes, and one without it never undoes.
 - An undo works from the saved original, or from the backup if there's none, and only from one that has the old size and marker.
-- It only writes to a device that's exactly that image's conversion. With a saved original, if the device has the old marker or an undo is unfinished, it's enough that each page is as in the original or the conversion. It changes no file of a device that it refuses.
+- Unless it's forced, it only writes to a device that's exactly that image's conversion. With a saved original, if the device has the old marker or an undo is unfinished, it's enough that each page is as in the original or the conversion. It changes no file of a device that it refuses.
+- An undo is only forced in a run that has `--force` and one device. It then accepts any image that has the right size and the new marker, or the old marker and a saved original. All the other rules here hold for it too, as does the rate limit.
 - Before its first write, that image has been saved as the device's original, with the note that an undo has begun. So the rules for resuming cover it, and no push calls a half-restored device up to date or converts it as it is.
 - It sends only the pages that differ from that image, each with that image's bytes, and the marker page only after all the others have been acknowledged.
 - A device counts as restored only if each of its bytes either was as in that image, or is in a page that was acknowledged.
 - A device has nothing to undo only if it has the old marker, and either has no saved original or is exactly that original.
 - An undo deletes no file. It only sets a saved original aside if the device counts as restored, or has nothing to undo, and then it always tries to.
-- Wherever an undo stops, the device is in a state that the next undo accepts. Once a device has been read in such a state, its undo fails only if a page isn't acknowledged, a file can't be loaded or saved, or it fails `--verify`.
+- Wherever an undo stops, the device is in a state that the next undo accepts, so long as that's forced if this one was. Once a device has been read in such a state, its undo fails only if a page isn't acknowledged, a file can't be loaded or saved, or it fails `--verify`.
 
 **Verifying**
 - With `--verify`, a push or an undo that writes succeeds only if its last write was followed by a read that had every byte right. Until then, the device's saved original stays, unless the run never began.

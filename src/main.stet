@@ -91,9 +91,12 @@ data Options {
   state: cli.File,            // the folder that keeps each device's original image and backup
   parallel: DeviceCount = 8,  // how many devices to work on at once
   undo: Bool,                 // undo the push that had this --from and --to
+  force: Bool,                // undo one device even if it isn't as that push left it
   verify: Bool,               // read the image back, and send wrong pages again
   devices: Devices,
 }
+  where undo or not force, "--force needs --undo",
+    devices.size == 1 or not force, "--force needs exactly one device"
 
 Options is cli.Cli {
   gateway as "--gateway URL",
@@ -158,7 +161,9 @@ fn run(options: Options) -> u8 {
 
   claim if options.undo { push.push never called } else { undo.undo never called }
   claim before push.push(_, _, _, verify) { verify == options.verify }
-  claim before undo.undo(_, _, _, verify) { verify == options.verify }
+  claim before undo.undo(_, _, _, verify, force) {
+    verify == options.verify and force == options.force and (not force or options.devices.size == 1)
+  }
 
   url = settings.parse_url(options.gateway.setting())
     else fail CannotStart { message: "--gateway must be an http or https URL" }
@@ -178,6 +183,7 @@ fn run(options: Options) -> u8 {
         originals,
         is_undo: options.undo,
         verify: options.verify,
+        force: options.force,
       )
     }
   }
@@ -192,6 +198,7 @@ fn run_all(
   originals: Originals,
   is_undo: Bool,
   verify: Bool,
+  force: Bool,
 ) -> u8 {
   reports = tasks.map(devices, max_tasks: parallel, device => {
     // A device's line is made from how its own push or undo ended.
@@ -205,7 +212,7 @@ fn run_all(
 
     result = {
       if is_undo {
-        summary.Result.undone(undo.undo(device, migration, originals, verify))
+        summary.Result.undone(undo.undo(device, migration, originals, verify, force))
       } else {
         summary.Result.done(push.push(device, migration, originals, verify))
       }

@@ -189,8 +189,15 @@ test "one lost line is reported, even if the later ones get through"
       Stdout, Console = FakeStdout.new() {
   for _ in 0..2 { Gateway.read_image.answer_next(:image(image_v2.bytes)) }
   Stdout.write_unbuffered.answer_next(:failed(:full))
-  expect run_all(["a", "b"], 1, v1_to_v2(), Originals.open("state"), is_undo: false, verify: false)
-    == 3
+  expect run_all(
+    ["a", "b"],
+    1,
+    v1_to_v2(),
+    Originals.open("state"),
+    is_undo: false,
+    verify: false,
+    force: false,
+  ) == 3
   expect Stdout.out == "b: already up to date\n0 updated, 2 already up to date, 0 failed\n".bytes
 }
 
@@ -394,8 +401,8 @@ fn push_pump(site: Str, from: Str, to: Str) -> CommandResult {
 
 const original_kept = CommandResult {
   exit_code: 1,
-  stdout: "pump-1: FAILED: its saved original may be another device's; run that push again, "
-    + "or delete pump-1.bin from the state folder\n0 updated, 0 already up to date, 1 failed\n",
+  stdout: "pump-1: FAILED: its saved original may be another device's, or a page has gone wrong; "
+    + "keep pump-1.bin\n0 updated, 0 already up to date, 1 failed\n",
 }
 
 test "another site's device doesn't clear a saved original" with scenarios, Peers = Sites {} {

@@ -1,6 +1,6 @@
 // These tests run the real main on a simulated machine, with a pump that has been damaged.
-import server/scenarios { CommandResult, Peers, run_command, write_file }
-import ./helpers { pump_layout }
+import server/scenarios { CommandResult, Peers, checkpoint, run_command, write_file }
+import ./helpers { busiest_second, pump_layout }
 import ./pumps {
   Erasure, Pumps, after_push, pump_command, before_push, expect_line, hex, state_files, with_mode,
   with_mode_layouts,
@@ -94,6 +94,18 @@ test "and one that had a page erased during an undo" with scenarios {
     )
     expect written_pages() == [3, 0]
     expect Peers.images.get("pump-1") == before_push
+  })
+}
+
+test "a forced undo keeps to the limit" with scenarios {
+  with_pump(() => {
+    expect_line(1, 2, "pump-1", "pump-1: updated, 4 pages written")
+    Peers.images["pump-1"] = hex("02ffffff ffffffff ffffffff ffffffff")
+
+    calls = checkpoint()
+    command = pump_command(1, 2, "--undo --force pump-1").replace("--rate 20", "--rate 1")
+    expect run_command(command).stdout.starts_with("pump-1: restored, 4 pages written\n")
+    expect busiest_second(calls.outgoing_calls("PUT").map(call => call.at)) == 1
   })
 }
 

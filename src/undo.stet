@@ -11,12 +11,14 @@ import ./push {
 
 pub type Outcome = restored(page_count: Int) | nothing_to_undo(marker: Hex)
 
-// `migration` is the push's, so the device goes back to its `from`.
+// `migration` is the push's, so the device goes back to its `from`. With `force`, it does so even
+// if it isn't as the push left it.
 pub fn undo(
   device: Str,
   migration: Migration,
   originals: Originals,
   verify: Bool = false,
+  force: Bool = false,
 ) -> Outcome {
   claim never uses Gateway.write_page except [send_changes]
 
@@ -53,16 +55,18 @@ pub fn undo(
         or Originals.begin_undo_from_backup(device: device, image: original) returned _)
   }
 
-  // It only begins on a device that's as the push left it, and saves no other image over the
-  // original.
+  // It only begins on a device that's as the push left it, unless it's forced, and saves no other
+  // image over the original.
   claim before Originals.begin_undo(_, id, image, layout) {
-    id == device and identical(layout, migration.from) and is_restorable(device, migration, image)
+    id == device
+      and identical(layout, migration.from)
+      and is_restorable(device, migration, image, force)
   }
 
   claim before Originals.begin_undo_from_backup(_, id, image, layout) {
     id == device
       and identical(layout, migration.from)
-      and is_restorable_from_backup(device, migration, image)
+      and is_restorable_from_backup(device, migration, image, force)
   }
 
   claim if succeeds {
@@ -105,8 +109,8 @@ pub fn undo(
     }
   }
 
-  // No device is refused without cause. One that's as the push left it is put back, unless the
-  // disk, the gateway or verifying fails.
+  // No device is refused without cause. One that's as the push left it, or is forced, is put back
+  // unless the disk, the gateway or verifying fails.
   claim if fails {
     Originals.load failed
       or Originals.begin_undo failed
@@ -115,10 +119,10 @@ pub fn undo(
       or push.verify_pages failed
       or not (is_settled_in(device, migration.from)
         or (any Originals.load(_, _, _) returned some(saved) {
-          is_restorable(device, migration, saved.image)
+          is_restorable(device, migration, saved.image, force)
         })
         or any Originals.load_backup(_, _, _) returned some(backup) {
-          is_restorable_from_backup(device, migration, backup)
+          is_restorable_from_backup(device, migration, backup, force)
         })
   }
 
@@ -133,7 +137,7 @@ pub fn undo(
 
   saved = load_original(device, migration.from, originals) else {
     if has_old_marker { return :nothing_to_undo(marker) }
-    return restore_backup(device, current, migration, originals, verify)
+    return restore_backup(device, current, migration, originals, verify, force)
   }
 
   original = saved.image
@@ -148,7 +152,8 @@ pub fn undo(
 
   target = migration.convert(original)
   may_be_partway = has_old_marker or saved.is_undoing
-  if current != target
+  if not force
+      and current != target
       and not (may_be_partway
         and pages.is_mix_of(current, original, target, migration.to.page_size)) {
     fail Problem.changed_since_push
@@ -167,10 +172,11 @@ fn restore_backup(
   migration: Migration,
   originals: Originals,
   verify: Bool,
+  force: Bool,
 ) -> Outcome {
   backup = originals.load_backup(device, migration.from) catch e { fail Problem.storage(e) }
   original = backup else fail Problem.no_backup
-  if current != migration.convert(original) { fail Problem.changed_since_push }
+  if not force and current != migration.convert(original) { fail Problem.changed_since_push }
 
   originals.begin_undo_from_backup(device, original, migration.from) catch e {
     fail Problem.storage(e)
@@ -213,13 +219,17 @@ spec fn is_as_saved(device: Str, migration: Migration) -> Bool {
 }
 
 // Whether `original` is the device's saved original, and the device was read as a push or an undo
-// of it could have left it.
-spec fn is_restorable(device: Str, migration: Migration, original: [u8]) -> Bool {
+// of it could have left it. With `force`, any image will do that has one of the two markers.
+spec fn is_restorable(device: Str, migration: Migration, original: [u8], force: Bool) -> Bool {
   any Originals.load(_, id, _) returned some(saved) {
     id == device and saved.image == original and any read_image(read_id, _) returned image {
-      read_id == device and is_as_left(migration, saved, image)
+      read_id == device and is_accepted(migration, saved, image, force)
     }
   }
+}
+
+spec fn is_accepted(migration: Migration, saved: Saved, image: [u8], force: Bool) -> Bool {
+  if force { migration.from.marks(saved.image) } else { is_as_left(migration, saved, image) }
 }
 
 spec fn is_as_left(migration: Migration, saved: Saved, image: [u8]) -> Bool {
@@ -232,32 +242,40 @@ spec fn is_as_left(migration: Migration, saved: Saved, image: [u8]) -> Bool {
 }
 
 // Whether the device has no saved original, and was read as exactly the conversion of `original`,
-// which is its backup.
-spec fn is_restorable_from_backup(device: Str, migration: Migration, original: [u8]) -> Bool {
+// which is its backup. With `force`, any image will do that has the new marker.
+spec fn is_restorable_from_backup(
+  device: Str,
+  migration: Migration,
+  original: [u8],
+  force: Bool,
+) -> Bool {
   Originals.load(device: device) returned none
     and Originals.load_backup(device: device) returned some(original)
     and migration.from.marks(original)
     and any read_image(id, _) returned image {
-      id == device and image == migration.convert(original)
+      id == device
+        and if force { migration.to.marks(image) } else { image == migration.convert(original) }
     }
 }
 
-// Wherever an undo stops, the next can go on from there. Whichever page is put back, and whether or
-// not that's acknowledged, the device is still as the undo expects, and has one of the two markers.
+// Wherever an undo stops, the same undo can go on from there. Whichever page is put back, and
+// whether or not that's acknowledged, the device is still as the undo expects, and has one of the
+// two markers.
 pub proof fn write_leaves_it_restorable(
   migration: Migration,
   saved: Saved,
   current: [u8],
   index: Int,
   written: [u8],
+  force: Bool,
 ) {
-  require saved.is_undoing and is_as_left(migration, saved, current)
+  require saved.is_undoing and is_accepted(migration, saved, current, force)
   require migration.from.marks(current) or migration.to.marks(current)
   require written.size == current.size and every at in 0..written.size {
     written[at] == if at / migration.to.page_size == index { saved.image[at] } else { current[at] }
   }
 
-  claim is_as_left(migration, saved, written)
+  claim is_accepted(migration, saved, written, force)
   claim if index == migration.to.marker_page() or migration.from.marks(current) {
     migration.from.marks(written)
   } else {

@@ -270,3 +270,47 @@ test "an undo sends wrong pages again, with the marker page last" {
   expect written_pages() == [0, 3, 0, marker_page, marker_page]
   expect Gateway.image == image_v1.bytes
 }
+
+fn undo_forced() -> Outcome { undo("a", v1_to_v2(), Originals.open("state"), force: true) }
+
+test "a forced undo sends the marker page last, even if only a setting in it is damaged" {
+  leave_push_unfinished("Rr..v1??nameRr.?")
+  expect undo_forced() == :restored(3)
+  expect written_pages() == [0, 3, marker_page]
+  expect Gateway.image == image_v1.bytes
+}
+
+test "one that stops needs forcing again while any damage is left" {
+  leave_push_finished()
+  Gateway.image[15] = '?'
+  Gateway.bad_page = 3
+  expect undo_forced() fails Problem.unacknowledged(Stall { acknowledged_count: 1, .. })
+
+  Gateway.bad_page = none
+  expect_refused(:changed_since_push)
+  expect undo_forced() == :restored(2)
+  expect Gateway.image == image_v1.bytes
+}
+
+test "forcing lifts no other refusal" {
+  (saved, image, problem): (Str?, Str, Problem) = each(
+    (none, image_v2, :no_backup),
+    (image_v2, image_v2, :other_push_unfinished),
+    (image_v1[..15], image_v2, :differs_from_original),
+    (image_v1, image_v2[..15], :wrong_size(actual: 15, expected: 16)),
+    (image_v1, "Rr..v?.MnameGg..", :unknown_marker(Hex { bytes: "v?".bytes })),
+  )
+
+  if saved is some(file) { io.save("state/a.bin", file) }
+  Gateway.image = image.bytes
+  files = copy Fs.files
+  expect undo_forced() fails Problem(found) and found == problem
+  expect Gateway.write_page never called
+  expect Fs.files == files
+}
+
+test "nor does it put a backup over a device that has the old marker" {
+  save_backup("12..v1..bbbb34..", v1_to_v2().from)
+  expect undo_forced() is :nothing_to_undo(_)
+  expect Gateway.write_page never called
+}
