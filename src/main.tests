@@ -244,7 +244,10 @@ test "an unfinished push isn't missed because its device is spelled another way"
     Peers.bad_page = none
     Peers.write_times.clear()
 
-    expect_refused(command("b A"), "device A has an unfinished push as a; finish it by that name")
+    expect_refused(
+      command("b A"),
+      "device A has an unfinished push or undo as a; finish it by that name",
+    )
     expect run_command(command("b a")).exit_code == 0
     expect is_converted()
   })

@@ -119,3 +119,18 @@ test "whatever fails in a run that's refused, the next ones lose nothing" with s
     expect Peers.images.get("pump-1") == before_push
   })
 }
+
+test "a pump is done even if its original can't be set aside, with a message" with scenarios {
+  (command, extension) = each(("pump-1", "bak"), ("--undo pump-1", "undone"))
+  with_mode_layouts(() => {
+    Peers.images["pump-1"] = before_push
+    if command != "pump-1" {
+      expect_line(1, 2, "pump-1", "pump-1: updated, 4 pages written")
+    }
+
+    write_file("state/pump-1.{extension}/in-the-way", "")
+    result = run_command(pump_command(1, 2, command))
+    expect result.exit_code == 0 and result.stderr.starts_with("can't set aside a saved original: ")
+    expect state_files().has("pump-1.bin")
+  })
+}
