@@ -148,7 +148,7 @@ fn check_spelling(devices: Devices, originals: Originals) {
   for saved in unfinished {
     if by_lowercase.get(saved.lower_ascii()) is some(id) and not unfinished.has(id) {
       fail CannotStart {
-        message: "device {id} has an unfinished push as {saved}; finish it by that name",
+        message: "device {id} has an unfinished push or undo as {saved}; finish it by that name",
       }
     }
   }

@@ -188,7 +188,7 @@ pub fn push(
 
   page_count = send_changes(device, current, target, migration.to, verify) catch problem {
     if saved is none and never_began(device, current, problem) {
-      originals.remove(device) catch e { Log.line("can't remove a saved original: {e}") }
+      originals.remove(device) catch e { report_left_behind(e) }
     }
 
     fail problem
@@ -286,8 +286,10 @@ pub fn load_original(device: Str, layout: Layout, originals: Originals) -> Saved
 
 // The device is in the new layout even if this fails, and running the push again moves the file.
 fn retire_original(device: Str, originals: Originals) {
-  originals.keep_as_backup(device) catch e { Log.line("can't remove a saved original: {e}") }
+  originals.keep_as_backup(device) catch e { report_left_behind(e) }
 }
+
+pub fn report_left_behind(error: io.Error) { Log.line("can't set aside a saved original: {error}") }
 
 // Fails unless the image has the layouts' size, and one of their markers.
 pub fn read_image(device: Str, migration: Migration) -> List<u8> {

@@ -6,7 +6,7 @@ import ./originals { Originals, Saved }
 import ./pages
 import ./push {
   Gateway, Problem, has_not_begun, is_settled_in, is_verified, load_original, most_unverified_reads,
-  never_began, read_image, send_changes, was_read_in,
+  never_began, read_image, report_left_behind, send_changes, was_read_in,
 }
 
 pub type Outcome = restored(page_count: Int) | nothing_to_undo(marker: Hex)
@@ -184,9 +184,7 @@ fn restore_backup(
 
   restore(device, current, original, migration.from, originals, verify) catch problem {
     if never_began(device, current, problem) {
-      originals.cancel_undo(device, original, migration.from) catch e {
-        Log.line("can't remove a saved original: {e}")
-      }
+      originals.cancel_undo(device, original, migration.from) catch e { report_left_behind(e) }
     }
 
     fail problem
@@ -208,7 +206,7 @@ fn restore(
 
 // The device is restored even if this fails, and running the undo again moves the file.
 fn set_original_aside(device: Str, originals: Originals) {
-  originals.set_aside(device) catch e { Log.line("can't remove a saved original: {e}") }
+  originals.set_aside(device) catch e { report_left_behind(e) }
 }
 
 // Whether the device was read with the old marker, and as exactly its saved original.
