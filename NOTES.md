@@ -1,14 +1,16 @@
 # Notes
 
 ## Open questions
-- With `--verify`, should a page be sent again if it reads back right, and then wrong once the marker page has been sent? The ticket sends any wrong page again, but the spec has the marker page strictly last. For now the spec wins: the device fails with `didn't keep its bytes`, and its saved original stays.
+None.
 
 ## Rules that must always hold
+The owner has accepted the limits that README.md lists.
+
 1. A device's marker page is written only after every other changed page of that device has been acknowledged, and with `--verify`, read back right. No other page follows it in that run.
 2. Every setting keeps its value, at its offset in the new layout.
 3. The pages that a push or an undo sends are exactly the ones that differ.
 4. The gateway never gets more page writes in any one second than its limit, even if it stalls and then carries out its backlog.
-5. However pushes and undos are interrupted and mixed, no setting of the old layout is lost. Running an interrupted one again, with the same options, finishes it.
+5. However pushes and undos are interrupted and mixed, no setting of the old layout is lost. Running an interrupted one again finishes it, though a forced undo may need forcing again.
 6. A device is reported as updated only if its marker page was acknowledged.
 7. A saved original becomes the backup only after a push from it had its marker page acknowledged, or its device was read as exactly its conversion. It's set aside only after an undo had every page acknowledged, or read the device as exactly that original. It's deleted, or goes back to being the backup, only if the run that saved it never began (rule 17). No other image replaces it, and it stays if the device fails `--verify`.
 8. A push writes only to a device that has the old marker, and calls only one that has the new marker up to date.
@@ -48,5 +50,6 @@
 - Apart from that read and `--verify`, an extra read is made only when unanswered writes take up the whole limit. Each device that's waiting to write then reads its own image. If that read gets no answer, it uses up one of the page's tries, so a silent device spends only its own. If it asks for a wait, that's kept to.
 - Each run waits a second before its first call, in case another has only just ended.
 - A device's id starts with an ASCII letter or digit, and has only those and `._:-`. No two ids may be the same but for case. Nor may an id differ only in case from one that has a saved original, since the gateway or the disk may ignore case. The run then doesn't start.
-- A device whose saved original can't be made its backup, or set aside after an undo, still counts as done, with a message on standard error. A run that never began gives that message too, if it can't clear its file. Finishing that command clears the file, and other pushes may fail the device until then.
+- A device whose saved original can't be made its backup, or set aside after an undo, still counts as done, with a message on standard error. A run that never began gives that message too, if it can't clear its file. Running that command again to its end clears the file, and other pushes may fail the device until then.
+- An id has to leave room for `.undone` in a file's name, so on most disks an undo can't set aside the original of one that's over 248 characters.
 - If the summary can't be written, the pushes or undos still go on to the end.

@@ -133,6 +133,23 @@ A write that has had no answer in 10 seconds goes on counting toward `--rate`, s
 
 **That rule has a limit.** A gateway that answers newer calls while it holds an older write, or that holds one past the end of a run, can still go over its limit or overwrite a later push or undo.
 
+## Limits
+These can cost a setting, often with no warning:
+- **A wrong folder that exists.** A push with it converts a half-converted sensor as if it were whole, and `--verify` doesn't notice. One folder for two gateways can do the same, and lose the original too, if they have sensors with the same id and image.
+- **A change that matches the conversion, after a run that wrote or was killed.** While a sensor has a DEVICE.bin, a page that's as in the conversion is taken for the push's own, so the next run reverses your change. The same goes after a first write that may have been carried out, as with a timeout or a 5xx. Finish or undo the push before you change a setting.
+- **A garbled marker.** Every later push and undo refuses a sensor that has neither layout's marker, even with `--force`. Keep its files, and mend the marker some other way.
+- **A change during a run.** A setting that changes after its sensor was read can be overwritten, and isn't in the backup. A wait that the gateway asks for can make that gap a day or more.
+- **A wrong original.** Nothing checks the first read or DEVICE.bin, so one wrong bit in either is written to the sensor and called verified.
+- **A sensor with two ids.** If both are named, it can be converted twice in one run.
+- **A cache in front of the gateway.** Reads don't ask for a fresh copy. Given a stale one, an undo can say `nothing to undo` of a half-converted sensor, even with `--verify`. Its original is then only in DEVICE.undone.
+- **A page that an earlier run dropped.** If a push without `--verify` has finished, a later one with it says `already up to date` and checks nothing. A forced undo can mend the sensor from its backup.
+
+These can take the gateway over its limit, or fail sound sensors:
+- **Restarting during a stall.** The writes that the gateway holds from the earlier run aren't counted, so it can get twice its limit.
+- **A proxy's 504.** That counts as an answer, though the gateway behind it may still hold the write, and later carry out many at once.
+- **A 429 whose body stalls.** Its wait only begins when that call times out, and other calls go on until then.
+- **A slow gateway.** Calls that wait 10 seconds in its queue time out, and their retries lengthen it, so the whole fleet can fail. Lower `--parallel`. A `--rate` above the real limit can fail sensors too, and an image that takes over 10 seconds to arrive can't be read at all.
+
 ## What's proved
 These rules are about what's sent and acknowledged. **Without `--verify`, nothing shows that a sensor kept a page.** One that drops a page is still called updated or restored, and a setting may then be only in DEVICE.bak or DEVICE.undone.
 
@@ -152,7 +169,7 @@ These rules are about what's sent and acknowledged. **Without `--verify`, nothin
 - If a device has a saved original, a push can only go on from that original, and saves no other image over it. Unless both have the old marker, it saves nothing and writes nothing. A file that can't be read, or has the wrong size, isn't taken to be missing.
 - A saved original records where its marker is, and layouts of its size that have the marker elsewhere can't load it. A push that can't load the file neither changes it nor writes to the device.
 - A push makes a saved original the backup in just two cases: the marker page was acknowledged, or the original has the old marker and the device was read as exactly its conversion. In both it always tries to, unless the device fails `--verify`.
-- A push never loads a backup. Nothing but a push or an undo changes those files.
+- A push never loads a backup. Nothing but a push or an undo changes those files, and nothing makes their folder.
 - A push deletes a saved original, or an undo makes it the backup again, only if that run never began: the device had none before, its one write was refused, and it was then read as it had been at first. In that case it always tries to.
 - A write only counts as refused if every try at it got a 4xx other than 408. That each such write does count, and that the image is then read, is only tested.
 - Wherever a push stops, the device has the new marker, or else is partway: it has the old marker, and each page is as in the original or the conversion.
@@ -162,13 +179,13 @@ These rules are about what's sent and acknowledged. **Without `--verify`, nothin
 - A run with `--undo` never pushes, and one without it never undoes.
 - An undo works from the saved original, or from the backup if there's none, and only from one that has the old size and marker.
 - Unless it's forced, it only writes to a device that's exactly that image's conversion. With a saved original, if the device has the old marker or an undo is unfinished, it's enough that each page is as in the original or the conversion. It changes no file of a device that it refuses.
-- An undo is only forced in a run that has `--force` and one device. It then accepts any image that has the right size and the new marker, or the old marker and a saved original. All the other rules here hold for it too, as does the rate limit.
 - Before its first write, that image has been saved as the device's original, with the note that an undo has begun. So the rules for resuming cover it, and no push calls a half-restored device up to date or converts it as it is.
 - It sends only the pages that differ from that image, each with that image's bytes, and the marker page only after all the others have been acknowledged.
 - A device counts as restored only if each of its bytes either was as in that image, or is in a page that was acknowledged.
 - A device has nothing to undo only if it has the old marker, and either has no saved original or is exactly that original.
 - An undo deletes no file. It only sets a saved original aside if the device counts as restored, or has nothing to undo, and then it always tries to.
 - Wherever an undo stops, the device is in a state that the next undo accepts, so long as that's forced if this one was. Once a device has been read in such a state, its undo fails only if a page isn't acknowledged, a file can't be loaded or saved, or it fails `--verify`.
+- An undo is only forced in a run that has `--force` and one device. Given a saved original, it then accepts any image of the right size with either marker, and given a backup, any with the new marker. All the other rules here hold for it too, as does the rate limit.
 
 **Verifying**
 - With `--verify`, a push or an undo that writes succeeds only if its last write was followed by a read that had every byte right. Until then, the device's saved original stays, unless the run never began.
@@ -188,7 +205,7 @@ These rules are about what's sent and acknowledged. **Without `--verify`, nothin
 - The rate limit is proved for one run. It relies on nobody else writing through the gateway, and on the gateway counting a write before it answers either that write or a call made after the pusher gave up on it. That the clock never goes back is checked on every write and every answer.
 - The rules for pushing, resuming and undoing are proved for one push or undo of one device, given what the gateway and the disk answer. They rely on a device storing a page whole or not at all, on its not changing its own image, and on no write from an earlier run arriving late.
 - Verifying relies on the gateway reading the device's own memory, and not a copy. It can't tell that a page will go wrong later.
-- A saved original or a backup doesn't record its gateway, or anything of its layouts but the marker's place. A later run has to use the same folder, gateway and device id. With another folder, a push converts a half-converted device as if it were whole, and `--verify` doesn't notice. Another site's device with that id is taken for the same one if its image is the original, its conversion or a mix of their pages.
+- A saved original or a backup doesn't record its gateway, or anything of its layouts but the marker's place. A later run has to use the same folder, gateway and device id. Another site's device with that id is taken for the same one if its image is the original, its conversion or a mix of their pages.
 - A file that holds just an image, as earlier versions saved, is taken to have its marker where the run's layouts do.
 - Nothing is proved about Stet's HTTP client or file calls beyond what Stet claims of them, or that a run ends and doesn't crash.
 
@@ -197,6 +214,6 @@ These rules are about what's sent and acknowledged. **Without `--verify`, nothin
 - That an unanswered write does stop counting, when the extra reads are made, and that a silent device or gateway doesn't make other devices fail or keep the run from ending.
 - That the HTTP calls are made at all, and that a good image isn't turned down. Their addresses, the retries and the waits, and what's done about an answer that breaks off.
 - That each device has files of its own, that they outlast a kill or a power cut, and that an id in another case doesn't miss them.
-- Whole series of pushes and undos: that they lose no setting, that an undo finds the image that its push began with, and that an older backup stays. Which reason a refused device is given.
+- Whole series of pushes and undos: that they lose no setting, that an undo finds the image that its push began with, and that an older backup stays. That the image that an undo worked from stays in the folder, and that no run reads DEVICE.undone. Which reason a refused device is given.
 - That a wrong page does get its second and third writes, that a right one isn't sent again, and which page a failure names.
-- Reading the options and the layout files, the summary's wording and totals, and the exit code.
+- Reading the options and the layout files, that a missing folder stops the run, the summary's wording and totals, and the exit code.

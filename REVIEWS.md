@@ -1,4 +1,5 @@
 # Reviews
+The owner has decided on gaps 1 to 15, and README.md lists what's left of them under "Limits".
 
 ## 2027-01-07, after `--verify`
 **No bug found.** Some gaps can cost a setting, and are listed below for the owner.

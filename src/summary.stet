@@ -33,7 +33,7 @@ fn describe(device: Str, problem: Problem) -> Text {
     :differs_from_original => "its image doesn't match the one saved by an unfinished push"
     :other_push_unfinished => "a push to another layout is unfinished; finish that one first"
     :original_in_doubt =>
-      "its saved original may be another device's, " + "or a page has gone wrong; keep {device}.bin"
+      "its saved original may be another device's, or a page has gone wrong; keep {device}.bin"
     :undo_unfinished => "an undo is unfinished; run it again first"
     :no_backup => "there's no backup from that push"
     :changed_since_push => "its image isn't as that push left it"
