@@ -124,6 +124,18 @@ test "a pump that can't be read back fails, with a read's usual tries" with scen
   })
 }
 
+test "a push with --verify never began if its first write is refused" with scenarios {
+  with_pump(() => {
+    Peers.refusals = [429, 403]
+    calls = checkpoint()
+    expect run_verified("pump-1").stdout.lines()[0]
+      == "pump-1: FAILED: page 1 wasn't acknowledged (answered 403), after 0 of 4 were; "
+        + "run again to finish"
+    expect calls.outgoing_calls("GET").size == 2
+    expect state_files().is_empty()
+  })
+}
+
 test "a pump fails if writing one page erases another that isn't written" with scenarios {
   with_pump(() => {
     write_file("v1.json", with_mode(pump_layout("01", gain_at: 4, rate_at: 8)))
