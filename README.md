@@ -171,7 +171,7 @@ These rules are about what's sent and acknowledged. **Without `--verify`, nothin
 - A push makes a saved original the backup in just two cases: the marker page was acknowledged, or the original has the old marker and the device was read as exactly its conversion. In both it always tries to, unless the device fails `--verify`.
 - A push never loads a backup. Nothing but a push or an undo changes those files, and nothing makes their folder.
 - A push deletes a saved original, or an undo makes it the backup again, only if that run never began: the device had none before, its one write was refused, and it was then read as it had been at first. In that case it always tries to.
-- A write only counts as refused if every try at it got a 4xx other than 408. That each such write does count, and that the image is then read, is only tested.
+- A write only counts as refused if it got a 4xx other than 408 each time that it was sent. That each such write does count, and that the image is then read, is only tested.
 - Wherever a push stops, the device has the new marker, or else is partway: it has the old marker, and each page is as in the original or the conversion.
 - Once a device has been read partway, or in the old layout with no saved original, its push fails only if a page isn't acknowledged, its file can't be loaded or saved, or it fails `--verify`.
 
