@@ -38,6 +38,13 @@ pub const layout_v2 = `
 pub const image_v1 = "Gg..v1..nameRr.."
 pub const image_v2 = "Rr..v2.MnameGg.."
 
+pub const marker_page = 1
+
+pub type PageIndex = Int where 0 <= it < 4
+
+// A run stops at this page, which isn't acknowledged but may be stored all the same.
+pub data Stop { page: PageIndex, is_stored: Bool }
+
 pub fn v1_to_v2() -> Migration { Migration(Layout.parse(layout_v1), Layout.parse(layout_v2)) }
 
 // Images have 16 bytes in pages of 4. The marker is the byte at 0, and settings have 4 bytes.
@@ -85,6 +92,16 @@ pub FakeGateway is Gateway {
 
     if index != @bad_page or @stores_bad_page { @image[index * 4..index * 4 + 4].copy_from(bytes) }
     if index == @bad_page { :failed("out of range") } else { :acknowledged }
+  }
+}
+
+pub fn written_pages() -> List<Int> { Gateway.write_page.calls.map(call => call.args.index) }
+
+pub fn expect_marker_last() {
+  expect before Gateway.write_page(_, index, _) {
+    index != marker_page
+      or (Gateway.write_page(index: 0) returned :acknowledged
+        and Gateway.write_page(index: 3) returned :acknowledged)
   }
 }
 

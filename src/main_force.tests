@@ -1,48 +1,36 @@
 // These tests run the real main on a simulated machine, with a pump that has been damaged.
 import server/scenarios { CommandResult, Peers, checkpoint, run_command, write_file }
-import ./helpers { busiest_second, pump_layout }
+import ./helpers { PageIndex, Stop, busiest_second, pump_layout }
 import ./pumps {
-  Erasure, Pumps, after_push, pump_command, before_push, expect_line, hex, state_files, with_mode,
-  with_mode_layouts,
+  cannot_connect, no_gateway, Erasure, Pumps, after_push, pump_command, before_push, expect_line,
+  hex, state_files, with_mode, with_pumps,
 }
 
 with Peers = Pumps {}
 
-fn with_pump(story: fn()) {
-  with_mode_layouts(() => {
-    Peers.images["pump-1"] = before_push
-    story()
-  })
-}
-
-fn written_pages() -> List<Int> { Peers.writes.map(write => write.1) }
-
 const not_as_left = "pump-1: FAILED: its image isn't as that push left it"
 
 test "--force needs --undo and exactly one device" with scenarios {
-  no_gateway = "--gateway http://127.0.0.1:1 --rate 20 --from v1.json --to v2.json --state state"
-  with_mode_layouts(() => {
+  with_pumps(() => {
     for (rest, message) in [
       ("--force pump-1", "--force needs --undo"),
       ("--undo --force pump-1 pump-2", "--force needs exactly one device"),
       ("--undo --force", "DEVICE: name at least one"),
     ] {
-      expect run_command("{no_gateway} {rest}")
+      expect run_command(no_gateway(1, 2, rest))
         == CommandResult { exit_code: 2, stderr: "layout-push: {message} (see --help)\n" }
     }
 
-    expect run_command("{no_gateway} --undo --force --verify pump-1") == CommandResult {
+    expect run_command(no_gateway(1, 2, "--undo --force --verify pump-1")) == CommandResult {
       exit_code: 1,
-      stdout: "pump-1: FAILED: can't read its image "
-        + "(not sent, because the connection failed: connection refused)\n"
-        + "0 restored, 0 with nothing to undo, 1 failed\n",
+      stdout: "pump-1: FAILED: {cannot_connect}\n0 restored, 0 with nothing to undo, 1 failed\n",
     }
   })
 }
 
 test "a forced undo mends a pump whose page went back to its old bytes" with scenarios {
   has_backup = each(false, true)
-  with_pump(() => {
+  with_pumps(() => {
     if has_backup {
       Peers.drops = [2]
       expect_line(1, 2, "pump-1", "pump-1: updated, 4 pages written")
@@ -66,14 +54,14 @@ test "a forced undo mends a pump whose page went back to its old bytes" with sce
 
     expect_line(1, 2, "--undo pump-1", not_as_left)
     expect_line(1, 2, "--undo --force pump-1", "pump-1: restored, 3 pages written")
-    expect written_pages() == [1, 3, 0]
+    expect Peers.written_pages() == [1, 3, 0]
     expect Peers.images.get("pump-1") == before_push
     expect state_files() == ["pump-1.undone"]
   })
 }
 
 test "and one that had a page erased during an undo" with scenarios {
-  with_pump(() => {
+  with_pumps(() => {
     write_file("v1.json", with_mode(pump_layout("01", gain_at: 4, rate_at: 8)))
     expect_line(1, 2, "pump-1", "pump-1: updated, 3 pages written")
     Peers.erasure = Erasure { cause: 2, victim: 3 }
@@ -92,13 +80,13 @@ test "and one that had a page erased during an undo" with scenarios {
       "--undo --force --verify pump-1",
       "pump-1: restored, 2 pages written, verified",
     )
-    expect written_pages() == [3, 0]
+    expect Peers.written_pages() == [3, 0]
     expect Peers.images.get("pump-1") == before_push
   })
 }
 
 test "a forced undo keeps to the limit" with scenarios {
-  with_pump(() => {
+  with_pumps(() => {
     expect_line(1, 2, "pump-1", "pump-1: updated, 4 pages written")
     Peers.images["pump-1"] = hex("02ffffff ffffffff ffffffff ffffffff")
 
@@ -109,18 +97,16 @@ test "a forced undo keeps to the limit" with scenarios {
   })
 }
 
-// A run's write to this page gets a 403, and may be stored all the same.
-data Stop { page: PageIndex, is_stored: Bool }
-type PageIndex = Int where 0 <= it < 4
 type ByteAfterMarker = Int where 1 <= it < 16
 
+// The run's write to the page of `stop` gets a 403.
 fn run_until(stop: Stop?, from: Int, options: Str) -> CommandResult {
   Peers.refused_page = stop?.page
   Peers.stores_refused_page = stop?.is_stored else false
   Peers.writes.clear()
   result = run_command(pump_command(from, from + 1, "{options} pump-1"))
   expect not result.stdout.contains("delete")
-  expect written_pages().find(0) is not some(at) or at == Peers.writes.size - 1
+  expect Peers.written_pages().find(0) is not some(at) or at == Peers.writes.size - 1
   result
 }
 
@@ -129,7 +115,7 @@ test "any damage but to the marker can be mended, and no push is misled meanwhil
   damage: [(ByteAfterMarker, u8); 3],
   stops: [Stop; 2],
 ) with scenarios {
-  with_pump(() => {
+  with_pumps(() => {
     _ = run_until(last_page.map(page => Stop { page, is_stored: true }), 1, "")
     var image = copy (Peers.images.get("pump-1") else panic("there's a pump"))
     for (at, byte) in damage { image[at] = byte }

@@ -3,7 +3,7 @@ import server/scenarios {
   CommandResult, Peers, checkpoint, read_file_bytes, remove_file, run_command, write_file,
 }
 import ./pumps {
-  Pumps, after_push, before_push, expect_line, hex, pump_command, state_files, with_mode_layouts,
+  Pumps, after_push, before_push, expect_line, hex, pump_command, state_files, with_pumps,
 }
 
 with Peers = Pumps {}
@@ -20,8 +20,7 @@ fn run_mistyped(from: Int, to: Int, rest: Str) -> CommandResult {
 
 test "a mistyped folder stops the run, so that a pump isn't converted twice" with scenarios {
   options = each("", "--verify", "--verify --undo")
-  with_mode_layouts(() => {
-    Peers.images["pump-1"] = before_push
+  with_pumps(() => {
     Peers.refused_page = 2
     expect run_command(pump_command(1, 2, "pump-1")).exit_code == 1
 
@@ -39,7 +38,7 @@ test "a mistyped folder stops the run, so that a pump isn't converted twice" wit
 }
 
 test "bad options and layouts are reported before a missing folder" with scenarios {
-  with_mode_layouts(() => {
+  with_pumps(() => {
     expect run_mistyped(1, 2, "").stderr.contains("DEVICE")
     expect run_mistyped(1, 4, "pump-1").stderr.contains("v4.json")
     expect run_mistyped(2, 1, "pump-1").stderr.contains("mode")
@@ -48,8 +47,7 @@ test "bad options and layouts are reported before a missing folder" with scenari
 
 test "an undo keeps its original, which can still restore a pump that dropped a page"
     with scenarios {
-  with_mode_layouts(() => {
-    Peers.images["pump-1"] = before_push
+  with_pumps(() => {
     Peers.drops = [2, 2, 2, 3, 3, 3]
     expect_line(1, 2, "--verify pump-1", "pump-1: FAILED: page 2 didn't keep its bytes")
 
@@ -73,7 +71,7 @@ const first_write_refused = "pump-1: FAILED: page 1 wasn't acknowledged (answere
   + "after 0 of 4 were; run again to finish"
 
 test "a change is kept after a push or an undo that wrote nothing" with scenarios {
-  with_mode_layouts(() => {
+  with_pumps(() => {
     Peers.images["pump-1"] = hex("01000000 00000001 00000000 cccccccc")
     Peers.refused_page = 1
     expect_line(1, 2, "pump-1", first_write_refused)
@@ -103,8 +101,7 @@ test "a change is kept after a push or an undo that wrote nothing" with scenario
 test "whatever fails in a run that's refused, the next ones lose nothing" with scenarios {
   set_time_limit(120s)
   command = each("pump-1", "--undo pump-1")
-  with_mode_layouts(() => {
-    Peers.images["pump-1"] = before_push
+  with_pumps(() => {
     if command != "pump-1" {
       expect_line(1, 2, "pump-1", "pump-1: updated, 4 pages written")
     }
@@ -122,8 +119,7 @@ test "whatever fails in a run that's refused, the next ones lose nothing" with s
 
 test "a pump is done even if its original can't be set aside, with a message" with scenarios {
   (command, extension) = each(("pump-1", "bak"), ("--undo pump-1", "undone"))
-  with_mode_layouts(() => {
-    Peers.images["pump-1"] = before_push
+  with_pumps(() => {
     if command != "pump-1" {
       expect_line(1, 2, "pump-1", "pump-1: updated, 4 pages written")
     }

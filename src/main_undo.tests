@@ -2,17 +2,17 @@
 import server/scenarios {
   CommandResult, Peers, checkpoint, read_file_bytes, run_command, write_file,
 }
-import ./helpers { busiest_second }
+import ./helpers { PageIndex, busiest_second }
 import ./pumps {
-  Pumps, after_push, before_push, expect_line, hex, pump_command, state_files, with_mode_layouts,
+  cannot_connect, no_gateway, Pumps, after_push, before_push, expect_line, hex, pump_command,
+  state_files, with_pumps,
 }
 
 with Peers = Pumps {}
 
 // Begins by pushing pump-1 from v1 to v2.
 fn with_pushed_pump(story: fn()) {
-  with_mode_layouts(() => {
-    Peers.images["pump-1"] = before_push
+  with_pumps(() => {
     expect_line(1, 2, "pump-1", "pump-1: updated, 4 pages written")
     expect Peers.images.get("pump-1") == after_push
     Peers.writes.clear()
@@ -21,26 +21,23 @@ fn with_pushed_pump(story: fn()) {
 }
 
 test "an undo has a push's checks, and totals of its own" with scenarios {
-  no_gateway = "--gateway http://127.0.0.1:1 --rate 20 --state state"
-  unreadable = "pump-1: FAILED: can't read its image "
-    + "(not sent, because the connection failed: connection refused)\n"
-  with_mode_layouts(() => {
+  with_pumps(() => {
     write_file("state/pump-1.bin", "\u{1}\0\0\0GGGGRRRRCCCC")
-    expect run_command("{no_gateway} --from v1.json --to v2.json --undo pump-1") == CommandResult {
+    expect run_command(no_gateway(1, 2, "--undo pump-1")) == CommandResult {
       exit_code: 1,
-      stdout: "{unreadable}0 restored, 0 with nothing to undo, 1 failed\n",
+      stdout: "pump-1: FAILED: {cannot_connect}\n0 restored, 0 with nothing to undo, 1 failed\n",
     }
 
-    other_case = run_command("{no_gateway} --from v1.json --to v2.json --undo PUMP-1")
+    other_case = run_command(no_gateway(1, 2, "--undo PUMP-1"))
     expect other_case.exit_code == 2 and other_case.stdout == ""
     expect other_case.stderr.contains("pump-1")
 
-    swapped = run_command("{no_gateway} --from v2.json --to v1.json --undo pump-1")
+    swapped = run_command(no_gateway(2, 1, "--undo pump-1"))
     expect swapped.exit_code == 2 and swapped.stdout == "" and swapped.stderr.contains("mode")
 
-    expect run_command("{no_gateway} --from v1.json --to v2.json pump-1") == CommandResult {
+    expect run_command(no_gateway(1, 2, "pump-1")) == CommandResult {
       exit_code: 1,
-      stdout: "{unreadable}0 updated, 0 already up to date, 1 failed\n",
+      stdout: "pump-1: FAILED: {cannot_connect}\n0 updated, 0 already up to date, 1 failed\n",
     }
   })
 }
@@ -141,7 +138,6 @@ data Run {
 
 type DropCount = Int where 0 <= it <= 3
 type Version = Int where 1 <= it <= 2
-type PageIndex = Int where 0 <= it < 4
 
 fn Run.command(self) -> Text {
   undo = if not @is_undo { "" } else if @is_forced { "--undo --force " } else { "--undo " }
@@ -174,8 +170,7 @@ fn expect_truthful(run: Run, line: Str) {
 
 test "however pushes and undos stop and are mixed, no setting is lost" (runs: [Run; 8])
     with scenarios {
-  with_mode_layouts(() => {
-    Peers.images["pump-1"] = before_push
+  with_pumps(() => {
     for run in runs { expect_truthful(run, run.carry_out()) }
 
     for (from, is_undo) in [(2, true), (1, true), (1, false), (2, false)] {
@@ -194,8 +189,7 @@ fn image_in_file(extension: Str) -> List<u8>? {
 test "whatever a pump drops, the image that an undo worked from stays in the folder" (
   steps: [(Run, PageIndex?); 8],
 ) with scenarios {
-  with_mode_layouts(() => {
-    Peers.images["pump-1"] = before_push
+  with_pumps(() => {
     for (run, dropped_page) in steps {
       source = image_in_file("bin") else image_in_file("bak")
       _ = run.carry_out(dropped_page)
@@ -215,8 +209,7 @@ fn folder_contents() -> List<(Text, List<u8>?)> {
 test "a run whose writes are all refused leaves nothing that could mislead the next" (
   steps: [(Run, RefusalStatus); 5],
 ) with scenarios {
-  with_mode_layouts(() => {
-    Peers.images["pump-1"] = before_push
+  with_pumps(() => {
     for (run, status) in steps {
       if image_in_file("bin") is none {
         contents = folder_contents()
@@ -232,8 +225,7 @@ test "a run whose writes are all refused leaves nothing that could mislead the n
 }
 
 test "whatever fails in a push, it can be undone" with scenarios {
-  with_mode_layouts(() => {
-    Peers.images["pump-1"] = before_push
+  with_pumps(() => {
     _ = simulate(() => run_command(pump_command(1, 2, "pump-1")))
     expect run_command(pump_command(1, 2, "--undo pump-1")).exit_code == 0
     expect Peers.images.get("pump-1") == before_push
@@ -244,8 +236,7 @@ test "whatever fails in an undo, no push is misled, and running it again finishe
     with scenarios {
   set_time_limit(120s)
   has_backup = each(true, false)
-  with_mode_layouts(() => {
-    Peers.images["pump-1"] = before_push
+  with_pumps(() => {
     _ = Run {
       from: 1,
       is_undo: false,
@@ -270,7 +261,7 @@ test "whatever fails in an undo, no push is misled, and running it again finishe
 }
 
 test "devices that are undone together share the gateway's limit" with scenarios {
-  with_mode_layouts(() => {
+  with_pumps(() => {
     ids = List.filled_by(12, index => "pump-{index}")
     for index, id in ids { Peers.images[id] = before_push[..15] + [u8(index)] }
     began_as = copy Peers.images
@@ -460,13 +451,13 @@ type SettingValue = u8 where 1 <= it <= 5
 
 test "pushes and undos print, send and keep what the model does" (steps: [Step; 10])
     with scenarios {
-  with_mode_layouts(() => {
+  with_pumps(() => {
     var model = Model {}
     for step in steps {
       Peers.images["pump-1"] = bytes_of(model.image)
       expect step.run.carry_out() == model.line(step.run)
       expect Peers.images.get("pump-1") == bytes_of(model.image)
-      expect Peers.writes.map(write => write.1) == model.written
+      expect Peers.written_pages() == model.written
       expect image_in_file("bin") == model.saved.map(image => bytes_of(image))
       expect image_in_file("bak") == model.backup.map(image => bytes_of(image))
       expect image_in_file("undone") == model.undone.map(image => bytes_of(image))

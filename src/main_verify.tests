@@ -2,24 +2,15 @@
 import server/scenarios { CommandResult, FakeResponse, Peers, checkpoint, run_command, write_file }
 import ./helpers { busiest_second, pump_layout }
 import ./pumps {
-  Erasure, Pumps, after_push, before_push, expect_line, hex, pump_command, state_files, with_mode,
-  with_mode_layouts,
+  cannot_connect, no_gateway, Erasure, Pumps, after_push, before_push, expect_line, hex,
+  pump_command, state_files, with_mode, with_pumps,
 }
 
 with Peers = Pumps {}
 
-fn with_pump(story: fn()) {
-  with_mode_layouts(() => {
-    Peers.images["pump-1"] = before_push
-    story()
-  })
-}
-
 fn run_verified(rest: Str) -> CommandResult {
   run_command(pump_command(1, 2, "--verify --parallel 1 {rest}"))
 }
-
-fn written_pages() -> List<Int> { Peers.writes.map(write => write.1) }
 
 fn failed_push(reason: Str) -> CommandResult {
   CommandResult {
@@ -29,25 +20,23 @@ fn failed_push(reason: Str) -> CommandResult {
 }
 
 test "a run has the same checks and totals with --verify" with scenarios {
-  no_gateway = "--gateway http://127.0.0.1:1 --rate 20 --state state --verify"
-  unreadable = "can't read its image (not sent, because the connection failed: connection refused)"
-  with_mode_layouts(() => {
-    expect run_command("{no_gateway} --from v1.json --to v2.json pump-1") == failed_push(unreadable)
-    expect run_command("{no_gateway} --from v1.json --to v2.json --undo pump-1") == CommandResult {
+  with_pumps(() => {
+    expect run_command(no_gateway(1, 2, "--verify pump-1")) == failed_push(cannot_connect)
+    expect run_command(no_gateway(1, 2, "--verify --undo pump-1")) == CommandResult {
       exit_code: 1,
-      stdout: "pump-1: FAILED: {unreadable}\n0 restored, 0 with nothing to undo, 1 failed\n",
+      stdout: "pump-1: FAILED: {cannot_connect}\n0 restored, 0 with nothing to undo, 1 failed\n",
     }
 
-    nameless = run_command("{no_gateway} --from v1.json --to v2.json")
+    nameless = run_command(no_gateway(1, 2, "--verify"))
     expect nameless.exit_code == 2 and nameless.stdout == "" and nameless.stderr.contains("DEVICE")
 
-    swapped = run_command("{no_gateway} --from v2.json --to v1.json pump-1")
+    swapped = run_command(no_gateway(2, 1, "--verify pump-1"))
     expect swapped.exit_code == 2 and swapped.stdout == "" and swapped.stderr.contains("mode")
   })
 }
 
 test "a sound pump is verified, and one that gets no write keeps its line" with scenarios {
-  with_pump(() => {
+  with_pumps(() => {
     Peers.images["pump-2"] = after_push
     calls = checkpoint()
     expect run_verified("pump-1 pump-2") == CommandResult {
@@ -70,19 +59,19 @@ test "a sound pump is verified, and one that gets no write keeps its line" with 
 }
 
 test "a page that's kept on its third write is verified" with scenarios {
-  with_pump(() => {
+  with_pumps(() => {
     Peers.drops = [0, 0]
     expect_line(1, 2, "--verify --parallel 1 pump-1", "pump-1: updated, 4 pages written, verified")
-    expect written_pages() == [1, 2, 3, 0, 0, 0]
+    expect Peers.written_pages() == [1, 2, 3, 0, 0, 0]
     expect Peers.images.get("pump-1") == after_push
   })
 }
 
 test "one that's never kept fails the pump, which can then be undone" with scenarios {
-  with_pump(() => {
+  with_pumps(() => {
     Peers.drops = List.filled(99, 0)
     expect run_verified("pump-1") == failed_push("page 0 didn't keep its bytes")
-    expect written_pages() == [1, 2, 3, 0, 0, 0]
+    expect Peers.written_pages() == [1, 2, 3, 0, 0, 0]
 
     expect_line(1, 2, "--verify --undo pump-1", "pump-1: restored, 3 pages written, verified")
     expect Peers.images.get("pump-1") == before_push
@@ -90,13 +79,13 @@ test "one that's never kept fails the pump, which can then be undone" with scena
 }
 
 test "a pump that drops a setting is never called up to date afterward" with scenarios {
-  with_pump(() => {
+  with_pumps(() => {
     Peers.drops = List.filled(99, 2)
     for _ in 0..2 {
       expect run_verified("pump-1") == failed_push("page 2 didn't keep its bytes")
     }
 
-    expect written_pages() == [1, 2, 3, 2, 2, 2, 2, 2]
+    expect Peers.written_pages() == [1, 2, 3, 2, 2, 2, 2, 2]
 
     expect_line(1, 2, "--verify --undo pump-1", "pump-1: restored, 2 pages written, verified")
     expect Peers.images.get("pump-1") == before_push
@@ -111,11 +100,11 @@ test "a pump that can't be read back fails, with a read's usual tries" with scen
     (FakeResponse { binary_body: after_push + [0] }, "its image has 17 bytes, not 16", 1),
   )
 
-  with_pump(() => {
+  with_pumps(() => {
     Peers.v2_answer = answer
     calls = checkpoint()
     expect run_verified("pump-1") == failed_push("can't verify it ({reason})")
-    expect written_pages() == [1, 2, 3, 0]
+    expect Peers.written_pages() == [1, 2, 3, 0]
     expect calls.outgoing_calls("GET").size == 2 + try_count
 
     Peers.v2_answer = none
@@ -125,7 +114,7 @@ test "a pump that can't be read back fails, with a read's usual tries" with scen
 }
 
 test "a push with --verify never began if its first write is refused" with scenarios {
-  with_pump(() => {
+  with_pumps(() => {
     Peers.refusals = [429, 403]
     calls = checkpoint()
     expect run_verified("pump-1").stdout.lines()[0]
@@ -137,7 +126,7 @@ test "a push with --verify never began if its first write is refused" with scena
 }
 
 test "a pump fails if writing one page erases another that isn't written" with scenarios {
-  with_pump(() => {
+  with_pumps(() => {
     write_file("v1.json", with_mode(pump_layout("01", gain_at: 4, rate_at: 8)))
     expect_line(1, 2, "pump-1", "pump-1: updated, 3 pages written")
     expect Peers.images.get("pump-1") == hex("02000000 bbbbbbbb aaaaaaaa cccccccc")
@@ -150,7 +139,7 @@ test "a pump fails if writing one page erases another that isn't written" with s
       "--undo --verify pump-1",
       "pump-1: FAILED: page 3 changed, though it wasn't written",
     )
-    expect written_pages() == [1, 2]
+    expect Peers.written_pages() == [1, 2]
     expect state_files() == ["pump-1.bin"]
   })
 }
@@ -158,7 +147,7 @@ test "a pump fails if writing one page erases another that isn't written" with s
 test "whatever fails, a verified pump is right, and running again finishes it" with scenarios {
   set_time_limit(120s)
   (command, target) = each(("pump-1", after_push), ("--undo pump-1", before_push))
-  with_pump(() => {
+  with_pumps(() => {
     if target == before_push { expect run_verified("pump-1").exit_code == 0 }
     Peers.drops = [2, 0]
     if simulate(() => run_verified(command)).stdout.contains("verified") {
@@ -171,7 +160,7 @@ test "whatever fails, a verified pump is right, and running again finishes it" w
 }
 
 test "pumps that are verified together share the limit, resent pages included" with scenarios {
-  with_mode_layouts(() => {
+  with_pumps(() => {
     ids = List.filled_by(12, index => "pump-{index}")
     for id in ids { Peers.images[id] = before_push }
     Peers.drops = [0, 0, 1, 1, 2, 2, 3, 3]

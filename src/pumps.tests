@@ -8,7 +8,7 @@ import ./main
 
 // A gateway that ignores case, and whose images needn't be text.
 pub shared type Pumps {
-  pub images: Map<Text, List<u8>> = Map(),
+  pub images: Map<Text, List<u8>> = Map.of_pairs([("pump-1", before_push)]),
   pub writes: List<(Text, Int)> = [],  // the id and page of each one that came
   pub refused_page: Int? = none,       // Writes to it get a 403.
   pub stores_refused_page: Bool = false,
@@ -46,6 +46,8 @@ pub Pumps is Peers {
   }
 }
 
+pub fn Pumps.written_pages(self) -> List<Int> { @writes.map(write => write.1) }
+
 pub fn hex(pages: Str) -> List<u8> {
   codec.from_hex(pages.replace(" ", "")) else panic("it's hex")
 }
@@ -58,7 +60,7 @@ pub fn with_mode(layout: Str) -> Text {
   layout.replace(`"gain":`, "{mode}, \"gain\":")
 }
 
-pub fn with_mode_layouts(story: fn()) {
+pub fn with_pumps(story: fn()) {
   _ = peer_address("gateway")
   scenarios.run(main.main, autostart: false, () => {
     write_file("v1.json", pump_layout("01", gain_at: 4, rate_at: 8))
@@ -80,6 +82,14 @@ pub fn pump_command(from: Int, to: Int, rest: Str) -> Text {
   "--gateway {peer_address("gateway")} --rate 20 --from v{from}.json --to v{to}.json "
     + "--state state {rest}"
 }
+
+// The same command, with an address where nothing is listening.
+pub fn no_gateway(from: Int, to: Int, rest: Str) -> Text {
+  pump_command(from, to, rest).replace(peer_address("gateway"), "http://127.0.0.1:1")
+}
+
+pub const cannot_connect =
+  "can't read its image (not sent, because the connection failed: connection refused)"
 
 // Runs a command on one device, and checks its line and exit code.
 pub fn expect_line(from: Int, to: Int, rest: Str, line: Str) {

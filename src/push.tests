@@ -1,4 +1,7 @@
-import ./helpers { disk_with_state_folder, FakeGateway, image_v1, image_v2, layout_v1, v1_to_v2 }
+import ./helpers {
+  Stop, expect_marker_last, marker_page, written_pages, disk_with_state_folder, FakeGateway,
+  image_v1, image_v2, layout_v1, v1_to_v2,
+}
 
 with Gateway = FakeGateway {}, Fs, Disk, FileInfo, FileControl = disk_with_state_folder()
 
@@ -9,18 +12,6 @@ fn saved_original() -> List<u8>? { Originals.open("state").load("a", v1_to_v2().
 fn save_original(image: [u8]) { Originals.open("state").save("a", image, v1_to_v2().from) }
 
 fn save_without_footer(image: [u8]) { io.save("state/a.bin", image) }
-
-const marker_page = 1
-
-fn written_pages() -> List<Int> { Gateway.write_page.calls.map(call => call.args.index) }
-
-fn expect_marker_last() {
-  expect before Gateway.write_page(_, index, _) {
-    index != marker_page
-      or (Gateway.write_page(index: 0) returned :acknowledged
-        and Gateway.write_page(index: 3) returned :acknowledged)
-  }
-}
 
 test "only the changed pages are written, and the marker page is last" {
   expect push_v2() == :updated(3)
@@ -96,9 +87,6 @@ test "a push that stopped halfway is finished from the saved original" {
   expect Gateway.image == image_v2.bytes
   expect saved_original() is none
 }
-
-type PageIndex = Int where 0 <= it < 4
-data Stop { page: PageIndex, is_stored: Bool }
 
 test "no setting is lost, however often a push stops" (bytes: [u8; 14], stops: List<Stop>) {
   image = concat([bytes[..4], "v1", bytes[4..]])

@@ -1,10 +1,11 @@
 import io
-import ./helpers { disk_with_state_folder, FakeGateway, image_v1, image_v2, layout_v1, v1_to_v2 }
+import ./helpers {
+  expect_marker_last, marker_page, written_pages, disk_with_state_folder, FakeGateway, image_v1,
+  image_v2, layout_v1, v1_to_v2,
+}
 import ./push { Stall }
 
 with Gateway = FakeGateway {}, Fs, Disk, FileInfo, FileControl = disk_with_state_folder()
-
-const marker_page = 1
 
 fn undo_v2() -> Outcome { undo("a", v1_to_v2(), Originals.open("state")) }
 
@@ -15,8 +16,6 @@ fn leave_push_unfinished(image: Str) {
   Originals.open("state").save("a", image_v1, v1_to_v2().from)
   Gateway.image = image.bytes
 }
-
-fn written_pages() -> List<Int> { Gateway.write_page.calls.map(call => call.args.index) }
 
 fn expect_refused(problem: Problem) {
   (files, write_count) = (copy Fs.files, Gateway.write_page.calls.size)
@@ -144,12 +143,7 @@ test "a device is restored from its backup, whatever the id's case, and the back
 test "the marker page is last whichever calls or answers are lost" {
   leave_push_finished()
   outcome: Outcome? = simulate(() => undo_v2()) catch _ { none }
-  expect before Gateway.write_page(_, index, _) {
-    index != marker_page
-      or (Gateway.write_page(index: 0) returned :acknowledged
-        and Gateway.write_page(index: 3) returned :acknowledged)
-  }
-
+  expect_marker_last()
   if outcome is not none { expect Gateway.image == image_v1.bytes }
 }
 
