@@ -1,5 +1,7 @@
 // These tests run the real main on a simulated machine, with a pump that has been damaged.
-import server/scenarios { CommandResult, Peers, checkpoint, run_command, write_file }
+import server/scenarios {
+  CommandResult, Peers, checkpoint, read_file_bytes, run_command, write_file,
+}
 import ./helpers { PageIndex, Stop, busiest_second, pump_layout }
 import ./pumps {
   cannot_connect, no_gateway, Erasure, Pumps, after_push, pump_command, before_push, expect_line,
@@ -82,6 +84,46 @@ test "and one that had a page erased during an undo" with scenarios {
     )
     expect Peers.written_pages() == [3, 0]
     expect Peers.images.get("pump-1") == before_push
+  })
+}
+
+test "a forced undo mends a pump whose marker page alone differs from its original" with scenarios {
+  with_pumps(() => {
+    expect_line(1, 2, "pump-1", "pump-1: updated, 4 pages written")
+    Peers.images["pump-1"] = hex("02ffffff aaaaaaaa bbbbbbbb cccccccc")
+    expect_line(1, 2, "--undo pump-1", not_as_left)
+
+    Peers.calls.clear()
+    expect_line(
+      1,
+      2,
+      "--undo --force --verify pump-1",
+      "pump-1: restored, 1 page written, verified",
+    )
+    expect Peers.calls == ["read", "write 0", "read"]
+    expect Peers.images.get("pump-1") == before_push
+  })
+}
+
+test "a forced undo that never began leaves the backup as it was" with scenarios {
+  with_pumps(() => {
+    expect_line(1, 2, "pump-1", "pump-1: updated, 4 pages written")
+    backup = read_file_bytes("state/pump-1.bak")
+    Peers.images["pump-1"] = hex("02000000 bbbbbbbb ffffffff 00000001")
+
+    Peers.calls.clear()
+    Peers.refusals = [403]
+    expect_line(
+      1,
+      2,
+      "--undo --force --verify pump-1",
+      "pump-1: FAILED: page 1 wasn't acknowledged (answered 403), after 0 of 4 were; "
+        + "run again to finish",
+    )
+    expect Peers.calls == ["read", "write 1", "read"]
+    expect state_files() == ["pump-1.bak"]
+    expect read_file_bytes("state/pump-1.bak") == backup
+    expect_line(1, 2, "pump-1", "pump-1: already up to date")
   })
 }
 

@@ -2,8 +2,10 @@
 import server/scenarios {
   CommandResult, Peers, checkpoint, read_file_bytes, remove_file, run_command, write_file,
 }
+import ./helpers { pump_layout }
 import ./pumps {
-  Pumps, after_push, before_push, expect_line, hex, pump_command, state_files, with_pumps,
+  cannot_connect, no_gateway, Pumps, after_push, before_push, expect_line, hex, pump_command,
+  state_files, with_pumps,
 }
 
 with Peers = Pumps {}
@@ -64,6 +66,48 @@ test "an undo keeps its original, which can still restore a pump that dropped a 
     remove_file("state/pump-1.undone")
     expect_line(1, 2, "--undo --verify pump-1", "pump-1: restored, 1 page written, verified")
     expect Peers.images.get("pump-1") == before_push
+  })
+}
+
+test "a push goes on from an original that was set aside and then renamed" with scenarios {
+  with_pumps(() => {
+    expect_line(1, 2, "pump-1", "pump-1: updated, 4 pages written")
+    expect_line(1, 2, "--undo pump-1", "pump-1: restored, 4 pages written")
+    undone = read_file_bytes("state/pump-1.undone") else panic("an undo sets it aside")
+    write_file("state/pump-1.bin", undone)
+    remove_file("state/pump-1.undone")
+
+    expect_line(1, 2, "pump-1", "pump-1: updated, 4 pages written")
+    expect Peers.images.get("pump-1") == after_push
+    expect state_files() == ["pump-1.bak"]
+    expect read_file_bytes("state/pump-1.bak")?.size == 32
+  })
+}
+
+test "a backup or an undone file doesn't stop a run that spells its id another way" with scenarios {
+  with_pumps(() => {
+    backup = hex("01000000 47474747 52525252 43434343 0000000000000000 0000000000000001")
+    write_file("state/pump-1.bak", backup)
+    write_file("state/pump-1.undone", backup + "undo".bytes)
+    expect run_command(no_gateway(1, 2, "--undo PUMP-1")) == CommandResult {
+      exit_code: 1,
+      stdout: "PUMP-1: FAILED: {cannot_connect}\n0 restored, 0 with nothing to undo, 1 failed\n",
+    }
+  })
+}
+
+test "overlapping settings, one marker for both layouts or a repeated id stops the run"
+    with scenarios {
+  with_pumps(() => {
+    write_file("v4.json", pump_layout("02", gain_at: 7, rate_at: 4))
+    for (to, ids, word) in [
+      (4, "pump-1", "overlap"),
+      (1, "pump-1", "different"),
+      (2, "pump-1 pump-2 PUMP-1", "twice"),
+    ] {
+      result = run_command(no_gateway(1, to, ids))
+      expect result.exit_code == 2 and result.stdout == "" and result.stderr.contains(word)
+    }
   })
 }
 

@@ -1,5 +1,7 @@
 // These tests run the real main with --verify, on a simulated machine.
-import server/scenarios { CommandResult, FakeResponse, Peers, checkpoint, run_command, write_file }
+import server/scenarios {
+  CommandResult, FakeResponse, Peers, checkpoint, read_file_bytes, run_command, write_file,
+}
 import ./helpers { busiest_second, pump_layout }
 import ./pumps {
   cannot_connect, no_gateway, Erasure, Pumps, after_push, before_push, expect_line, hex,
@@ -55,6 +57,34 @@ test "a sound pump is verified, and one that gets no write keeps its line" with 
     expect_line(1, 2, "--verify --undo pump-1", "pump-1: restored, 4 pages written, verified")
     expect Peers.images.get("pump-1") == before_push
     expect_line(1, 2, "--verify --undo pump-1", "pump-1: nothing to undo, its marker is 01")
+  })
+}
+
+fn short_layout(marker: Str, gain_at: Int, rate_at: Int) -> Text {
+  pump_layout(marker, gain_at, rate_at)
+    .replace(`"image_size": 16`, `"image_size": 10`)
+    .replace(`"offset": 0, "value"`, `"offset": 9, "value"`)
+}
+
+test "a pump whose marker is in a short last page is verified and undone" with scenarios {
+  with_pumps(() => {
+    write_file("v1.json", short_layout("01", gain_at: 0, rate_at: 4))
+    write_file("v2.json", short_layout("02", gain_at: 4, rate_at: 0))
+    original = hex("aaaaaaaa bbbbbbbb cc01")
+    backup = original + hex("0000000000000009 0000000000000001")
+    Peers.images["pump-1"] = original
+
+    expect_line(1, 2, "--verify pump-1", "pump-1: updated, 3 pages written, verified")
+    expect Peers.calls == ["read", "write 0", "write 1", "read", "write 2", "read"]
+    expect Peers.images.get("pump-1") == hex("bbbbbbbb aaaaaaaa cc02")
+    expect read_file_bytes("state/pump-1.bak") == backup
+
+    Peers.calls.clear()
+    expect_line(1, 2, "--undo pump-1", "pump-1: restored, 3 pages written")
+    expect Peers.calls == ["read", "write 0", "write 1", "write 2"]
+    expect Peers.images.get("pump-1") == original
+    expect state_files() == ["pump-1.undone"]
+    expect read_file_bytes("state/pump-1.undone") == backup + "undo".bytes
   })
 }
 

@@ -10,6 +10,7 @@ import ./main
 pub shared type Pumps {
   pub images: Map<Text, List<u8>> = Map.of_pairs([("pump-1", before_push)]),
   pub writes: List<(Text, Int)> = [],  // the id and page of each one that came
+  pub calls: List<Text> = [],          // each one that came, as "read" or "write 2"
   pub refused_page: Int? = none,       // Writes to it get a 403.
   pub stores_refused_page: Bool = false,
   pub drops: List<Int> = [],     // Each is a page whose next write is acknowledged, but not kept.
@@ -26,17 +27,20 @@ pub Pumps is Peers {
     id = request.route[2].lower_ascii()
     edit image = @images.get(id) else return FakeResponse { status: 404 }
     ["PUT", _, _, "pages", number] = request.route else {
+      @calls.push("read")
       if image[0] == 2 and @v2_answer is some(answer) { return answer }
       return FakeResponse { binary_body: image }
     }
 
     index = number.to_int() else panic("a page has a number")
+    @calls.push("write {index}")
     @writes.push((id, index))
     if not @refusals.is_empty() { return FakeResponse { status: @refusals.remove(0) } }
     if index != @refused_page and @drops.find(index) is some(at) {
       _ = @drops.remove(at)
     } else if index != @refused_page or @stores_refused_page {
-      image[index * 4..index * 4 + 4].copy_from(request.binary_body else request.body.bytes)
+      end = min(index * 4 + 4, image.size)
+      image[index * 4..end].copy_from(request.binary_body else request.body.bytes)
       if @erasure is some(Erasure { cause, victim, byte }) and cause == index {
         image[victim * 4..victim * 4 + 4].fill(byte)
       }
