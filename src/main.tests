@@ -3,81 +3,45 @@ import system { FakeStdout }
 import tasks
 import server/scenarios {
   CommandResult, FakeResponse, PeerRequest, Peers, checkpoint, peer_address, set_peer, read_file,
-  run_command, start_command, wait, write_file,
+  read_file_bytes, run_command, start_command, wait, write_file,
 }
 import ./helpers {
-  busiest_second, disk_with_state_folder, make_state_folder, image_v1, image_v2, layout_v1,
-  layout_v2, pump_layout, v1_to_v2,
+  busiest_second, disk_with_state_folder, image_v1, image_v2, layout_v1, layout_v2, pump_layout,
+  v1_to_v2,
 }
+import ./pumps {
+  LostAnswer, Pumps, after_push, before_push, cannot_connect, expect_line, hex, no_gateway,
+  pump_command, with_pumps,
+}
+
+with Peers = Pumps {}
 
 const rate = 2
-const marker_page = 1
 
-// What the two devices in the old layout have to end up with.
-const targets = Map.of_pairs([("a", image_v2), ("b", "34..v2.Mbbbb12..")])
+// What the two pumps in the old layout have to end up with.
+const targets: Map<Text, List<u8>> =
+  Map.of_pairs([("a", after_push), ("b", hex("02000000 34343434 12121212 00000001"))])
 
 // The image, and then its marker's offset and size.
-const original_of_a = image_v1 + "\0\0\0\0\0\0\0\u{4}" + "\0\0\0\0\0\0\0\u{2}"
+const original_of_a = before_push + hex("0000000000000000 0000000000000001")
 
-// It checks the rules on every write.
-shared type Fleet {
-  images: Map<Text, Text> = Map.of_pairs([
-    ("a", image_v1),
-    ("b", "12..v1..bbbb34.."),
-    ("current", image_v2),
-    ("ancient", "....v0.........."),
-    ("short", "....v1.."),
-  ]),
-  write_times: List<Int> = [],
-  bad_page: Int? = none,      // Writes to it are carried out, but never acknowledged.
-  wait_seconds: Int? = none,  // The next write is refused, with a request to wait this long.
-}
-
-Fleet is Peers {
-  fn respond(edit self, request: PeerRequest) -> FakeResponse {
-    match request.route {
-      ["GET", "devices", id, "image"] if @images.get(id) is some(image) => {
-        FakeResponse { body: image }
-      }
-      ["PUT", "devices", id, "pages", number] if number.to_int() is some(index) => {
-        @write_times.push(request.at.ms())
-        if @wait_seconds.take() is some(seconds) {
-          return FakeResponse { status: 429, headers: [("retry-after", "{seconds}")] }
-        }
-
-        target = targets.get(id) else panic("only a device in the old layout is written to")
-        (start, end) = (index * 4, index * 4 + 4)
-        expect request.body == target[start..end]
-
-        image = @images.get(id) else panic("each target has a device")
-        written = "{image[..start]}{request.body}{image[end..]}"
-        if index == marker_page { expect written == target }
-        @images[id] = written
-        FakeResponse { status: if index == @bad_page { 504 } else { 204 } }
-      }
-      else => FakeResponse { status: 404 }
-    }
-  }
-}
-
-with Peers = Fleet {}
-
+// The gateway checks each write's bytes, and that the marker page is last.
 fn with_fleet(story: fn()) {
-  _ = peer_address("gateway")
-  scenarios.run(
-    main,
-    autostart: false,
-    files: [("v1.json", layout_v1), ("v2.json", layout_v2)],
-    () => {
-      make_state_folder()
-      story()
-    },
-  )
+  with_pumps(() => {
+    Peers.targets = targets
+    Peers.images = Map.of_pairs([
+      ("a", before_push),
+      ("b", hex("01000000 12121212 34343434 56565656")),
+      ("current", after_push),
+      ("ancient", hex("00000000 aaaaaaaa bbbbbbbb cccccccc")),
+      ("short", hex("01000000 aaaaaaaa")),
+    ])
+
+    story()
+  })
 }
 
-fn command(rest: Str) -> Text {
-  "--gateway {peer_address("gateway")} --rate {rate} --from v1.json --to v2.json --state state {rest}"
-}
+fn command(rest: Str) -> Text { pump_command(1, 2, rest, rate) }
 
 fn is_converted() -> Bool { targets.all((id, target) => Peers.images.get(id) == target) }
 
@@ -85,20 +49,36 @@ test "a fleet is converted within the limit, and a second run writes nothing" wi
   with_fleet(() => {
     expect run_command(command("a b")) == CommandResult {
       stdout: """
-        a: updated, 3 pages written
-        b: updated, 3 pages written
+        a: updated, 4 pages written
+        b: updated, 4 pages written
         2 updated, 0 already up to date, 0 failed
 
         """,
     }
 
     expect is_converted()
-    expect busiest_second(Peers.write_times) == rate
+    expect busiest_second(Peers.write_times()) == rate
     expect read_file("state/a.bin") is none
 
     expect run_command(command("a b")).stdout
       .ends_with("0 updated, 2 already up to date, 0 failed\n")
-    expect Peers.write_times.size == 6
+    expect Peers.write_times().size == 8
+  })
+}
+
+test "a marker may be longer than a byte, and share a later page with a setting" with scenarios {
+  with_pumps(() => {
+    write_file("v4.json", layout_v1)
+    write_file("v5.json", layout_v2)
+    Peers.images["a"] = image_v1.bytes
+    expect_line(4, 5, "a", "a: updated, 3 pages written")
+    expect Peers.written_pages() == [0, 3, 1]
+    expect Peers.images.get("a") == copy image_v2.bytes
+    expect read_file_bytes("state/a.bak")
+      == concat([image_v1, hex("0000000000000004 0000000000000002")])
+
+    Peers.images["a"] = image_v1.replace("v1", "v0").bytes
+    expect_line(4, 5, "a", "a: FAILED: its marker is 7630, which is neither layout's")
   })
 }
 
@@ -108,10 +88,10 @@ test "each device gets a line, and one that fails doesn't stop the rest" with sc
       exit_code: 1,
       stdout: """
         gone: FAILED: can't read its image (answered 404)
-        ancient: FAILED: its marker is 7630, which is neither layout's
+        ancient: FAILED: its marker is 00, which is neither layout's
         short: FAILED: its image has 8 bytes, not 16
         current: already up to date
-        a: updated, 3 pages written
+        a: updated, 4 pages written
         1 updated, 1 already up to date, 3 failed
 
         """,
@@ -123,7 +103,7 @@ fn expect_refused(arguments: Str, message: Str) {
   result = run_command(arguments)
   expect result.exit_code == 2 and result.stdout == ""
   expect result.stderr.lines()[0] == "layout-push: {message}"
-  expect Peers.write_times.is_empty()
+  expect Peers.write_times().is_empty()
 }
 
 test "a mistake in the options stops the run before it starts" with scenarios {
@@ -134,22 +114,19 @@ test "a mistake in the options stops the run before it starts" with scenarios {
       command("a ../b"),
       "DEVICE: must be a letter or digit, then those or ._:- (see --help)",
     )
-    expect_refused(
-      command("a").replace("--rate 2", "--rate 0"),
-      "--rate must be 1 to 2147483647 (see --help)",
-    )
+    expect_refused(pump_command(1, 2, "a", rate: 0), "--rate must be 1 to 2147483647 (see --help)")
     expect_refused(command("a").replace("http", "ftp"), "--gateway must be an http or https URL")
   })
 }
 
 test "so does a mistake in a layout" with scenarios {
   with_fleet(() => {
-    expect_refused(command("a").replace("v2.json", "v3.json"), `"v3.json": no such file or folder`)
+    expect_refused(command("a").replace("v2.json", "v4.json"), `"v4.json": no such file or folder`)
 
-    write_file("v2.json", layout_v2.replace(`"offset": 12`, `"offset": 11`))
-    expect_refused(command("a"), `"v2.json": settings name and gain overlap`)
+    write_file("v2.json", pump_layout("02", gain_at: 7, rate_at: 4))
+    expect_refused(command("a"), `"v2.json": settings gain and rate overlap`)
 
-    write_file("v2.json", layout_v2.replace("gain", "boost"))
+    write_file("v2.json", pump_layout("02", gain_at: 8, rate_at: 4).replace("gain", "boost"))
     expect_refused(command("a"), "setting gain is missing from the new layout")
   })
 }
@@ -169,7 +146,7 @@ test "--parallel limits how many devices are partway at once" with scenarios {
   with_fleet(() => {
     process = start_command(command("--parallel 1 a b"))
     wait(1500ms)
-    expect read_file("state/a.bin") == original_of_a
+    expect read_file_bytes("state/a.bin") == original_of_a
     expect read_file("state/b.bin") is none
     expect process.wait_for_exit(1m) == 0
   })
@@ -203,46 +180,44 @@ test "one lost line is reported, even if the later ones get through"
 
 test "a device whose acknowledgments are lost is reported, and finished later" with scenarios {
   with_fleet(() => {
-    Peers.bad_page = 3
+    Peers.lost_answer = LostAnswer { page: 3, status: 504 }
     expect run_command(command("a")) == CommandResult {
       exit_code: 1,
       stdout: """
-        a: FAILED: page 3 wasn't acknowledged (answered 504), after 1 of 3 were; run again to finish
+        a: FAILED: page 3 wasn't acknowledged (answered 504), after 2 of 4 were; run again to finish
         0 updated, 0 already up to date, 1 failed
 
         """,
     }
 
-    expect Peers.images.get("a") == "Rr..v1..nameGg.."
+    expect Peers.images.get("a") == hex("01000000 bbbbbbbb aaaaaaaa 00000001")
     expect run_command(command("a")).stdout.starts_with("a: updated, 1 page written\n")
-    expect Peers.images.get("a") == image_v2
+    expect Peers.images.get("a") == after_push
   })
 }
 
 test "a device that can't be resumed says why, and keeps its file" with scenarios {
   with_fleet(() => {
-    Peers.bad_page = 3
+    Peers.lost_answer = LostAnswer { page: 3, status: 504 }
     expect run_command(command("a")).exit_code == 1
 
-    write_file("v0.json", layout_v1.replace("7631", "7630"))
-    expect run_command(
-      command("a").replace("v1.json", "v0.json").replace("v2.json", "v1.json")
-    ).stdout.lines()[0]
+    write_file("v0.json", pump_layout("00", gain_at: 4, rate_at: 8))
+    expect run_command(pump_command(0, 1, "a")).stdout.lines()[0]
       == "a: FAILED: a push to another layout is unfinished; finish that one first"
 
-    Peers.images["a"] = "Rr..v1..NAMEGg.."
+    Peers.images["a"] = hex("01000000 bbbbbbbb dddddddd 00000001")
     expect run_command(command("a")).stdout.lines()[0]
       == "a: FAILED: its image doesn't match the one saved by an unfinished push"
-    expect read_file("state/a.bin") == original_of_a
+    expect read_file_bytes("state/a.bin") == original_of_a
   })
 }
 
 test "an unfinished push isn't missed because its device is spelled another way" with scenarios {
   with_fleet(() => {
-    Peers.bad_page = 3
+    Peers.lost_answer = LostAnswer { page: 3, status: 504 }
     expect run_command(command("a")).exit_code == 1
-    Peers.bad_page = none
-    Peers.write_times.clear()
+    Peers.lost_answer = none
+    Peers.calls.clear()
 
     expect_refused(
       command("b A"),
@@ -253,32 +228,18 @@ test "an unfinished push isn't missed because its device is spelled another way"
   })
 }
 
-fn with_pump_layouts(story: fn()) {
-  with_fleet(() => {
-    write_file("v1.json", pump_layout("01", gain_at: 4, rate_at: 8))
-    write_file("v2.json", pump_layout("02", gain_at: 8, rate_at: 4))
-    write_file("v3.json", pump_layout("03", gain_at: 12, rate_at: 4))
-    story()
-  })
-}
-
-const pump_v1 = "\u{1}\0\0\0GGGGRRRR\0\0\0\0"
-
 test "ids are one device's only if they're the same but for case" with scenarios {
   (saved, other_case, runnable) = each(("pump-1", "PUMP-1", "pump-1"), ("a:1", "A:1", "a-1"))
-  no_gateway = "--gateway http://127.0.0.1:1 --rate 1 --from v1.json --to v2.json --state state"
-  with_pump_layouts(() => {
-    write_file("state/{saved}.bin", pump_v1)
-    expect run_command("{no_gateway} {runnable}") == CommandResult {
+  with_pumps(() => {
+    write_file("state/{saved}.bin", before_push)
+    expect run_command(no_gateway(1, 2, runnable)) == CommandResult {
       exit_code: 1,
-      stdout: "{runnable}: FAILED: can't read its image "
-        + "(not sent, because the connection failed: connection refused)\n"
-        + "0 updated, 0 already up to date, 1 failed\n",
+      stdout: "{runnable}: FAILED: {cannot_connect}\n0 updated, 0 already up to date, 1 failed\n",
     }
 
-    refused = run_command("{no_gateway} {other_case}")
+    refused = run_command(no_gateway(1, 2, other_case))
     expect refused.exit_code == 2 and refused.stdout == "" and refused.stderr.contains(saved)
-    expect read_file("state/{saved}.bin") == pump_v1
+    expect read_file_bytes("state/{saved}.bin") == before_push
   })
 }
 
@@ -318,8 +279,8 @@ test "two runs at once write each page once, within the limit" with scenarios {
     nothing_to_do = "0 updated, 2 already up to date, 0 failed\n"
     expect results.count(result => result == busy or result.stdout.ends_with(nothing_to_do)) == 1
     expect is_converted()
-    expect Peers.write_times.size == 6
-    expect busiest_second(Peers.write_times) <= rate
+    expect Peers.write_times().size == 8
+    expect busiest_second(Peers.write_times()) <= rate
   })
 }
 
@@ -338,13 +299,24 @@ test "a flaky gateway gets no more than its limit, and every device in the end" 
 
 test "a wait that's asked of one device holds back the others" with scenarios {
   with_fleet(() => {
-    Peers.wait_seconds = 30
-    result = run_command(command("a b").replace("--rate 2", "--rate 1"))
+    Peers.refusals = [FakeResponse { status: 429, headers: [("retry-after", "30")] }]
+    result = run_command(pump_command(1, 2, "a b", rate: 1))
     expect result.stderr == "the gateway asked for a wait of 30s\n"
-    expect Peers.write_times[1] - Peers.write_times[0] >= 30_000
+    expect Peers.write_times()[1] - Peers.write_times()[0] >= 30_000
     expect is_converted()
   })
 }
+
+fn with_pump_layouts(story: fn()) {
+  with_pumps(() => {
+    write_file("v1.json", pump_layout("01", gain_at: 4, rate_at: 8))
+    write_file("v2.json", pump_layout("02", gain_at: 8, rate_at: 4))
+    write_file("v3.json", pump_layout("03", gain_at: 12, rate_at: 4))
+    story()
+  })
+}
+
+const pump_v1 = "\u{1}\0\0\0GGGGRRRR\0\0\0\0"
 
 // The gateways of two sites, "a" and "b". A pump starts as `pump_v1`.
 shared type Sites {

@@ -1,6 +1,6 @@
 // These tests run the real main on a simulated machine, with a pump that has been damaged.
 import server/scenarios {
-  CommandResult, Peers, checkpoint, read_file_bytes, run_command, write_file,
+  CommandResult, FakeResponse, Peers, checkpoint, read_file_bytes, run_command, write_file,
 }
 import ./helpers { PageIndex, Stop, busiest_second, pump_layout }
 import ./pumps {
@@ -43,7 +43,7 @@ test "a forced undo mends a pump whose page went back to its old bytes" with sce
 
     expect Peers.images.get("pump-1") == hex("02000000 bbbbbbbb bbbbbbbb 00000001")
     Peers.erasure = none
-    Peers.writes.clear()
+    Peers.calls.clear()
     if not has_backup {
       expect_line(
         1,
@@ -75,7 +75,7 @@ test "and one that had a page erased during an undo" with scenarios {
     )
 
     Peers.erasure = none
-    Peers.writes.clear()
+    Peers.calls.clear()
     expect_line(
       1,
       2,
@@ -100,7 +100,7 @@ test "a forced undo mends a pump whose marker page alone differs from its origin
       "--undo --force --verify pump-1",
       "pump-1: restored, 1 page written, verified",
     )
-    expect Peers.calls == ["read", "write 0", "read"]
+    expect Peers.call_names() == ["read", "write 0", "read"]
     expect Peers.images.get("pump-1") == before_push
   })
 }
@@ -112,7 +112,7 @@ test "a forced undo that never began leaves the backup as it was" with scenarios
     Peers.images["pump-1"] = hex("02000000 bbbbbbbb ffffffff 00000001")
 
     Peers.calls.clear()
-    Peers.refusals = [403]
+    Peers.refusals = [FakeResponse { status: 403 }]
     expect_line(
       1,
       2,
@@ -120,7 +120,7 @@ test "a forced undo that never began leaves the backup as it was" with scenarios
       "pump-1: FAILED: page 1 wasn't acknowledged (answered 403), after 0 of 4 were; "
         + "run again to finish",
     )
-    expect Peers.calls == ["read", "write 1", "read"]
+    expect Peers.call_names() == ["read", "write 1", "read"]
     expect state_files() == ["pump-1.bak"]
     expect read_file_bytes("state/pump-1.bak") == backup
     expect_line(1, 2, "pump-1", "pump-1: already up to date")
@@ -133,7 +133,7 @@ test "a forced undo keeps to the limit" with scenarios {
     Peers.images["pump-1"] = hex("02ffffff ffffffff ffffffff ffffffff")
 
     calls = checkpoint()
-    command = pump_command(1, 2, "--undo --force pump-1").replace("--rate 20", "--rate 1")
+    command = pump_command(1, 2, "--undo --force pump-1", rate: 1)
     expect run_command(command).stdout.starts_with("pump-1: restored, 4 pages written\n")
     expect busiest_second(calls.outgoing_calls("PUT").map(call => call.at)) == 1
   })
@@ -145,10 +145,10 @@ type ByteAfterMarker = Int where 1 <= it < 16
 fn run_until(stop: Stop?, from: Int, options: Str) -> CommandResult {
   Peers.refused_page = stop?.page
   Peers.stores_refused_page = stop?.is_stored else false
-  Peers.writes.clear()
+  Peers.calls.clear()
   result = run_command(pump_command(from, from + 1, "{options} pump-1"))
   expect not result.stdout.contains("delete")
-  expect Peers.written_pages().find(0) is not some(at) or at == Peers.writes.size - 1
+  expect Peers.written_pages().find(0) is not some(at) or at == Peers.writes().size - 1
   result
 }
 
@@ -167,7 +167,7 @@ test "any damage but to the marker can be mended, and no push is misled meanwhil
       _ = run_until(stop, 1, "--undo --force")
       if not state_files().has("pump-1.bin") {
         // It finished, or it never began.
-        expect Peers.images.get("pump-1") == before_push or Peers.writes.size == 1
+        expect Peers.images.get("pump-1") == before_push or Peers.writes().size == 1
         continue
       }
 

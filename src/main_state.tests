@@ -122,9 +122,9 @@ test "a change is kept after a push or an undo that wrote nothing" with scenario
     expect state_files().is_empty()
 
     Peers.images["pump-1"] = hex("01000000 00000000 00000000 cccccccc")
-    Peers.writes.clear()
+    Peers.calls.clear()
     expect_line(1, 2, "pump-1", "pump-1: updated, 2 pages written")
-    expect Peers.writes == [("pump-1", 3), ("pump-1", 0)]
+    expect Peers.writes() == [("pump-1", 3), ("pump-1", 0)]
     expect Peers.images.get("pump-1") == hex("02000000 00000000 00000000 00000001")
 
     Peers.refused_page = 3

@@ -1,6 +1,6 @@
 // These tests run the real main with --undo, on a simulated machine.
 import server/scenarios {
-  CommandResult, Peers, checkpoint, read_file_bytes, run_command, write_file,
+  CommandResult, FakeResponse, Peers, checkpoint, read_file_bytes, run_command, write_file,
 }
 import ./helpers { PageIndex, busiest_second }
 import ./pumps {
@@ -15,7 +15,7 @@ fn with_pushed_pump(story: fn()) {
   with_pumps(() => {
     expect_line(1, 2, "pump-1", "pump-1: updated, 4 pages written")
     expect Peers.images.get("pump-1") == after_push
-    Peers.writes.clear()
+    Peers.calls.clear()
     story()
   })
 }
@@ -59,7 +59,7 @@ test "an undo restores the devices that were pushed, and no others" with scenari
       }
 
     expect_line(1, 2, "--undo pump-1", "pump-1: nothing to undo, its marker is 01")
-    expect Peers.writes == [("pump-1", 1), ("pump-1", 2), ("pump-1", 3), ("pump-1", 0)]
+    expect Peers.writes() == [("pump-1", 1), ("pump-1", 2), ("pump-1", 3), ("pump-1", 0)]
     expect Peers.images.get("pump-1") == before_push
   })
 }
@@ -70,16 +70,16 @@ test "an unfinished push is undone first, and then the one before it" with scena
     expect run_command(pump_command(2, 3, "pump-1")).exit_code == 1
     expect Peers.images.get("pump-1") == hex("02000000 aaaaaaaa aaaaaaaa 00000001")
 
-    Peers.writes.clear()
+    Peers.calls.clear()
     expect_line(
       1,
       2,
       "--undo pump-1",
       "pump-1: FAILED: a push to another layout is unfinished; finish that one first",
     )
-    expect Peers.writes.is_empty()
+    expect Peers.writes().is_empty()
     expect_line(2, 3, "--undo pump-1", "pump-1: restored, 1 page written")
-    expect Peers.writes == [("pump-1", 1)]
+    expect Peers.writes() == [("pump-1", 1)]
 
     Peers.refused_page = none
     expect_line(1, 2, "--undo pump-1", "pump-1: restored, 4 pages written")
@@ -100,11 +100,11 @@ test "an unfinished undo has to be run again before a push" with scenarios {
     expect Peers.images.get("pump-1") == hex("02000000 aaaaaaaa aaaaaaaa 00000001")
 
     Peers.refused_page = none
-    Peers.writes.clear()
+    Peers.calls.clear()
     expect_line(1, 2, "pump-1", "pump-1: FAILED: an undo is unfinished; run it again first")
     expect_line(2, 3, "pump-1", "pump-1: FAILED: an undo is unfinished; run it again first")
     expect run_command(pump_command(1, 2, "PUMP-1")).exit_code == 2
-    expect Peers.writes.is_empty()
+    expect Peers.writes().is_empty()
 
     expect_line(1, 2, "--undo pump-1", "pump-1: restored, 3 pages written")
     expect Peers.images.get("pump-1") == before_push
@@ -117,7 +117,7 @@ test "a later change is never lost, and only the latest push can be undone" with
     Peers.images["pump-1"] = changed
     expect_line(1, 2, "--undo pump-1", "pump-1: FAILED: its image isn't as that push left it")
     expect_line(1, 2, "pump-1", "pump-1: already up to date")
-    expect Peers.writes.is_empty()
+    expect Peers.writes().is_empty()
 
     expect_line(2, 3, "pump-1", "pump-1: updated, 3 pages written")
     expect_line(2, 3, "--undo PUMP-1", "PUMP-1: restored, 3 pages written")
@@ -213,7 +213,7 @@ test "a run whose writes are all refused leaves nothing that could mislead the n
     for (run, status) in steps {
       if image_in_file("bin") is none {
         contents = folder_contents()
-        Peers.refusals = List.filled(99, status)
+        Peers.refusals = List.filled(99, FakeResponse { status })
         _ = run.carry_out()
         expect folder_contents() == contents
         Peers.refusals.clear()

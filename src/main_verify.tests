@@ -50,7 +50,7 @@ test "a sound pump is verified, and one that gets no write keeps its line" with 
         """,
     }
 
-    expect Peers.writes == [("pump-1", 1), ("pump-1", 2), ("pump-1", 3), ("pump-1", 0)]
+    expect Peers.writes() == [("pump-1", 1), ("pump-1", 2), ("pump-1", 3), ("pump-1", 0)]
     expect Peers.images.get("pump-1") == after_push
     expect calls.outgoing_calls("GET").count(call => call.contains("pump-2")) == 1
 
@@ -75,13 +75,13 @@ test "a pump whose marker is in a short last page is verified and undone" with s
     Peers.images["pump-1"] = original
 
     expect_line(1, 2, "--verify pump-1", "pump-1: updated, 3 pages written, verified")
-    expect Peers.calls == ["read", "write 0", "write 1", "read", "write 2", "read"]
+    expect Peers.call_names() == ["read", "write 0", "write 1", "read", "write 2", "read"]
     expect Peers.images.get("pump-1") == hex("bbbbbbbb aaaaaaaa cc02")
     expect read_file_bytes("state/pump-1.bak") == backup
 
     Peers.calls.clear()
     expect_line(1, 2, "--undo pump-1", "pump-1: restored, 3 pages written")
-    expect Peers.calls == ["read", "write 0", "write 1", "write 2"]
+    expect Peers.call_names() == ["read", "write 0", "write 1", "write 2"]
     expect Peers.images.get("pump-1") == original
     expect state_files() == ["pump-1.undone"]
     expect read_file_bytes("state/pump-1.undone") == backup + "undo".bytes
@@ -145,7 +145,7 @@ test "a pump that can't be read back fails, with a read's usual tries" with scen
 
 test "a push with --verify never began if its first write is refused" with scenarios {
   with_pumps(() => {
-    Peers.refusals = [429, 403]
+    Peers.refusals = [FakeResponse { status: 429 }, FakeResponse { status: 403 }]
     calls = checkpoint()
     expect run_verified("pump-1").stdout.lines()[0]
       == "pump-1: FAILED: page 1 wasn't acknowledged (answered 403), after 0 of 4 were; "
@@ -161,7 +161,7 @@ test "a pump fails if writing one page erases another that isn't written" with s
     expect_line(1, 2, "pump-1", "pump-1: updated, 3 pages written")
     expect Peers.images.get("pump-1") == hex("02000000 bbbbbbbb aaaaaaaa cccccccc")
 
-    Peers.writes.clear()
+    Peers.calls.clear()
     Peers.erasure = Erasure { cause: 2, victim: 3 }
     expect_line(
       1,
@@ -199,7 +199,7 @@ test "pumps that are verified together share the limit, resent pages included" w
     result = run_command(pump_command(1, 2, "--verify {ids.join(" ")}"))
     expect result.stdout.count("updated, 4 pages written, verified") == 12
     expect Peers.images.values() == List.filled(12, copy after_push)
-    expect Peers.writes.size == 12 * 4 + 8
+    expect Peers.writes().size == 12 * 4 + 8
     expect busiest_second(calls.outgoing_calls("PUT").map(call => call.at)) == 20
   })
 }

@@ -1,4 +1,4 @@
-// The pumps and layouts of the tickets' cases, for tests that run the real main.
+// The fake gateway, pumps and layouts of every test that runs the real main.
 import codec
 import server/scenarios {
   FakeResponse, PeerRequest, Peers, main_host, peer_address, run_command, write_file,
@@ -6,51 +6,100 @@ import server/scenarios {
 import ./helpers { make_state_folder, pump_layout }
 import ./main
 
-// A gateway that ignores case, and whose images needn't be text.
+// A gateway that ignores case. It's sound until a test gives it one of these faults.
 pub shared type Pumps {
   pub images: Map<Text, List<u8>> = Map.of_pairs([("pump-1", before_push)]),
-  pub writes: List<(Text, Int)> = [],  // the id and page of each one that came
-  pub calls: List<Text> = [],          // each one that came, as "read" or "write 2"
-  pub refused_page: Int? = none,       // Writes to it get a 403.
+  pub calls: List<Call> = [],
+  pub targets: Map<Text, List<u8>>? = none,  // If there are any, each write is checked by them.
+
+  // Faults of the gateway
+  pub refusals: List<FakeResponse> = [],  // The next writes get these, and aren't stored.
+  pub refused_page: Int? = none,          // Writes to it get a 403.
   pub stores_refused_page: Bool = false,
-  pub drops: List<Int> = [],     // Each is a page whose next write is acknowledged, but not kept.
-  pub refusals: List<u16> = [],  // The next writes get these statuses, and aren't stored.
-  pub erasure: Erasure? = none,
+  pub lost_answer: LostAnswer? = none,
   pub v2_answer: FakeResponse? = none,  // It's what any read of a pump with the marker 02 gets.
+
+  // Faults of the pumps
+  pub drops: List<Int> = [],  // Each is a page whose next write is acknowledged, but not kept.
+  pub erasure: Erasure? = none,
 }
+
+// A read has no page.
+pub data Call { id: Text, page: Int?, at_ms: Int }
+
+// Writes to this page are stored, and then get this status. With 0, their connection is closed.
+pub data LostAnswer { page: Int, status: Int }
 
 // Storing page `cause` also fills page `victim` with this byte.
 pub data Erasure { cause: Int, victim: Int, byte: u8 = 0xff }
 
 pub Pumps is Peers {
   fn respond(edit self, request: PeerRequest) -> FakeResponse {
-    id = request.route[2].lower_ascii()
-    edit image = @images.get(id) else return FakeResponse { status: 404 }
-    ["PUT", _, _, "pages", number] = request.route else {
-      @calls.push("read")
-      if image[0] == 2 and @v2_answer is some(answer) { return answer }
-      return FakeResponse { binary_body: image }
+    (id, page): (Str, Int?) = match request.route {
+      ["GET", "devices", name, "image"] => (name, none)
+      ["PUT", "devices", name, "pages", number] if number.to_int() is some(index) => (name, index)
+      else => return FakeResponse { status: 404 }
     }
 
-    index = number.to_int() else panic("a page has a number")
-    @calls.push("write {index}")
-    @writes.push((id, index))
-    if not @refusals.is_empty() { return FakeResponse { status: @refusals.remove(0) } }
-    if index != @refused_page and @drops.find(index) is some(at) {
-      _ = @drops.remove(at)
-    } else if index != @refused_page or @stores_refused_page {
-      end = min(index * 4 + 4, image.size)
-      image[index * 4..end].copy_from(request.binary_body else request.body.bytes)
-      if @erasure is some(Erasure { cause, victim, byte }) and cause == index {
-        image[victim * 4..victim * 4 + 4].fill(byte)
-      }
-    }
-
-    FakeResponse { status: if index == @refused_page { 403 } else { 204 } }
+    call = Call { id: id.lower_ascii(), page, at_ms: request.at.ms() }
+    @handle(call, request.binary_body else request.body.bytes)
   }
 }
 
-pub fn Pumps.written_pages(self) -> List<Int> { @writes.map(write => write.1) }
+fn Pumps.handle(edit self, call: Call, bytes: [u8]) -> FakeResponse {
+  @calls.push(call)
+  image = @images.get(call.id) else return FakeResponse { status: 404 }
+  page = call.page else {
+    if image[0] == 2 and @v2_answer is some(answer) { return answer }
+    return FakeResponse { binary_body: image }
+  }
+
+  if not @refusals.is_empty() { return @refusals.remove(0) }
+  if page == @refused_page {
+    if @stores_refused_page { @store(call.id, page, bytes) }
+    return FakeResponse { status: 403 }
+  }
+
+  if @drops.find(page) is some(at) { _ = @drops.remove(at) } else { @store(call.id, page, bytes) }
+  if @lost_answer is some(lost) and lost.page == page {
+    return FakeResponse { status: lost.status }
+  }
+
+  FakeResponse { status: 204 }
+}
+
+fn Pumps.store(edit self, id: Str, page: Int, bytes: [u8]) {
+  edit image = @images.get(id) else panic("a pump that's written to has an image")
+  (start, end) = (page * 4, min(page * 4 + 4, image.size))
+  image[start..end].copy_from(bytes)
+
+  if @targets is some(targets) {
+    target = targets.get(id) else panic("only a pump that has a target is written to")
+    expect bytes == target[start..end]
+    if page == marker_page { expect image == target }
+  }
+
+  if @erasure is some(Erasure { cause, victim, byte }) and cause == page {
+    image[victim * 4..victim * 4 + 4].fill(byte)
+  }
+}
+
+const marker_page = 0
+
+pub fn Pumps.call_names(self) -> List<Text> {
+  @calls.map(call => if call.page is some(page) { "write {page}" } else { "read" })
+}
+
+// Returns the id and page of each write.
+pub fn Pumps.writes(self) -> List<(Text, Int)> {
+  @calls.filter_map(call => (copy call.id, try call.page))
+}
+
+pub fn Pumps.written_pages(self) -> List<Int> { @calls.filter_map(call => call.page) }
+
+pub fn Pumps.write_times(self) -> List<Int> {
+  @calls.filter(call => call.page is not none).map(call => call.at_ms)
+}
 
 pub fn hex(pages: Str) -> List<u8> {
   codec.from_hex(pages.replace(" ", "")) else panic("it's hex")
@@ -64,6 +113,7 @@ pub fn with_mode(layout: Str) -> Text {
   layout.replace(`"gain":`, "{mode}, \"gain\":")
 }
 
+// v2 swaps gain and rate, and adds mode. v3 swaps them back.
 pub fn with_pumps(story: fn()) {
   _ = peer_address("gateway")
   scenarios.run(main.main, autostart: false, () => {
@@ -82,8 +132,8 @@ pub fn state_files() -> List<Text> {
     .sorted()
 }
 
-pub fn pump_command(from: Int, to: Int, rest: Str) -> Text {
-  "--gateway {peer_address("gateway")} --rate 20 --from v{from}.json --to v{to}.json "
+pub fn pump_command(from: Int, to: Int, rest: Str, rate: Int = 20) -> Text {
+  "--gateway {peer_address("gateway")} --rate {rate} --from v{from}.json --to v{to}.json "
     + "--state state {rest}"
 }
 
