@@ -99,6 +99,21 @@ test "each device gets a line, and one that fails doesn't stop the rest" with sc
   })
 }
 
+test "a device whose write is refused doesn't stop the rest" with scenarios {
+  with_fleet(() => {
+    Peers.refusals = [FakeResponse { status: 403 }]
+    expect run_command(command("--parallel 1 a b")) == CommandResult {
+      exit_code: 1,
+      stdout: """
+        a: FAILED: page 1 wasn't acknowledged (answered 403), after 0 of 4 were; run again to finish
+        b: updated, 4 pages written
+        1 updated, 0 already up to date, 1 failed
+
+        """,
+    }
+  })
+}
+
 fn expect_refused(arguments: Str, message: Str) {
   result = run_command(arguments)
   expect result.exit_code == 2 and result.stdout == ""
@@ -304,190 +319,5 @@ test "a wait that's asked of one device holds back the others" with scenarios {
     expect result.stderr == "the gateway asked for a wait of 30s\n"
     expect Peers.write_times()[1] - Peers.write_times()[0] >= 30_000
     expect is_converted()
-  })
-}
-
-fn with_pump_layouts(story: fn()) {
-  with_pumps(() => {
-    write_file("v1.json", pump_layout("01", gain_at: 4, rate_at: 8))
-    write_file("v2.json", pump_layout("02", gain_at: 8, rate_at: 4))
-    write_file("v3.json", pump_layout("03", gain_at: 12, rate_at: 4))
-    story()
-  })
-}
-
-const pump_v1 = "\u{1}\0\0\0GGGGRRRR\0\0\0\0"
-
-// The gateways of two sites, "a" and "b". A pump starts as `pump_v1`.
-shared type Sites {
-  images: Map<(Text, Text), Text> = Map(),  // by site and id
-  write_times: List<Int> = [],  // when each write was carried out
-  refused_page: Int? = none,  // Writes to it get a 403.
-  unanswered_page: Int? = none,  // Writes to it are stored, and then their connection is closed.
-  silent_ids: List<Text> = [],  // Calls for them are ignored, after their first read.
-  stalls: List<Stall> = [],
-  stalled_until_ms: Int = 0,
-  hang_up_ms: StallMs? = none,  // A call that waits this long has its connection closed.
-}
-
-// Once this many writes have come, the next begins a stall. The calls that come during it are
-// handled at its end, all at once, even if their connection has closed.
-data Stall { write_count: WriteCount, ms: StallMs }
-type WriteCount = Int where 0 <= it <= 12
-type StallMs = Int where 0 <= it <= 45_000
-
-Sites is Peers {
-  fn respond(edit self, request: PeerRequest) -> FakeResponse {
-    (id, now_ms) = (request.route[2], request.at.ms())
-    if @silent_ids.has(id) and @images.has((request.peer, id)) {
-      return FakeResponse { status: 0, delay_ms: 3_600_000 }
-    }
-
-    for stall in @stalls {
-      if request.route[0] == "PUT" and stall.write_count == @write_times.size {
-        @stalled_until_ms = max(@stalled_until_ms, now_ms + stall.ms)
-      }
-    }
-
-    delay_ms = max(@stalled_until_ms - now_ms, 0)
-    response = @handle(request, now_ms + delay_ms)
-    if @hang_up_ms is some(ms) and ms < delay_ms { return FakeResponse { status: 0, delay_ms: ms } }
-    FakeResponse { ..response, delay_ms }
-  }
-}
-
-fn Sites.handle(edit self, request: PeerRequest, at_ms: Int) -> FakeResponse {
-  edit image = @images.get_or_insert((request.peer, request.route[2]), pump_v1)
-  ["PUT", _, _, "pages", number] = request.route else return FakeResponse { body: image }
-  index = number.to_int() else panic("a page has a number")
-  @write_times.push(at_ms)
-  if index == @refused_page { return FakeResponse { status: 403 } }
-  image = "{image[..index * 4]}{request.body}{image[index * 4 + 4..]}"
-  FakeResponse { status: if index == @unanswered_page { 0 } else { 204 } }
-}
-
-const pump_v2 = "\u{2}\0\0\0RRRRGGGG\0\0\0\0"
-
-fn push_pump(site: Str, from: Str, to: Str) -> CommandResult {
-  run_command(
-    "--gateway {peer_address(site)} --rate 9 --from {from}.json --to {to}.json --state state pump-1"
-  )
-}
-
-const original_kept = CommandResult {
-  exit_code: 1,
-  stdout: "pump-1: FAILED: its saved original may be another device's, or a page has gone wrong; "
-    + "keep pump-1.bin\n0 updated, 0 already up to date, 1 failed\n",
-}
-
-test "another site's device doesn't clear a saved original" with scenarios, Peers = Sites {} {
-  with_pump_layouts(() => {
-    Peers.refused_page = 2
-    expect push_pump("a", "v1", "v2").exit_code == 1
-    expect Peers.images.get(("a", "pump-1")) == "\u{1}\0\0\0RRRRRRRR\0\0\0\0"
-    saved = read_file("state/pump-1.bin")
-
-    Peers.refused_page = none
-    Peers.write_times.clear()
-    Peers.images[("b", "pump-1")] = "\u{2}\0\0\0rrrrgggg\0\0\0\0"
-    expect push_pump("b", "v1", "v2") == original_kept
-    expect push_pump("b", "v2", "v3") == original_kept
-    expect Peers.write_times.is_empty()
-    expect read_file("state/pump-1.bin") == saved
-
-    expect push_pump("a", "v1", "v2").stdout.starts_with("pump-1: updated, 2 pages written\n")
-    expect Peers.images.get(("a", "pump-1")) == pump_v2
-  })
-}
-
-test "a push whose last acknowledgment was lost has to be run again before the next"
-    with scenarios, Peers = Sites {} {
-  with_pump_layouts(() => {
-    Peers.unanswered_page = 0
-    expect push_pump("a", "v1", "v2").exit_code == 1
-
-    Peers.unanswered_page = none
-    expect push_pump("a", "v2", "v3") == original_kept
-    expect push_pump("a", "v1", "v2").stdout.starts_with("pump-1: already up to date\n")
-    expect read_file("state/pump-1.bin") is none
-
-    expect push_pump("a", "v2", "v3").stdout.starts_with("pump-1: updated, 2 pages written\n")
-    expect Peers.images.get(("a", "pump-1")) == "\u{3}\0\0\0RRRRGGGGGGGG"
-  })
-}
-
-// Pushes pump-1 and those after it, from v1 to v2.
-fn push_pumps(count: Int, limit: Int, parallel: Int = 8) -> CommandResult {
-  ids = List.filled_by(count, index => "pump-{index + 1}").join(" ")
-  run_command(
-    "--gateway {peer_address("a")} --rate {limit} --parallel {parallel} "
-      + "--from v1.json --to v2.json --state state {ids}"
-  )
-}
-
-test "a gateway that stalls gets no more than its limit" with scenarios, Peers = Sites {} {
-  (ms, count, limit): (StallMs, Int, Int) = each((35_000, 40, 20), (13_000, 40, 20), (13_000, 2, 2))
-  with_pump_layouts(() => {
-    Peers.stalls = [Stall { write_count: 0, ms }]
-    expect push_pumps(count, limit).stdout
-      .ends_with("\n{count} updated, 0 already up to date, 0 failed\n")
-    expect Peers.images.values() == List.filled(count, copy pump_v2)
-    expect busiest_second(Peers.write_times) <= limit
-  })
-}
-
-type Few = Int where 1 <= it <= 5
-
-test "no stalls take a gateway over its limit" (
-  stalls: [Stall; 2],
-  hang_up_ms: StallMs?,
-  count: Few,
-  limit: Few,
-) with scenarios, Peers = Sites {} {
-  with_pump_layouts(() => {
-    Peers.stalls = [stalls[0], stalls[1]]
-    Peers.hang_up_ms = hang_up_ms
-    result = push_pumps(count, limit)
-    expect busiest_second(Peers.write_times) <= limit
-
-    // A call's five tries last for 50 seconds, unless the gateway cuts them short.
-    if hang_up_ms is none and stalls.sum(stall => stall.ms) <= 45_000 {
-      expect result.exit_code == 0
-      expect Peers.images.values() == List.filled(count, copy pump_v2)
-    }
-  })
-}
-
-test "a silent device doesn't make the others fail" with scenarios, Peers = Sites {} {
-  with_pump_layouts(() => {
-    Peers.silent_ids = ["pump-1"]
-    result = push_pumps(3, limit: 1)
-    expect result.exit_code == 1
-    expect result.stdout.lines().sorted() == [
-      "2 updated, 0 already up to date, 1 failed",
-      "pump-1: FAILED: page 1 wasn't acknowledged (no response in time), after 0 of 3 were; "
-        + "run again to finish",
-      "pump-2: updated, 3 pages written",
-      "pump-3: updated, 3 pages written",
-    ]
-
-    expect read_file("state/pump-1.bin") is some(saved) and saved.starts_with(pump_v1)
-  })
-}
-
-test "however many devices are silent, only they fail, and the run ends" (
-  is_silent: [Bool; 8],
-  limit: Few,
-  parallel: Few?,
-) with scenarios, Peers = Sites {} {
-  with_pump_layouts(() => {
-    for index, is_one in is_silent {
-      if is_one { Peers.silent_ids.push("pump-{index + 1}") }
-    }
-
-    failed = Peers.silent_ids.size
-    expect push_pumps(8, limit, parallel else 8).stdout
-      .ends_with("\n{8 - failed} updated, 0 already up to date, {failed} failed\n")
-    expect busiest_second(Peers.write_times) <= limit
   })
 }

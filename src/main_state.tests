@@ -4,8 +4,8 @@ import server/scenarios {
 }
 import ./helpers { pump_layout }
 import ./pumps {
-  cannot_connect, no_gateway, Pumps, after_push, before_push, expect_line, hex, pump_command,
-  state_files, with_pumps,
+  LostAnswer, cannot_connect, no_gateway, Pumps, after_push, before_push, expect_line, hex,
+  pump_command, state_files, with_pumps,
 }
 
 with Peers = Pumps {}
@@ -44,6 +44,50 @@ test "bad options and layouts are reported before a missing folder" with scenari
     expect run_mistyped(1, 2, "").stderr.contains("DEVICE")
     expect run_mistyped(1, 4, "pump-1").stderr.contains("v4.json")
     expect run_mistyped(2, 1, "pump-1").stderr.contains("mode")
+  })
+}
+
+const original_kept = CommandResult {
+  exit_code: 1,
+  stdout: "pump-1: FAILED: its saved original may be another device's, or a page has gone wrong; "
+    + "keep pump-1.bin\n0 updated, 0 already up to date, 1 failed\n",
+}
+
+test "another site's device doesn't clear a saved original" with scenarios {
+  with_pumps(() => {
+    Peers.refused_page = 2
+    expect run_command(pump_command(1, 2, "pump-1")).exit_code == 1
+    halfway = hex("01000000 bbbbbbbb bbbbbbbb cccccccc")
+    expect Peers.images.get("pump-1") == halfway
+    saved = read_file_bytes("state/pump-1.bin")
+
+    Peers.refused_page = none
+    Peers.calls.clear()
+    Peers.images["pump-1"] = hex("02000000 dddddddd eeeeeeee 00000001")
+    expect run_command(pump_command(1, 2, "pump-1", site: "other-site")) == original_kept
+    expect run_command(pump_command(2, 3, "pump-1", site: "other-site")) == original_kept
+    expect Peers.writes().is_empty()
+    expect read_file_bytes("state/pump-1.bin") == saved
+
+    Peers.images["pump-1"] = halfway
+    expect_line(1, 2, "pump-1", "pump-1: updated, 3 pages written")
+    expect Peers.images.get("pump-1") == after_push
+  })
+}
+
+test "a push whose last acknowledgment was lost has to be run again before the next"
+    with scenarios {
+  with_pumps(() => {
+    Peers.lost_answer = LostAnswer { page: 0, status: 0 }
+    expect run_command(pump_command(1, 2, "pump-1")).exit_code == 1
+
+    Peers.lost_answer = none
+    expect run_command(pump_command(2, 3, "pump-1")) == original_kept
+    expect_line(1, 2, "pump-1", "pump-1: already up to date")
+    expect state_files() == ["pump-1.bak"]
+
+    expect_line(2, 3, "pump-1", "pump-1: updated, 3 pages written")
+    expect Peers.images.get("pump-1") == hex("03000000 aaaaaaaa bbbbbbbb 00000001")
   })
 }
 

@@ -6,7 +6,8 @@ import server/scenarios {
 import ./helpers { make_state_folder, pump_layout }
 import ./main
 
-// A gateway that ignores case. It's sound until a test gives it one of these faults.
+// A gateway that ignores case, and answers at any peer's address. It's sound until a test gives it
+// one of these faults.
 pub shared type Pumps {
   pub images: Map<Text, List<u8>> = Map.of_pairs([("pump-1", before_push)]),
   pub calls: List<Call> = [],
@@ -18,17 +19,27 @@ pub shared type Pumps {
   pub stores_refused_page: Bool = false,
   pub lost_answer: LostAnswer? = none,
   pub v2_answer: FakeResponse? = none,  // It's what any read of a pump with the marker 02 gets.
+  pub stalls: List<Stall> = [],
+  pub hang_up_ms: StallMs? = none,  // A call that waits this long has its connection closed.
+  pub stalled_until_ms: Int = 0,
 
   // Faults of the pumps
+  pub silent_ids: List<Text> = [],  // Calls for them are ignored, after their first.
   pub drops: List<Int> = [],  // Each is a page whose next write is acknowledged, but not kept.
   pub erasure: Erasure? = none,
 }
 
-// A read has no page.
+// One that the gateway carried out, and when. A read has no page.
 pub data Call { id: Text, page: Int?, at_ms: Int }
 
 // Writes to this page are stored, and then get this status. With 0, their connection is closed.
 pub data LostAnswer { page: Int, status: Int }
+
+// Once this many writes have come, the next begins a stall. The calls that come during it are
+// handled at its end, all at once, even if their connection has closed.
+pub data Stall { write_count: WriteCount, ms: StallMs }
+pub type WriteCount = Int where 0 <= it <= 16
+pub type StallMs = Int where 0 <= it <= 45_000
 
 // Storing page `cause` also fills page `victim` with this byte.
 pub data Erasure { cause: Int, victim: Int, byte: u8 = 0xff }
@@ -41,8 +52,22 @@ pub Pumps is Peers {
       else => return FakeResponse { status: 404 }
     }
 
-    call = Call { id: id.lower_ascii(), page, at_ms: request.at.ms() }
-    @handle(call, request.binary_body else request.body.bytes)
+    if @silent_ids.has(id) and @calls.any(call => call.id == id) {
+      return FakeResponse { status: 0, delay_ms: 3_600_000 }
+    }
+
+    now_ms = request.at.ms()
+    for stall in @stalls {
+      if page is not none and stall.write_count == @written_pages().size {
+        @stalled_until_ms = max(@stalled_until_ms, now_ms + stall.ms)
+      }
+    }
+
+    delay_ms = max(@stalled_until_ms - now_ms, 0)
+    call = Call { id: id.lower_ascii(), page, at_ms: now_ms + delay_ms }
+    response = @handle(call, request.binary_body else request.body.bytes)
+    if @hang_up_ms is some(ms) and ms < delay_ms { return FakeResponse { status: 0, delay_ms: ms } }
+    FakeResponse { ..response, delay_ms }
   }
 }
 
@@ -132,8 +157,8 @@ pub fn state_files() -> List<Text> {
     .sorted()
 }
 
-pub fn pump_command(from: Int, to: Int, rest: Str, rate: Int = 20) -> Text {
-  "--gateway {peer_address("gateway")} --rate {rate} --from v{from}.json --to v{to}.json "
+pub fn pump_command(from: Int, to: Int, rest: Str, rate: Int = 20, site: Str = "gateway") -> Text {
+  "--gateway {peer_address(site)} --rate {rate} --from v{from}.json --to v{to}.json "
     + "--state state {rest}"
 }
 
