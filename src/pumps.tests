@@ -1,7 +1,8 @@
 // The fake gateway, pumps and layouts of every test that runs the real main.
 import codec
 import server/scenarios {
-  FakeResponse, PeerRequest, Peers, main_host, peer_address, run_command, write_file,
+  FakeResponse, PeerRequest, Peers, main_host, peer_address, read_file_bytes, run_command,
+  write_file,
 }
 import ./helpers { make_state_folder, pump_layout }
 import ./main
@@ -155,6 +156,11 @@ pub fn state_files() -> List<Text> {
     .edit_disk(disk => disk.files.keys())
     .filter_map(path => copy try path.strip_prefix("state/"))
     .sorted()
+}
+
+// Returns the image in one of pump-1's files.
+pub fn image_in_file(extension: Str) -> List<u8>? {
+  copy (try read_file_bytes("state/pump-1.{extension}"))[..16]
 }
 
 pub fn pump_command(from: Int, to: Int, rest: Str, rate: Int = 20, site: Str = "gateway") -> Text {
