@@ -114,7 +114,7 @@ test "a page whose acknowledgment is dropped is sent again before the marker" {
   expect pushed.outcome == "updated(3)"
 }
 
-test "so is a page whose acknowledgment breaks off" {
+test "a page whose acknowledgment breaks off is sent again before the marker" {
   broken = Reply.raw("HTTP/1.1 200 OK\r\ncontent-length: 9\r\n\r\nok", each(Ending.all))
   expect run([:normal, :normal, broken]).calls() == [read, page_0, page_3, page_3, marker]
 }
@@ -179,7 +179,7 @@ test "an image that breaks off is read again" {
   expect run([:half_an_image]).calls() == [read, read, page_0, page_3, marker]
 }
 
-test "so is one that breaks off when the gateway gave no length" {
+test "an image that breaks off is read again even if the gateway gave no length" {
   half = Reply.raw("HTTP/1.0 200 OK\r\n\r\n{image_v1[..8]}", :close)
   expect run([half]).calls() == [read, read, page_0, page_3, marker]
 }
@@ -210,7 +210,7 @@ test "a device that the gateway doesn't know is reported" {
   expect pushed.outcome == "unreadable: answered 404"
 }
 
-test "it waits as long as the gateway asks, from a second to a day" {
+test "a call waits as long as the gateway asks, from a second to a day" {
   (reply, wait_ms) = each(
     (Reply.wait(429, 30), 30_000),
     (Reply.wait(503, 7), 7000),
@@ -294,7 +294,7 @@ test "an unanswered write counts until a second after a read gets any status" {
   expect wait_ms <= pushed.heard[3].at_ms - pushed.heard[2].at_ms < wait_ms + 10
 }
 
-test "such a read uses up a try only if it isn't answered" {
+test "a read that's made to end an unanswered write uses up a try only if it gets no answer" {
   silent = run([Reply.normal] + List.filled(9, Reply.silence), rate: 1)
   expect silent.calls() == [read, page_0, read, read, read, read]
   expect silent.outcome == "page 0: no response in time"

@@ -134,7 +134,7 @@ test "a mistake in the options stops the run before it starts" with scenarios {
   })
 }
 
-test "so does a mistake in a layout" with scenarios {
+test "a mistake in a layout stops the run before it starts" with scenarios {
   with_fleet(() => {
     expect_refused(command("a").replace("v2.json", "v4.json"), `"v4.json": no such file or folder`)
 

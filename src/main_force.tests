@@ -62,7 +62,7 @@ test "a forced undo mends a pump whose page went back to its old bytes" with sce
   })
 }
 
-test "and one that had a page erased during an undo" with scenarios {
+test "a forced undo mends a pump that had a page erased during an undo" with scenarios {
   with_pumps(() => {
     write_file("v1.json", with_mode(pump_layout("01", gain_at: 4, rate_at: 8)))
     expect_line(1, 2, "pump-1", "pump-1: updated, 3 pages written")

@@ -97,7 +97,7 @@ test "a page that's kept on its third write is verified" with scenarios {
   })
 }
 
-test "one that's never kept fails the pump, which can then be undone" with scenarios {
+test "a page that's never kept fails the pump, which can then be undone" with scenarios {
   with_pumps(() => {
     Peers.drops = List.filled(99, 0)
     expect run_verified("pump-1") == failed_push("page 0 didn't keep its bytes")

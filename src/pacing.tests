@@ -108,7 +108,7 @@ test "only an answer to a later call ends an unanswered write" with Pacing = Pac
   expect write_at(start) == 23_999
 }
 
-test "a write's answer ends one too" with Pacing = Pace.new(2) {
+test "a later write's answer ends an unanswered write" with Pacing = Pace.new(2) {
   start = Clock.monotonic()
   _ = write(() => answer_after(10s, :timed_out))
   expect write_at(start) == 11_000

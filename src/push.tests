@@ -240,14 +240,14 @@ fn expect_original_kept() {
   expect io.read("state/a.bin") == file
 }
 
-test "it's kept if any other byte differs, even one that's unused" {
+test "an original is kept if its device differs from its conversion, even in an unused byte" {
   if each(true, false) { save_original(image_v1) } else { save_without_footer(image_v1) }
   Gateway.image = image_v2.bytes
   Gateway.image[each(0, 2, 7, 8, 12, 15)] = '?'
   expect_original_kept()
 }
 
-test "it's kept if it has another marker, and that isn't the old one" {
+test "an original is kept if its marker is neither the device's nor the old one" {
   (saved_marker, image) = each(("v0", image_v1), ("v0", image_v2), ("v2", image_v1))
   save_original(image_v1.replace("v1", saved_marker))
   Gateway.image = image.bytes
@@ -308,7 +308,7 @@ test "a refused push keeps its original unless the device is then read unchanged
   expect saved_original() == copy image_v1.bytes
 }
 
-test "and it keeps one that an earlier run saved, with no second read" {
+test "a refused push keeps an original that an earlier run saved, with no second read" {
   if each(false, true) { push_halfway() } else { save_original(image_v1) }
   read_count = Gateway.read_image.calls.size
   push_refused(Originals.open("state"))
@@ -343,7 +343,7 @@ test "a half-restored device isn't called up to date, or converted as if it were
   expect io.read("state/a.bin") == file
 }
 
-test "nor by layouts with their marker elsewhere" {
+test "layouts with their marker elsewhere don't take a half-restored device for whole" {
   leave_undo_unfinished("Gg..v2.MnameGg..")
   (from, to) = each(("Gg", "Zz"), ("Zz", "Gg"))
   expect push(
@@ -359,7 +359,7 @@ test "a push that finds its device exactly converted ends an unfinished undo" {
   expect io.list_names("state") == ["a.bak"]
 }
 
-test "so does one that goes on from the old marker, even if it then stops" {
+test "a push that goes on from the old marker ends an unfinished undo, even if it then stops" {
   leave_undo_unfinished("Gg..v1..nameGg..")
   Gateway.bad_page = marker_page
   expect push_v2() fails Problem.unacknowledged(Stall { acknowledged_count: 1, .. })
@@ -388,7 +388,7 @@ test "a sound device is read back before its marker page and after it" {
   expect saved_original() is none
 }
 
-test "it's read back once if only the marker page changes, and not at all if none does" {
+test "a device is read back once if only its marker page changes, and not at all if none does" {
   Gateway.image = "xx..v1..namexx..".bytes
   expect push_verified() == :updated(1)
   expect Gateway.read_image.calls.size == 2
@@ -396,7 +396,7 @@ test "it's read back once if only the marker page changes, and not at all if non
   expect Gateway.read_image.calls.size == 3
 }
 
-test "nothing is read back unless that's asked for" {
+test "nothing is read back without --verify" {
   Gateway.drops = [0]
   expect push_v2() == :updated(3)
   expect Gateway.read_image.calls.size == 1
@@ -413,7 +413,7 @@ test "a device that doesn't keep a page gets no marker, and a later push finishe
   expect Gateway.image == image_v2.bytes
 }
 
-test "nor does one that can't be read back" {
+test "a device that can't be read back gets no marker" {
   (answer, reason): (Gateway.read_image, Str) = each(
     (:failed("out of range"), "out of range"),
     (:image(image_v1.bytes[..12]), "its image has 12 bytes, not 16"),
@@ -449,7 +449,7 @@ test "a page that needed no write fails the device at any read that finds it cha
   expect saved_original() == copy image_v1.bytes
 }
 
-test "the lowest such page is named, even if an earlier run wrote it" {
+test "the lowest page that changed with no write is named, even if an earlier run wrote it" {
   push_halfway()
   answer_reads(["Rr..v1..nameRr..", "Rr.?v1..NameGg.."])
   expect push_verified() fails Problem.disturbed(0)
@@ -499,7 +499,7 @@ test "a page that was sent again counts once if another isn't acknowledged" {
   })
 }
 
-test "and if it isn't acknowledged itself" {
+test "a page keeps its first acknowledgment if it gets none when it's sent again" {
   (page, acknowledged_count) = each((0, 2), (marker_page, 3))
   Gateway.drops = [page]
   Gateway.bad_page = page

@@ -33,7 +33,7 @@ test "a half-converted device is restored, even from a file that has just the im
   expect saved_original() is none
 }
 
-test "so is one whose last acknowledgment was lost, with the marker page last" {
+test "a device whose push lost its last acknowledgment is restored, with the marker page last" {
   leave_push_unfinished(image_v2)
   expect undo_v2() == :restored(3)
   expect written_pages() == [0, 3, marker_page]
@@ -59,13 +59,13 @@ test "a device that can't be read, or is in neither layout, is left alone" {
   expect_refused(:wrong_size(actual: 15, expected: 16))
 }
 
-test "so is a device whose saved original lacks the old marker" {
+test "a device whose saved original lacks the old marker is left alone" {
   Originals.open("state").save("a", each(image_v2, "....v0.........."), v1_to_v2().from)
   Gateway.image = each(image_v1, image_v2).bytes
   expect_refused(:other_push_unfinished)
 }
 
-test "or has been cut short" {
+test "a device whose saved original has been cut short is left alone" {
   leave_push_unfinished("Rr..v1..nameRr..")
   io.save("state/a.bin", io.read("state/a.bin")[..each(0, 15, 17, 31)])
   expect_refused(:differs_from_original)
@@ -140,7 +140,7 @@ test "a device is restored from its backup, whatever the id's case, and the back
   expect io.list_names("state") == ["a.undone"] and io.read("state/a.undone").starts_with(image_v1)
 }
 
-test "the marker page is last whichever calls or answers are lost" {
+test "an undo's marker page is last whichever calls or answers are lost" {
   leave_push_finished()
   outcome: Outcome? = simulate(() => undo_v2()) catch _ { none }
   expect_marker_last()
@@ -248,7 +248,7 @@ test "an undo that has no marker page to send is verified too" {
   expect saved_original() is not none
 }
 
-test "and its marker page has to stay as it was" {
+test "an undo fails if a marker page that it didn't send reads back changed" {
   leave_push_unfinished("Rr..v1..nameRr..")
   Gateway.read_image.answer_next(:image(Gateway.image))
   Gateway.read_image.answer_next(:image("Gg..v?..nameRr..".bytes))
@@ -274,7 +274,7 @@ test "a forced undo sends the marker page last, even if only a setting in it is 
   expect Gateway.image == image_v1.bytes
 }
 
-test "one that stops needs forcing again while any damage is left" {
+test "a forced undo that stops needs forcing again while any damage is left" {
   leave_push_finished()
   Gateway.image[15] = '?'
   Gateway.bad_page = 3
@@ -286,7 +286,7 @@ test "one that stops needs forcing again while any damage is left" {
   expect Gateway.image == image_v1.bytes
 }
 
-test "forcing lifts no other refusal" {
+test "forcing lifts no refusal but that the device has changed since its push" {
   (saved, image, problem): (Str?, Str, Problem) = each(
     (none, image_v2, :no_backup),
     (image_v2, image_v2, :other_push_unfinished),
@@ -303,7 +303,7 @@ test "forcing lifts no other refusal" {
   expect Fs.files == files
 }
 
-test "nor does it put a backup over a device that has the old marker" {
+test "a forced undo doesn't put a backup over a device that has the old marker" {
   save_backup("12..v1..bbbb34..", v1_to_v2().from)
   expect undo_forced() is :nothing_to_undo(_)
   expect Gateway.write_page never called
