@@ -2,9 +2,9 @@
 // marker is in page 1, so that writing the pages in order wouldn't write it last.
 import system { FakeDisk }
 import server/scenarios { main_host }
+import ./gateway { Gateway }
 import ./layout { Layout }
 import ./migration { Migration }
-import ./push { Gateway }
 
 pub const layout_v1 = `
   {

@@ -2,8 +2,8 @@
 import backoff { Backoff }
 import tasks
 import web
+import ./gateway { Gateway, interrupted }
 import ./pacing { Pacing }
-import ./push { Gateway }
 
 // A call is given up after this many failed tries, or after this many requests to wait.
 const max_failures = 5
@@ -122,7 +122,7 @@ fn with_retries(
 
   var failures = Backoff.new(max_failures, first_delay: 250ms), wait_count = 0, is_refused = true
   loop {
-    answer = send() catch _ { fail GaveUp { reason: "the call was interrupted" } }
+    answer = send() catch _ { fail GaveUp { reason: interrupted } }
     is_refused = is_refused and is_refusal(answer)
     if answer is :response(response) and accepted.has(response.status) {
       // If the gateway gave no length, a body that's too short may have broken off.

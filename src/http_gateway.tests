@@ -8,6 +8,8 @@ import ./allowance { WritesPerSecond }
 import ./helpers { disk_with_state_folder, busiest_second, image_v1, v1_to_v2 }
 import ./originals { Originals }
 import ./pacing { Pace }
+import ./problem { Problem }
+import ./push
 
 with fake_net, Fs, Disk, FileInfo, FileControl = disk_with_state_folder()
 
@@ -92,9 +94,9 @@ fn push_over_http(rate: WritesPerSecond) -> Text {
     with Gateway = gateway {
       "{push.push("a", v1_to_v2(), Originals.open("state"))}" catch e {
         match e {
-          push.Problem(:unreadable(reason)) => "unreadable: {reason}"
-          push.Problem(:unacknowledged(stall)) => "page {stall.page}: {stall.reason}"
-          push.Problem(:wrong_size(actual, _)) => "{actual} bytes"
+          Problem(:unreadable(reason)) => "unreadable: {reason}"
+          Problem(:unacknowledged(stall)) => "page {stall.page}: {stall.reason}"
+          Problem(:wrong_size(actual, _)) => "{actual} bytes"
           else => panic("no script here causes another failure")
         }
       }

@@ -6,12 +6,13 @@ import settings
 import tasks
 import web
 import ./allowance { Allowance, WritesPerSecond }
+import ./gateway { Gateway }
 import ./http_gateway { HttpGateway }
 import ./layout { Layout }
 import ./migration { Migration }
 import ./originals { Originals }
 import ./pacing { Pace, Pacing }
-import ./push { Gateway }
+import ./push
 import ./summary
 import ./undo
 

@@ -1,46 +1,13 @@
 // Moves one device to the new layout.
 import io
-import ./layout { Hex, Layout }
+import ./gateway { Gateway, interrupted }
+import ./layout { Layout }
 import ./migration { Migration }
 import ./originals { MarkerElsewhere, Originals, Saved }
 import ./pages { PageSize }
-
-// A provider does its own pacing and retries, so `:failed` means that it has given up. So does
-// `:refused`, where the gateway also turned down every try, and so isn't holding one.
-pub port Gateway {
-  read_image(device: Str) within forever -> image(List<u8>) | failed(reason: Text)
-  write_page(device: Str, index: Int, bytes: [u8]) within forever
-    -> acknowledged | refused(reason: Text) | failed(reason: Text)
-}
+import ./problem { Problem, Stall }
 
 pub type Outcome = updated(page_count: Int) | up_to_date
-
-pub type Problem =
-  | unreadable(reason: Text)
-  | wrong_size(actual: Int, expected: Int)
-  | unknown_marker(Hex)
-  | unacknowledged(Stall)
-  | not_kept(page: Int)   // The page was acknowledged, but reads back with other bytes.
-  | disturbed(page: Int)  // The page needed no write, but doesn't read back as it was.
-  | unverifiable(reason: Text)
-  | storage(io.Error)
-  | differs_from_original  // The device isn't partway between its saved original and the target.
-  | other_push_unfinished
-  | original_in_doubt  // The device's marker isn't its saved original's, nor is it the conversion.
-  | undo_unfinished    // The same, where an undo had begun to put that original back.
-  | no_backup
-  | changed_since_push  // An undo would overwrite a change that the push didn't make.
-
-// How far a push got before `page` went unacknowledged. That page may still have been written.
-pub data Stall {
-  page: Int,
-  reason: Text,
-  acknowledged_count: Int,
-  changed_count: Int,
-  is_refused: Bool,
-}
-
-const interrupted = "the call was interrupted"
 
 // The most acknowledged writes that a page gets in one run.
 const max_writes = 3
@@ -607,18 +574,17 @@ fn read_back(device: Str, size: Int) -> List<u8> {
 
   claim succeeds == any Gateway.read_image(_) returned :image(image) { image.size == size }
 
-  reason = match Gateway.read_image(device) {
-    :image(image) if image.size == size => return image
-    :image(image) => describe_size(image.size, expected: size)
-    :failed(reason) => reason
-    :timed_out | :canceled | :malformed => interrupted
+  image = match Gateway.read_image(device) {
+    :image(image) => image
+    :failed(reason) => fail Problem.unverifiable(reason)
+    :timed_out | :canceled | :malformed => fail Problem.unverifiable(interrupted)
   }
 
-  fail Problem.unverifiable(reason)
-}
+  if image.size != size {
+    fail Problem.unverifiable_size(actual: image.size, expected: size)
+  }
 
-pub fn describe_size(actual: Int, expected: Int) -> Text {
-  "its image has {actual} bytes, not {expected}"
+  image
 }
 
 // Wherever a push stops, the next can go on from there. A device stays partway when any page but

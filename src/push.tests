@@ -2,6 +2,7 @@ import ./helpers {
   Stop, expect_marker_last, marker_page, written_pages, disk_with_state_folder, FakeGateway,
   image_v1, image_v2, layout_v1, v1_to_v2,
 }
+import ./layout { Hex }
 
 with Gateway = FakeGateway {}, Fs, Disk, FileInfo, FileControl = disk_with_state_folder()
 
@@ -414,15 +415,15 @@ test "a device that doesn't keep a page gets no marker, and a later push finishe
 }
 
 test "a device that can't be read back gets no marker" {
-  (answer, reason): (Gateway.read_image, Str) = each(
-    (:failed("out of range"), "out of range"),
-    (:image(image_v1.bytes[..12]), "its image has 12 bytes, not 16"),
-    (:canceled, "the call was interrupted"),
+  (answer, problem): (Gateway.read_image, Problem) = each(
+    (:failed("out of range"), :unverifiable("out of range")),
+    (:image(image_v1.bytes[..12]), :unverifiable_size(actual: 12, expected: 16)),
+    (:canceled, :unverifiable("the call was interrupted")),
   )
 
   answer_reads([image_v1])
   Gateway.read_image.answer_next(answer)
-  expect push_verified() fails Problem.unverifiable(reason)
+  expect push_verified() fails Problem(found) and found == problem
   expect written_pages() == [0, 3]
   expect saved_original() == copy image_v1.bytes
 }

@@ -1,5 +1,6 @@
 // The lines that tell the engineer how each device's push or undo went.
-import ./push { Outcome, Problem, describe_size }
+import ./problem { Problem }
+import ./push { Outcome }
 import ./undo
 
 pub type Result = done(Outcome) | undone(undo.Outcome) | failed(Problem)
@@ -29,6 +30,7 @@ fn describe(device: Str, problem: Problem) -> Text {
     :not_kept(page) => "page {page} didn't keep its bytes"
     :disturbed(page) => "page {page} changed, though it wasn't written"
     :unverifiable(reason) => "can't verify it ({reason})"
+    :unverifiable_size(actual, expected) => "can't verify it ({describe_size(actual, expected)})"
     :storage(error) => "can't keep its original image ({error})"
     :differs_from_original => "its image doesn't match the one saved by an unfinished push"
     :other_push_unfinished => "a push to another layout is unfinished; finish that one first"
@@ -38,6 +40,10 @@ fn describe(device: Str, problem: Problem) -> Text {
     :no_backup => "there's no backup from that push"
     :changed_since_push => "its image isn't as that push left it"
   }
+}
+
+fn describe_size(actual: Int, expected: Int) -> Text {
+  "its image has {actual} bytes, not {expected}"
 }
 
 pub fn total_line(results: [Result], is_undo: Bool) -> Text {

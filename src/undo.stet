@@ -1,12 +1,14 @@
 // Puts one device back as it was before a push.
 import io
+import ./gateway { Gateway }
 import ./layout { Hex, Layout }
 import ./migration { Migration }
 import ./originals { Originals, Saved }
 import ./pages
+import ./problem { Problem }
 import ./push {
-  Gateway, Problem, has_not_begun, is_settled_in, is_verified, load_original, most_unverified_reads,
-  never_began, read_image, report_left_behind, send_changes, was_read_in,
+  has_not_begun, is_settled_in, is_verified, load_original, most_unverified_reads, never_began,
+  read_image, report_left_behind, send_changes, was_read_in,
 }
 
 pub type Outcome = restored(page_count: Int) | nothing_to_undo(marker: Hex)
