@@ -3,6 +3,7 @@ import ./helpers {
   image_v1, image_v2, layout_v1, v1_to_v2,
 }
 import ./layout { Hex }
+import ./problem { Stall }
 
 with Gateway = FakeGateway {}, Fs, Disk, FileInfo, FileControl = disk_with_state_folder()
 

@@ -6,10 +6,10 @@ import ./migration { Migration }
 import ./originals { Originals, Saved }
 import ./pages
 import ./problem { Problem }
-import ./push {
-  has_not_begun, is_settled_in, is_verified, load_original, most_unverified_reads, never_began,
-  read_image, report_left_behind, send_changes, was_read_in,
-}
+import ./push { load_original, report_left_behind }
+import ./reading { is_settled_in, never_began, read_checked, was_read_in }
+import ./sending { has_not_begun, most_unverified_reads, send_changes }
+import ./verifying { is_verified, verify_pages }
 
 pub type Outcome = restored(page_count: Int) | nothing_to_undo(marker: Hex)
 
@@ -34,13 +34,13 @@ pub fn undo(
   }
 
   claim if not verify {
-    push.verify_pages never called and Gateway.read_image.calls.size <= most_unverified_reads()
+    verify_pages never called and Gateway.read_image.calls.size <= most_unverified_reads()
   }
 
   // The device and its files are read once each, apart from reading back, so all of these claims
   // are about the same images.
-  claim read_image.calls.size <= 1 and Originals.load.calls.size <= 1
-  claim before read_image(_, _) { Gateway.write_page never called }
+  claim read_checked.calls.size <= 1 and Originals.load.calls.size <= 1
+  claim before read_checked(_, _) { Gateway.write_page never called }
   claim Originals.load_backup.calls.size <= 1
   claim before Originals.load(_, _, layout) { identical(layout, migration.from) }
   claim before Originals.load_backup(_, _, layout) { identical(layout, migration.from) }
@@ -52,7 +52,7 @@ pub fn undo(
     id == device
       and is_verifying == verify
       and identical(layout, migration.from)
-      and read_image(device) returned image
+      and read_checked(device) returned image
       and (Originals.begin_undo(device: device, image: original) returned _
         or Originals.begin_undo_from_backup(device: device, image: original) returned _)
   }
@@ -118,7 +118,7 @@ pub fn undo(
       or Originals.begin_undo failed
       or Originals.begin_undo_from_backup failed
       or (any Gateway.write_page(_, _, _) returned answer { answer is not :acknowledged })
-      or push.verify_pages failed
+      or verify_pages failed
       or not (is_settled_in(device, migration.from)
         or (any Originals.load(_, _, _) returned some(saved) {
           is_restorable(device, migration, saved.image, force)
@@ -128,12 +128,12 @@ pub fn undo(
         })
   }
 
-  claim read_image(device) called
+  claim read_checked(device) called
   claim Originals.load(device: device) called
     or not (was_read_in(device, migration.from) or was_read_in(device, migration.to))
   claim Originals.load_backup(device: device) called or not is_settled_in(device, migration.to)
 
-  current = read_image(device, migration)
+  current = read_checked(device, migration)
   marker = migration.from.marker_of(current)
   has_old_marker = marker == migration.from.marker.value
 
@@ -214,7 +214,7 @@ fn set_original_aside(device: Str, originals: Originals) {
 // Whether the device was read with the old marker, and as exactly its saved original.
 spec fn is_as_saved(device: Str, migration: Migration) -> Bool {
   any Originals.load(_, id, _) returned some(saved) {
-    id == device and migration.from.marks(saved.image) and read_image(device) returned saved.image
+    id == device and migration.from.marks(saved.image) and read_checked(device) returned saved.image
   }
 }
 
@@ -222,7 +222,7 @@ spec fn is_as_saved(device: Str, migration: Migration) -> Bool {
 // of it could have left it. With `force`, any image will do that has one of the two markers.
 spec fn is_restorable(device: Str, migration: Migration, original: [u8], force: Bool) -> Bool {
   any Originals.load(_, id, _) returned some(saved) {
-    id == device and saved.image == original and any read_image(read_id, _) returned image {
+    id == device and saved.image == original and any read_checked(read_id, _) returned image {
       read_id == device and is_accepted(migration, saved, image, force)
     }
   }
@@ -252,7 +252,7 @@ spec fn is_restorable_from_backup(
   Originals.load(device: device) returned none
     and Originals.load_backup(device: device) returned some(original)
     and migration.from.marks(original)
-    and any read_image(id, _) returned image {
+    and any read_checked(id, _) returned image {
       id == device
         and if force { migration.to.marks(image) } else { image == migration.convert(original) }
     }
