@@ -1,8 +1,27 @@
-// While a device is being pushed to, its pages are a mix of two layouts, and some of its settings
-// may be in neither. So the image that it had before is kept in a file until the push has finished.
-// That file then becomes the device's backup, and is set aside once an undo has put it back.
+// The --state folder. While a device is being pushed to, its pages are a mix of two layouts, and
+// some of its settings may be in neither. So the image that it had before is kept in a file:
+//
+//   DEVICE.bin     The saved original, while a push or an undo is unfinished.
+//   DEVICE.bak     The backup, which is the original of the latest push that finished.
+//   DEVICE.undone  The original that the latest undo worked from. No run reads it.
+//
+// A file holds the image, then a footer, and then a note if an undo has begun. These are its only
+// moves, and each replaces any file that's in the way:
+//
+//   Method                  From         To                When
+//   save                    none, .bin   .bin, no note     before a push's first write
+//   keep_as_backup          .bin         .bak              the push has finished
+//   remove                  .bin         none              the push that saved it never began
+//   begin_undo              .bin         .bin, with note   before an undo's first write
+//   begin_undo_from_backup  .bak         .bin, with note   the same, if there's no .bin
+//   set_aside               .bin         .undone           the undo has finished, or isn't needed
+//   cancel_undo             .bin         .bak, no note     the undo that took the .bak never began
+//
+// A load, or a move that has to come before a write, fails with the device's Problem. The other
+// moves only tidy up, so they fail with an io.Error, for `report_left_behind`.
 import io
 import ./layout { Layout }
+import ./problem { Problem }
 
 pub type Originals { folder: Path, _lock: io.Lock }
 
@@ -27,12 +46,10 @@ pub fn Originals.devices(self) -> List<Text> {
   io.list_names(@folder).filter_map(name => copy try name.strip_suffix(".bin"))
 }
 
-// The file was saved by a push whose layouts have the marker in another place.
-pub data MarkerElsewhere {}
-
 // The image that a push began with, and whether an undo has begun to put it back.
 pub data Saved { image: List<u8>, is_undoing: Bool }
 
+// Returns none if the device has no saved original. Fails if it doesn't fit these layouts.
 pub fn Originals.load(self, device: Str, layout: Layout) -> Saved? {
   claim never uses files except [read_saved]
   claim before read_saved(path, given) {
@@ -41,7 +58,13 @@ pub fn Originals.load(self, device: Str, layout: Layout) -> Saved? {
 
   claim if succeeds { read_saved returned result } else { read_saved failed }
 
-  read_saved(@path(device), layout)
+  read_saved(@path(device), layout) catch e {
+    fail match e {
+      io.Error(error) => Problem.storage(error)
+      Misfit(:wrong_size) => Problem.differs_from_original
+      Misfit(:marker_elsewhere) => Problem.other_push_unfinished
+    }
+  }
 }
 
 // Returns none if there's no backup, or if it's from layouts with another size or marker.
@@ -64,19 +87,28 @@ pub fn Originals.load_backup(self, device: Str, layout: Layout) -> List<u8>? {
   claim read_saved called
   claim if read_saved failed io.Error { .. } { fails }
 
-  saved = try (read_saved(@backup_path(device), layout) catch MarkerElsewhere(_) { none })
-  if saved.image.size != layout.image_size { return none }
+  found = read_saved(@backup_path(device), layout) catch e {
+    match e {
+      io.Error(error) => fail Problem.storage(error)
+      Misfit(_) => none
+    }
+  }
+
+  saved = try found
   if layout.marker_of(saved.image) != layout.marker.value { return none }
   saved.image
 }
 
-// A file with no footer, as earlier versions saved, is returned whole. So is one that's been cut
-// short, so the caller has to check the size.
+// The file has been cut short, or was saved by a push with other layouts.
+type Misfit = wrong_size | marker_elsewhere
+
+// A file that has just the image, as earlier versions saved, is taken to fit.
 fn read_saved(path: Path, layout: Layout) -> Saved? {
   // It's none only if there's no such file, and not if the file can't be read.
   claim never uses files except [io.read]
   claim before io.read(read_path, _) { identical(read_path, path) }
   claim if succeeds and result is none { io.read failed io.Error { reason: :missing, .. } }
+  claim if succeeds and result is some(saved) { saved.image.size == layout.image_size }
   claim if succeeds and result is some(saved) {
     any io.read(_, _) returned contents {
       if contents.size == layout.image_size + footer(layout).size {
@@ -90,27 +122,29 @@ fn read_saved(path: Path, layout: Layout) -> Saved? {
     }
   }
 
-  // What was saved with this layout's marker is never refused.
+  // What was saved with this layout's size and marker is never refused.
   claim if fails {
     io.read failed or any io.read(_, _) returned contents {
-      not contents.ends_with(
-        if contents.size == layout.image_size + footer(layout).size {
-          footer(layout)
-        } else {
-          undo_footer(layout)
-        }
-      )
+      contents.size != layout.image_size
+        and not has_ending(contents, layout.image_size, footer(layout))
+        and not has_ending(contents, layout.image_size, undo_footer(layout))
     }
   }
 
   contents = try (io.read(path) catch io.Error { reason: :missing, .. } { none })
   extra_size = contents.size - layout.image_size
+  if extra_size == 0 { return Saved { image: contents, is_undoing: false } }
+
   is_undoing = extra_size == footer_size + undo_tag.size and contents.ends_with(undo_tag)
-  if extra_size != footer_size and not is_undoing { return Saved { image: contents, is_undoing } }
+  if extra_size != footer_size and not is_undoing { fail Misfit.wrong_size }
 
   ending = if is_undoing { undo_footer(layout) } else { footer(layout) }
-  image = contents.strip_suffix(ending) else fail MarkerElsewhere {}
+  image = contents.strip_suffix(ending) else fail Misfit.marker_elsewhere
   Saved { image, is_undoing }
+}
+
+spec fn has_ending(contents: [u8], image_size: Int, ending: [u8]) -> Bool {
+  contents.size == image_size + ending.size and contents.ends_with(ending)
 }
 
 // This also ends any unfinished undo.
@@ -123,7 +157,7 @@ pub fn Originals.save(self, device: Str, image: [u8], layout: Layout) {
 
   claim if succeeds { io.save_private returned _ }
 
-  io.save_private(@path(device), image + footer(layout))
+  io.save_private(@path(device), image + footer(layout)) catch e { fail Problem.storage(e) }
 }
 
 // Saves the original again, with a note that it's being put back.
@@ -135,7 +169,7 @@ pub fn Originals.begin_undo(self, device: Str, image: [u8], layout: Layout) {
 
   claim if succeeds { io.save_private returned _ }
 
-  io.save_private(@path(device), image + undo_footer(layout))
+  io.save_private(@path(device), image + undo_footer(layout)) catch e { fail Problem.storage(e) }
 }
 
 // The same, for a device that has only a backup, which becomes its saved original. The note means
@@ -154,8 +188,11 @@ pub fn Originals.begin_undo_from_backup(self, device: Str, image: [u8], layout: 
 
   claim if succeeds { io.rename returned _ }
 
-  io.save_private(@backup_path(device), image + undo_footer(layout))
-  io.rename(@backup_path(device), @path(device))
+  io.save_private(@backup_path(device), image + undo_footer(layout)) catch e {
+    fail Problem.storage(e)
+  }
+
+  io.rename(@backup_path(device), @path(device)) catch e { fail Problem.storage(e) }
 }
 
 // Reverses `begin_undo_from_backup`. The rename comes first, so that there's never a saved original
@@ -205,6 +242,9 @@ pub fn Originals.remove(self, device: Str) {
 
   io.remove(@path(device))
 }
+
+// The device's line stands even so, and running the same command again moves the file.
+pub fn report_left_behind(error: io.Error) { Log.line("can't set aside a saved original: {error}") }
 
 fn Originals.path(self, device: Str) -> Path { "{@folder}/{device}.bin" }
 

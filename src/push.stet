@@ -1,9 +1,8 @@
 // Moves one device to the new layout.
-import io
 import ./gateway { Gateway }
 import ./layout { Layout }
 import ./migration { Migration }
-import ./originals { MarkerElsewhere, Originals, Saved }
+import ./originals { Originals, report_left_behind }
 import ./pages
 import ./problem { Problem }
 import ./reading { is_settled_in, never_began, read_checked, was_read_in }
@@ -124,7 +123,7 @@ pub fn push(
 
   current = read_checked(device, migration)
   marker = migration.from.marker_of(current)
-  saved = load_original(device, migration.from, originals)
+  saved = originals.load(device, migration.from)
   original = saved?.image else current
   original_marker = migration.from.marker_of(original)
   if original_marker != marker {
@@ -134,7 +133,7 @@ pub fn push(
       fail Problem.original_in_doubt
     }
 
-    retire_original(device, originals)
+    originals.keep_as_backup(device) catch e { report_left_behind(e) }
     return :up_to_date
   }
 
@@ -151,7 +150,7 @@ pub fn push(
 
   // A loaded original is saved again, since its run may have been killed before the file was
   // synced, or may have been an undo.
-  originals.save(device, original, migration.from) catch e { fail Problem.storage(e) }
+  originals.save(device, original, migration.from)
 
   page_count = send_changes(device, current, target, migration.to, verify) catch problem {
     if saved is none and never_began(device, current, problem) {
@@ -161,7 +160,7 @@ pub fn push(
     fail problem
   }
 
-  retire_original(device, originals)
+  originals.keep_as_backup(device) catch e { report_left_behind(e) }
   :updated(page_count)
 }
 
@@ -194,27 +193,6 @@ spec fn is_partway(device: Str, migration: Migration) -> Bool {
       }
   }
 }
-
-// Returns the image that an earlier push began with.
-pub fn load_original(device: Str, layout: Layout, originals: Originals) -> Saved? {
-  saved = originals.load(device, layout) catch e {
-    fail match e {
-      io.Error(error) => Problem.storage(error)
-      MarkerElsewhere(_) => Problem.other_push_unfinished
-    }
-  }
-
-  original = try saved
-  if original.image.size != layout.image_size { fail Problem.differs_from_original }
-  original
-}
-
-// The device is in the new layout even if this fails, and running the push again moves the file.
-fn retire_original(device: Str, originals: Originals) {
-  originals.keep_as_backup(device) catch e { report_left_behind(e) }
-}
-
-pub fn report_left_behind(error: io.Error) { Log.line("can't set aside a saved original: {error}") }
 
 // Wherever a push stops, the next can go on from there. A device stays partway when any page but
 // the marker's is written, whether or not that's acknowledged, and the marker's ends the push.

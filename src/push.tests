@@ -1,8 +1,10 @@
+import io
 import ./helpers {
   Stop, expect_marker_last, marker_page, written_pages, disk_with_state_folder, FakeGateway,
   image_v1, image_v2, layout_v1, v1_to_v2,
 }
 import ./layout { Hex }
+import ./originals { Saved }
 import ./problem { Stall }
 
 with Gateway = FakeGateway {}, Fs, Disk, FileInfo, FileControl = disk_with_state_folder()

@@ -3,10 +3,9 @@ import io
 import ./gateway { Gateway }
 import ./layout { Hex, Layout }
 import ./migration { Migration }
-import ./originals { Originals, Saved }
+import ./originals { Originals, Saved, report_left_behind }
 import ./pages
 import ./problem { Problem }
-import ./push { load_original, report_left_behind }
 import ./reading { is_settled_in, never_began, read_checked, was_read_in }
 import ./sending { has_not_begun, most_unverified_reads, send_changes }
 import ./verifying { is_verified, verify_pages }
@@ -137,7 +136,7 @@ pub fn undo(
   marker = migration.from.marker_of(current)
   has_old_marker = marker == migration.from.marker.value
 
-  saved = load_original(device, migration.from, originals) else {
+  saved = originals.load(device, migration.from) else {
     if has_old_marker { return :nothing_to_undo(marker) }
     return restore_backup(device, current, migration, originals, verify, force)
   }
@@ -148,7 +147,7 @@ pub fn undo(
   }
 
   if current == original {
-    set_original_aside(device, originals)
+    originals.set_aside(device) catch e { report_left_behind(e) }
     return :nothing_to_undo(marker)
   }
 
@@ -163,7 +162,7 @@ pub fn undo(
 
   // An unfinished undo is recorded again, since its run may have been killed before the file was
   // synced.
-  originals.begin_undo(device, original, migration.from) catch e { fail Problem.storage(e) }
+  originals.begin_undo(device, original, migration.from)
 
   restore(device, current, original, migration.from, originals, verify)
 }
@@ -176,13 +175,11 @@ fn restore_backup(
   verify: Bool,
   force: Bool,
 ) -> Outcome {
-  backup = originals.load_backup(device, migration.from) catch e { fail Problem.storage(e) }
+  backup = originals.load_backup(device, migration.from)
   original = backup else fail Problem.no_backup
   if not force and current != migration.convert(original) { fail Problem.changed_since_push }
 
-  originals.begin_undo_from_backup(device, original, migration.from) catch e {
-    fail Problem.storage(e)
-  }
+  originals.begin_undo_from_backup(device, original, migration.from)
 
   restore(device, current, original, migration.from, originals, verify) catch problem {
     if never_began(device, current, problem) {
@@ -202,13 +199,8 @@ fn restore(
   verify: Bool,
 ) -> Outcome {
   page_count = send_changes(device, current, original, layout, verify)
-  set_original_aside(device, originals)
-  :restored(page_count)
-}
-
-// The device is restored even if this fails, and running the undo again moves the file.
-fn set_original_aside(device: Str, originals: Originals) {
   originals.set_aside(device) catch e { report_left_behind(e) }
+  :restored(page_count)
 }
 
 // Whether the device was read with the old marker, and as exactly its saved original.

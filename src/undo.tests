@@ -4,6 +4,7 @@ import ./helpers {
   image_v2, layout_v1, v1_to_v2,
 }
 import ./problem { Stall }
+import ./push
 
 with Gateway = FakeGateway {}, Fs, Disk, FileInfo, FileControl = disk_with_state_folder()
 
