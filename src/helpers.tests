@@ -91,7 +91,7 @@ pub FakeGateway is Gateway {
     }
 
     if index != @bad_page or @stores_bad_page { @image[index * 4..index * 4 + 4].copy_from(bytes) }
-    if index == @bad_page { :failed("out of range") } else { :acknowledged }
+    if index == @bad_page { :gave_up(:failed("out of range")) } else { :acknowledged }
   }
 }
 

@@ -2,7 +2,7 @@
 import backoff { Backoff }
 import tasks
 import web
-import ./gateway { Gateway, interrupted }
+import ./gateway { Gateway, GaveUp, interrupted }
 import ./pacing { Pacing }
 
 // A call is given up after this many failed tries, or after this many requests to wait.
@@ -31,7 +31,7 @@ pub HttpGateway is Gateway {
       body_size: @image_size,
       () => pacing.read(() => get_image(self, device)),
     ) catch e {
-      return :failed(e.reason)
+      return :failed(e.reason())
     }
 
     if response.truncated { return :failed("the answer is larger than an image") }
@@ -46,7 +46,7 @@ pub HttpGateway is Gateway {
       == any put_page(_, _, _, _) returned :response(response) { response.status is 200 | 204 }
 
     // It's only refused if no try can have been carried out, or still be held.
-    claim if result is :refused(_) {
+    claim if result is :gave_up(:refused(_)) {
       put_page called and every put_page(_, _, _, _) returned answer {
         answer.status() is some(status) and 400 <= status < 500 and status != 408
       }
@@ -57,7 +57,7 @@ pub HttpGateway is Gateway {
       body_size: 0,
       () => try_write(self, device, index, bytes),
     ) catch e {
-      return if e.is_refused { :refused(e.reason) } else { :failed(e.reason) }
+      return :gave_up(e)
     }
 
     :acknowledged
@@ -109,9 +109,6 @@ fn put_page(gateway: HttpGateway, device: Str, index: Int, bytes: [u8]) -> web.S
   gateway.api.send("/devices/{device}/pages/{index}", request)
 }
 
-// `is_refused` is true if every try was.
-type GaveUp { reason: Text, is_refused: Bool = false }
-
 // Calls `send` until it gets a response with one of the `accepted` statuses.
 fn with_retries(
   accepted: [u16],
@@ -122,7 +119,7 @@ fn with_retries(
 
   var failures = Backoff.new(max_failures, first_delay: 250ms), wait_count = 0, is_refused = true
   loop {
-    answer = send() catch _ { fail GaveUp { reason: interrupted } }
+    answer = send() catch _ { fail GaveUp.failed(interrupted) }
     is_refused = is_refused and is_refusal(answer)
     if answer is :response(response) and accepted.has(response.status) {
       // If the gateway gave no length, a body that's too short may have broken off.
@@ -141,7 +138,8 @@ fn with_retries(
       continue
     }
 
-    fail GaveUp { reason: answer.describe(), is_refused }
+    reason = answer.describe()
+    fail if is_refused { GaveUp.refused(reason) } else { GaveUp.failed(reason) }
   }
 }
 

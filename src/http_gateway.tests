@@ -95,7 +95,8 @@ fn push_over_http(rate: WritesPerSecond) -> Text {
       "{push.push("a", v1_to_v2(), Originals.open("state"))}" catch e {
         match e {
           Problem(:unreadable(reason)) => "unreadable: {reason}"
-          Problem(:unacknowledged(stall)) => "page {stall.page}: {stall.reason}"
+          Problem(:unacknowledged(write) | :first_write_refused(write)) =>
+            "page {write.page}: {write.reason}"
           Problem(:wrong_size(actual, _)) => "{actual} bytes"
           else => panic("no script here causes another failure")
         }

@@ -18,18 +18,14 @@ pub type Problem =
   | no_backup
   | changed_since_push  // An undo would overwrite a change that the push didn't make.
   // Sending its pages
-  | unacknowledged(Stall)
+  | unacknowledged(FailedWrite)
+  | first_write_refused(FailedWrite)  // The gateway carried out none of this device's writes.
   // Verifying them
-  | not_kept(page: Int)   // The page was acknowledged, but reads back with other bytes.
-  | disturbed(page: Int)  // The page needed no write, but doesn't read back as it was.
+  | not_kept(page: Int)               // The page was acknowledged, but reads back with other bytes.
+  | disturbed(page: Int)              // The page needed no write, but doesn't read back as it was.
   | unverifiable(reason: Text)
   | unverifiable_size(actual: Int, expected: Int)
 
-// How far a push got before `page` went unacknowledged. That page may still have been written.
-pub data Stall {
-  page: Int,
-  reason: Text,
-  acknowledged_count: Int,
-  changed_count: Int,
-  is_refused: Bool,
-}
+// How far the sending got before `page` went unacknowledged. The counts are of different pages, and
+// are only for the device's line.
+pub data FailedWrite { page: Int, reason: Text, acknowledged_count: Int, changed_count: Int }

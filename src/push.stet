@@ -5,7 +5,7 @@ import ./migration { Migration }
 import ./originals { Originals, report_left_behind }
 import ./pages
 import ./problem { Problem }
-import ./reading { is_settled_in, never_began, read_checked, was_read_in }
+import ./reading { is_settled_in, read_checked, reread_matches, was_read_in }
 import ./sending { has_not_begun, most_unverified_reads, send_changes }
 import ./verifying { is_verified, verify_pages }
 
@@ -153,7 +153,8 @@ pub fn push(
   originals.save(device, original, migration.from)
 
   page_count = send_changes(device, current, target, migration.to, verify) catch problem {
-    if saved is none and never_began(device, current, problem) {
+    // If the push never began, its file would make a later run take a change for this one's work.
+    if saved is none and problem is :first_write_refused(_) and reread_matches(device, current) {
       originals.remove(device) catch e { report_left_behind(e) }
     }
 

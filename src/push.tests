@@ -5,7 +5,7 @@ import ./helpers {
 }
 import ./layout { Hex }
 import ./originals { Saved }
-import ./problem { Stall }
+import ./problem { FailedWrite }
 
 with Gateway = FakeGateway {}, Fs, Disk, FileInfo, FileControl = disk_with_state_folder()
 
@@ -27,12 +27,11 @@ test "only the changed pages are written, and the marker page is last" {
 test "the marker page isn't written unless every other page was acknowledged" {
   (page, acknowledged_count) = each((0, 0), (3, 1))
   Gateway.bad_page = page
-  expect push_v2() fails Problem.unacknowledged(Stall {
+  expect push_v2() fails Problem.unacknowledged(FailedWrite {
     page,
     reason: "out of range",
     acknowledged_count,
     changed_count: 3,
-    is_refused: false,
   })
 
   expect Gateway.write_page(index: marker_page) never called
@@ -40,7 +39,7 @@ test "the marker page isn't written unless every other page was acknowledged" {
 
 test "a device isn't reported as updated if its marker page wasn't acknowledged" {
   Gateway.bad_page = marker_page
-  expect push_v2() fails Problem.unacknowledged(Stall { acknowledged_count: 2, .. })
+  expect push_v2() fails Problem.unacknowledged(FailedWrite { acknowledged_count: 2, .. })
 }
 
 test "the marker page is last whichever calls or answers are lost" {
@@ -280,8 +279,8 @@ test "nothing is written if the original can't be saved" {
 }
 
 fn push_refused(originals: Originals) {
-  Gateway.write_page.answer_next(:refused("answered 403"))
-  expect push("a", v1_to_v2(), originals) fails Problem.unacknowledged(Stall {
+  Gateway.write_page.answer_next(:gave_up(:refused("answered 403")))
+  expect push("a", v1_to_v2(), originals) fails Problem.first_write_refused(FailedWrite {
     reason: "answered 403",
     acknowledged_count: 0,
     ..,
@@ -323,7 +322,7 @@ test "a refused push keeps an original that an earlier run saved, with no second
 test "a page that's refused when it's sent again isn't a first write" {
   Gateway.image = "xx..v1..namexx..".bytes
   Gateway.write_page.answer_next(:acknowledged)
-  Gateway.write_page.answer_next(:refused("answered 403"))
+  Gateway.write_page.answer_next(:gave_up(:refused("answered 403")))
   expect push_verified() fails Problem.unacknowledged(_)
   expect saved_original() is not none
 }
@@ -366,7 +365,7 @@ test "a push that finds its device exactly converted ends an unfinished undo" {
 test "a push that goes on from the old marker ends an unfinished undo, even if it then stops" {
   leave_undo_unfinished("Gg..v1..nameGg..")
   Gateway.bad_page = marker_page
-  expect push_v2() fails Problem.unacknowledged(Stall { acknowledged_count: 1, .. })
+  expect push_v2() fails Problem.unacknowledged(FailedWrite { acknowledged_count: 1, .. })
   expect Originals.open("state").load("a", v1_to_v2().from)
     == Saved { image: image_v1.bytes, is_undoing: false }
 
@@ -495,7 +494,7 @@ test "a garbled marker is sent again" {
 test "a page that was sent again counts once if another isn't acknowledged" {
   Gateway.drops = [0, 0]
   Gateway.bad_page = marker_page
-  expect push_verified() fails Problem.unacknowledged(Stall {
+  expect push_verified() fails Problem.unacknowledged(FailedWrite {
     page: 1,
     acknowledged_count: 2,
     changed_count: 3,
@@ -507,12 +506,11 @@ test "a page keeps its first acknowledgment if it gets none when it's sent again
   (page, acknowledged_count) = each((0, 2), (marker_page, 3))
   Gateway.drops = [page]
   Gateway.bad_page = page
-  expect push_verified() fails Problem.unacknowledged(Stall {
+  expect push_verified() fails Problem.unacknowledged(FailedWrite {
     page,
     reason: "out of range",
     acknowledged_count,
     changed_count: 3,
-    is_refused: false,
   })
 
   expect saved_original() == copy image_v1.bytes

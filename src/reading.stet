@@ -3,7 +3,7 @@ import ./gateway { Gateway, interrupted }
 import ./layout { Layout }
 import ./migration { Migration }
 import ./originals { Originals }
-import ./problem { Problem, Stall }
+import ./problem { Problem }
 
 // A push or an undo begins with this read. It fails unless the image has the layouts' size, and one
 // of their markers.
@@ -53,12 +53,9 @@ pub fn read_back(device: Str, size: Int) -> List<u8> {
   image
 }
 
-// Whether a push or an undo that failed this way left the device as `current`. A later run would
-// take a change for this one's work, if it found a saved original.
-pub fn never_began(device: Str, current: [u8], problem: Problem) -> Bool {
-  problem is :unacknowledged(Stall { acknowledged_count: 0, is_refused: true, .. })
-    and Gateway.read_image(device) is :image(image)
-    and image == current
+// Reads the device once more, and returns true if it still has this image.
+pub fn reread_matches(device: Str, image: [u8]) -> Bool {
+  Gateway.read_image(device) is :image(found) and found == image
 }
 
 // Whether the device has been read, and had this layout's marker.

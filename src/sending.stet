@@ -1,8 +1,8 @@
 // Sends a device the pages that differ from a target image, with the marker page last.
-import ./gateway { Gateway, interrupted }
+import ./gateway { Gateway, GaveUp, interrupted }
 import ./layout { Layout }
 import ./pages { PageSize }
-import ./problem { Problem, Stall }
+import ./problem { FailedWrite, Problem }
 import ./reading { read_back, read_checked }
 import ./verifying { has_page, is_undisturbed, is_verified, verify_pages }
 
@@ -66,7 +66,7 @@ pub fn send_changes(device: Str, current: [u8], target: [u8], layout: Layout, ve
   }
 
   // Its failure shows whether the first write was refused, and nothing is read back after that.
-  claim if fails Problem.unacknowledged(Stall { acknowledged_count: 0, is_refused: true, .. }) {
+  claim if fails Problem.first_write_refused(_) {
     was_refused_at_once() and Gateway.read_image never called
   } else {
     not was_refused_at_once()
@@ -100,6 +100,7 @@ pub fn send_changes(device: Str, current: [u8], target: [u8], layout: Layout, ve
       pages.page(target, page, layout.page_size),
       acknowledged_count,
       indices.size,
+      is_first: acknowledged_count == 0,
     )
   }
 
@@ -110,7 +111,14 @@ pub fn send_changes(device: Str, current: [u8], target: [u8], layout: Layout, ve
       verify_pages(device, others, indices.size, current, target, layout)
     }
 
-    send_page(device, last, pages.page(target, last, layout.page_size), others.size, indices.size)
+    send_page(
+      device,
+      last,
+      pages.page(target, last, layout.page_size),
+      others.size,
+      indices.size,
+      is_first: others.is_empty(),
+    )
   }
 
   if verify {
@@ -120,25 +128,34 @@ pub fn send_changes(device: Str, current: [u8], target: [u8], layout: Layout, ve
   indices.size
 }
 
-// The counts are of different pages, and are only for the failure.
-pub fn send_page(device: Str, page: Int, bytes: [u8], acknowledged_count: Int, changed_count: Int) {
-  answer = Gateway.write_page(device, page, bytes)
-  reason = match answer {
+// `is_first` says that the device has had no write in this run. It decides whether a refusal is
+// `:first_write_refused`, after which a saved original may be deleted. The counts decide nothing.
+pub fn send_page(
+  device: Str,
+  page: Int,
+  bytes: [u8],
+  acknowledged_count: Int,
+  changed_count: Int,
+  is_first: Bool,
+) {
+  gave_up = match Gateway.write_page(device, page, bytes) {
     :acknowledged => return
-    :refused(reason) | :failed(reason) => reason
-    :timed_out | :canceled | :malformed => interrupted
+    :gave_up(why) => why
+    :timed_out | :canceled | :malformed => GaveUp.failed(interrupted)
   }
 
-  is_refused = answer is :refused(_)
-  fail Problem.unacknowledged(Stall { page, reason, acknowledged_count, changed_count, is_refused })
+  write = FailedWrite { page, reason: gave_up.reason(), acknowledged_count, changed_count }
+  if is_first and gave_up is :refused(_) { fail Problem.first_write_refused(write) }
+  fail Problem.unacknowledged(write)
 }
 
 // Whether there has been just one write, and the gateway refused it.
 spec fn was_refused_at_once() -> Bool {
-  Gateway.write_page.calls.size == 1 and Gateway.write_page returned :refused(_)
+  Gateway.write_page.calls.size == 1 and Gateway.write_page returned :gave_up(:refused(_))
 }
 
-// Whether the only write was refused, and the device was then read as it had been at first.
+// Whether the run never began: its only write was refused, and the device was then read as it had
+// been at first.
 pub spec fn has_not_begun(device: Str) -> Bool {
   was_refused_at_once() and any read_checked(id, _) returned image {
     id == device

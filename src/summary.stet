@@ -25,8 +25,9 @@ fn describe(device: Str, problem: Problem) -> Text {
     :unreadable(reason) => "can't read its image ({reason})"
     :wrong_size(actual, expected) => describe_size(actual, expected)
     :unknown_marker(marker) => "its marker is {marker}, which is neither layout's"
-    :unacknowledged(stall) => "page {stall.page} wasn't acknowledged ({stall.reason}), after "
-      + "{stall.acknowledged_count} of {stall.changed_count} were; run again to finish"
+    :unacknowledged(write) | :first_write_refused(write) =>
+      "page {write.page} wasn't acknowledged ({write.reason}), after "
+        + "{write.acknowledged_count} of {write.changed_count} were; run again to finish"
     :not_kept(page) => "page {page} didn't keep its bytes"
     :disturbed(page) => "page {page} changed, though it wasn't written"
     :unverifiable(reason) => "can't verify it ({reason})"

@@ -6,7 +6,7 @@ import ./migration { Migration }
 import ./originals { Originals, Saved, report_left_behind }
 import ./pages
 import ./problem { Problem }
-import ./reading { is_settled_in, never_began, read_checked, was_read_in }
+import ./reading { is_settled_in, read_checked, reread_matches, was_read_in }
 import ./sending { has_not_begun, most_unverified_reads, send_changes }
 import ./verifying { is_verified, verify_pages }
 
@@ -182,7 +182,7 @@ fn restore_backup(
   originals.begin_undo_from_backup(device, original, migration.from)
 
   restore(device, current, original, migration.from, originals, verify) catch problem {
-    if never_began(device, current, problem) {
+    if problem is :first_write_refused(_) and reread_matches(device, current) {
       originals.cancel_undo(device, original, migration.from) catch e { report_left_behind(e) }
     }
 

@@ -3,7 +3,7 @@ import ./helpers {
   expect_marker_last, marker_page, written_pages, disk_with_state_folder, FakeGateway, image_v1,
   image_v2, layout_v1, v1_to_v2,
 }
-import ./problem { Stall }
+import ./problem { FailedWrite }
 import ./push
 
 with Gateway = FakeGateway {}, Fs, Disk, FileInfo, FileControl = disk_with_state_folder()
@@ -80,7 +80,7 @@ test "a later change isn't overwritten, even if it's back to the original's byte
 test "an undo that stops is finished by the next, unless the device has changed" {
   leave_push_unfinished(image_v2)
   Gateway.bad_page = 3
-  expect undo_v2() fails Problem.unacknowledged(Stall { page: 3, acknowledged_count: 1, .. })
+  expect undo_v2() fails Problem.unacknowledged(FailedWrite { page: 3, acknowledged_count: 1, .. })
   expect saved_original() == Saved { image: image_v1.bytes, is_undoing: true }
 
   Gateway.bad_page = none
@@ -97,7 +97,7 @@ test "a device isn't reported as restored if its marker page wasn't acknowledged
   leave_push_unfinished(image_v2)
   Gateway.bad_page = marker_page
   Gateway.stores_bad_page = true
-  expect undo_v2() fails Problem.unacknowledged(Stall { acknowledged_count: 2, .. })
+  expect undo_v2() fails Problem.unacknowledged(FailedWrite { acknowledged_count: 2, .. })
   expect undo_v2() is :nothing_to_undo(_)
   expect saved_original() is none
 }
@@ -200,8 +200,8 @@ test "a backup stays the backup if the undo can't be recorded" {
 }
 
 fn undo_refused() {
-  Gateway.write_page.answer_next(:refused("answered 403"))
-  expect undo_v2() fails Problem.unacknowledged(Stall { acknowledged_count: 0, .. })
+  Gateway.write_page.answer_next(:gave_up(:refused("answered 403")))
+  expect undo_v2() fails Problem.first_write_refused(FailedWrite { acknowledged_count: 0, .. })
 }
 
 test "an undo that never began leaves the folder as it was" {
@@ -279,7 +279,7 @@ test "a forced undo that stops needs forcing again while any damage is left" {
   leave_push_finished()
   Gateway.image[15] = '?'
   Gateway.bad_page = 3
-  expect undo_forced() fails Problem.unacknowledged(Stall { acknowledged_count: 1, .. })
+  expect undo_forced() fails Problem.unacknowledged(FailedWrite { acknowledged_count: 1, .. })
 
   Gateway.bad_page = none
   expect_refused(:changed_since_push)

@@ -60,7 +60,8 @@ pub fn verify_pages(
   }
 
   // A page that's sent again is never taken for a first write.
-  claim if fails Problem.unacknowledged(stall) { stall.acknowledged_count > 0 }
+  claim never (fails Problem.first_write_refused(_))
+  claim if fails Problem.unacknowledged(write) { write.acknowledged_count > 0 }
 
   (page_size, marker_page) = (layout.page_size, layout.marker_page())
   var write_counts = Map.of(written, page => (page, 1))
@@ -101,7 +102,8 @@ pub fn verify_pages(
 
       invariant every later in at..resendable.size { write_counts[resendable[later]] < max_writes }
 
-      send_page(device, page, pages.page(target, page, page_size), written.size, changed_count)
+      bytes = pages.page(target, page, page_size)
+      send_page(device, page, bytes, written.size, changed_count, is_first: false)
       write_counts.increment(page)
     }
   }
