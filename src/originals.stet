@@ -67,18 +67,22 @@ pub fn Originals.load(self, device: Str, layout: Layout) -> Saved? {
   }
 }
 
-// Returns none if there's no backup, or if it's from layouts with another size or marker.
-pub fn Originals.load_backup(self, device: Str, layout: Layout) -> List<u8>? {
+// Returns none if there's no backup, or if it's from layouts with another size or marker. A note
+// means nothing in a backup, so it's left out.
+pub fn Originals.load_backup(self, device: Str, layout: Layout) -> Saved? {
   claim never uses files except [read_saved]
   claim before read_saved(path, given) {
     identical(path, @backup_path(device)) and identical(given, layout)
   }
 
-  claim if succeeds and result is some(image) { layout.marks(image) }
+  claim if succeeds and result is some(backup) {
+    layout.marks(backup.image) and not backup.is_undoing
+  }
+
   claim every read_saved(_, _) returned found {
     succeeds
       and if found is some(saved) and layout.marks(saved.image) {
-        result == saved.image
+        result == Saved { image: saved.image, is_undoing: false }
       } else {
         result is none
       }
@@ -96,7 +100,7 @@ pub fn Originals.load_backup(self, device: Str, layout: Layout) -> List<u8>? {
 
   saved = try found
   if layout.marker_of(saved.image) != layout.marker.value { return none }
-  saved.image
+  Saved { ..saved, is_undoing: false }
 }
 
 // The file has been cut short, or was saved by a push with other layouts.

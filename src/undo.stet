@@ -1,7 +1,7 @@
 // Puts one device back as it was before a push.
 import io
 import ./gateway { Gateway }
-import ./layout { Hex, Layout }
+import ./layout { Hex }
 import ./migration { Migration }
 import ./originals { Originals, Saved, report_left_behind }
 import ./pages
@@ -12,8 +12,9 @@ import ./verifying { is_verified, verify_pages }
 
 pub type Outcome = restored(page_count: Int) | nothing_to_undo(marker: Hex)
 
-// `migration` is the push's, so the device goes back to its `from`. With `force`, it does so even
-// if it isn't as the push left it.
+// `migration` is the push's, so the device goes back to its `from`. It goes back to its saved
+// original, or to its backup if it has none. `force` lifts `:changed_since_push`, and no other
+// refusal.
 pub fn undo(
   device: Str,
   migration: Migration,
@@ -61,13 +62,22 @@ pub fn undo(
   claim before Originals.begin_undo(_, id, image, layout) {
     id == device
       and identical(layout, migration.from)
-      and is_restorable(device, migration, image, force)
+      and any Originals.load(_, loaded_id, _) returned some(saved) {
+        loaded_id == device
+          and saved.image == image
+          and may_restore(device, migration, saved, force)
+      }
   }
 
   claim before Originals.begin_undo_from_backup(_, id, image, layout) {
     id == device
       and identical(layout, migration.from)
-      and is_restorable_from_backup(device, migration, image, force)
+      and is_settled_in(device, migration.to)
+      and any Originals.load_backup(_, loaded_id, _) returned some(backup) {
+        loaded_id == device
+          and backup == Saved { image, is_undoing: false }
+          and may_restore(device, migration, backup, force)
+      }
   }
 
   claim if succeeds {
@@ -120,10 +130,10 @@ pub fn undo(
       or verify_pages failed
       or not (is_settled_in(device, migration.from)
         or (any Originals.load(_, _, _) returned some(saved) {
-          is_restorable(device, migration, saved.image, force)
+          may_restore(device, migration, saved, force)
         })
         or any Originals.load_backup(_, _, _) returned some(backup) {
-          is_restorable_from_backup(device, migration, backup, force)
+          may_restore(device, migration, backup, force)
         })
   }
 
@@ -134,73 +144,56 @@ pub fn undo(
 
   current = read_checked(device, migration)
   marker = migration.from.marker_of(current)
-  has_old_marker = marker == migration.from.marker.value
+  saved = originals.load(device, migration.from)
+  is_from_backup = saved is none
+  if is_from_backup and marker == migration.from.marker.value { return :nothing_to_undo(marker) }
 
-  saved = originals.load(device, migration.from) else {
-    if has_old_marker { return :nothing_to_undo(marker) }
-    return restore_backup(device, current, migration, originals, verify, force)
-  }
-
-  original = saved.image
-  if migration.from.marker_of(original) != migration.from.marker.value {
+  original = (saved else originals.load_backup(device, migration.from)) else fail Problem.no_backup
+  if migration.from.marker_of(original.image) != migration.from.marker.value {
     fail Problem.other_push_unfinished
   }
 
-  if current == original {
+  if current == original.image {
     originals.set_aside(device) catch e { report_left_behind(e) }
     return :nothing_to_undo(marker)
   }
 
-  target = migration.convert(original)
-  may_be_partway = has_old_marker or saved.is_undoing
-  if not force
-      and current != target
-      and not (may_be_partway
-        and pages.is_mix_of(current, original, target, migration.to.page_size)) {
+  if not force and has_changed_since_push(current, original, migration) {
     fail Problem.changed_since_push
   }
 
-  // An unfinished undo is recorded again, since its run may have been killed before the file was
-  // synced.
-  originals.begin_undo(device, original, migration.from)
+  if is_from_backup {
+    originals.begin_undo_from_backup(device, original.image, migration.from)
+  } else {
+    // An unfinished undo is recorded again, since its run may have been killed before the file was
+    // synced.
+    originals.begin_undo(device, original.image, migration.from)
+  }
 
-  restore(device, current, original, migration.from, originals, verify)
-}
-
-fn restore_backup(
-  device: Str,
-  current: [u8],
-  migration: Migration,
-  originals: Originals,
-  verify: Bool,
-  force: Bool,
-) -> Outcome {
-  backup = originals.load_backup(device, migration.from)
-  original = backup else fail Problem.no_backup
-  if not force and current != migration.convert(original) { fail Problem.changed_since_push }
-
-  originals.begin_undo_from_backup(device, original, migration.from)
-
-  restore(device, current, original, migration.from, originals, verify) catch problem {
-    if problem is :first_write_refused(_) and reread_matches(device, current) {
-      originals.cancel_undo(device, original, migration.from) catch e { report_left_behind(e) }
+  page_count = send_changes(device, current, original.image, migration.from, verify) catch problem {
+    // If the undo never began, its file would make later pushes refuse the device.
+    if is_from_backup and problem is :first_write_refused(_) and reread_matches(device, current) {
+      originals.cancel_undo(device, original.image, migration.from) catch e {
+        report_left_behind(e)
+      }
     }
 
     fail problem
   }
-}
 
-fn restore(
-  device: Str,
-  current: [u8],
-  original: [u8],
-  layout: Layout,
-  originals: Originals,
-  verify: Bool,
-) -> Outcome {
-  page_count = send_changes(device, current, original, layout, verify)
   originals.set_aside(device) catch e { report_left_behind(e) }
   :restored(page_count)
+}
+
+// A push that got as far as the marker left exactly the conversion. One that didn't, or an undo
+// that has begun, may have left any mix of the two images' pages.
+fn has_changed_since_push(current: [u8], original: Saved, migration: Migration) -> Bool {
+  target = migration.convert(original.image)
+  if current == target { return false }
+
+  has_old_marker = migration.from.marker_of(current) == migration.from.marker.value
+  may_be_partway = has_old_marker or original.is_undoing
+  not (may_be_partway and pages.is_mix_of(current, original.image, target, migration.to.page_size))
 }
 
 // Whether the device was read with the old marker, and as exactly its saved original.
@@ -210,64 +203,41 @@ spec fn is_as_saved(device: Str, migration: Migration) -> Bool {
   }
 }
 
-// Whether `original` is the device's saved original, and the device was read as a push or an undo
-// of it could have left it. With `force`, any image will do that has one of the two markers.
-spec fn is_restorable(device: Str, migration: Migration, original: [u8], force: Bool) -> Bool {
-  any Originals.load(_, id, _) returned some(saved) {
-    id == device and saved.image == original and any read_checked(read_id, _) returned image {
-      read_id == device and is_accepted(migration, saved, image, force)
-    }
+// Whether an undo may put `original` back, be that a saved original or a backup. This is the only
+// rule that `force` enters.
+spec fn may_restore(device: Str, migration: Migration, original: Saved, force: Bool) -> Bool {
+  migration.from.marks(original.image) and any read_checked(id, _) returned image {
+    id == device and (force or is_as_left(image, original, migration))
   }
 }
 
-spec fn is_accepted(migration: Migration, saved: Saved, image: [u8], force: Bool) -> Bool {
-  if force { migration.from.marks(saved.image) } else { is_as_left(migration, saved, image) }
-}
-
-spec fn is_as_left(migration: Migration, saved: Saved, image: [u8]) -> Bool {
-  migration.from.marks(saved.image)
-    and if migration.from.marks(image) or saved.is_undoing {
-      pages.mixes(image, saved.image, migration.convert(saved.image), migration.to.page_size)
-    } else {
-      image == migration.convert(saved.image)
-    }
-}
-
-// Whether the device has no saved original, and was read as exactly the conversion of `original`,
-// which is its backup. With `force`, any image will do that has the new marker.
-spec fn is_restorable_from_backup(
-  device: Str,
-  migration: Migration,
-  original: [u8],
-  force: Bool,
-) -> Bool {
-  Originals.load(device: device) returned none
-    and Originals.load_backup(device: device) returned some(original)
-    and migration.from.marks(original)
-    and any read_checked(id, _) returned image {
-      id == device
-        and if force { migration.to.marks(image) } else { image == migration.convert(original) }
-    }
+// Whether a push from `original`, or an undo of that push, could have left this image.
+spec fn is_as_left(image: [u8], original: Saved, migration: Migration) -> Bool {
+  target = migration.convert(original.image)
+  if migration.from.marks(image) or original.is_undoing {
+    pages.mixes(image, original.image, target, migration.to.page_size)
+  } else {
+    image == target
+  }
 }
 
 // Wherever an undo stops, the same undo can go on from there. Whichever page is put back, and
-// whether or not that's acknowledged, the device is still as the undo expects, and has one of the
-// two markers.
+// whether or not that's acknowledged, the device has one of the two markers, which is all that a
+// forced undo asks. And if it was as an unforced one expects, it still is.
 pub proof fn write_leaves_it_restorable(
   migration: Migration,
   saved: Saved,
   current: [u8],
   index: Int,
   written: [u8],
-  force: Bool,
 ) {
-  require saved.is_undoing and is_accepted(migration, saved, current, force)
+  require saved.is_undoing and migration.from.marks(saved.image)
   require migration.from.marks(current) or migration.to.marks(current)
   require written.size == current.size and every at in 0..written.size {
     written[at] == if at / migration.to.page_size == index { saved.image[at] } else { current[at] }
   }
 
-  claim is_accepted(migration, saved, written, force)
+  claim if is_as_left(current, saved, migration) { is_as_left(written, saved, migration) }
   claim if index == migration.to.marker_page() or migration.from.marks(current) {
     migration.from.marks(written)
   } else {

@@ -3,6 +3,7 @@ import ./helpers {
   expect_marker_last, marker_page, written_pages, disk_with_state_folder, FakeGateway, image_v1,
   image_v2, layout_v1, v1_to_v2,
 }
+import ./layout { Layout }
 import ./problem { FailedWrite }
 import ./push
 
