@@ -5,6 +5,7 @@ import server/scenarios { main_host }
 import ./gateway { Gateway }
 import ./layout { Layout }
 import ./migration { Migration }
+import ./sending { Sent }
 
 pub const layout_v1 = `
   {
@@ -94,6 +95,10 @@ pub FakeGateway is Gateway {
     if index == @bad_page { :gave_up(:failed("out of range")) } else { :acknowledged }
   }
 }
+
+pub fn unverified(page_count: Int) -> Sent { Sent { page_count, is_verified: false } }
+
+pub fn verified(page_count: Int) -> Sent { Sent { page_count, is_verified: true } }
 
 pub fn written_pages() -> List<Int> { Gateway.write_page.calls.map(call => call.args.index) }
 

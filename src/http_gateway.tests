@@ -88,11 +88,18 @@ fn run(replies: [Reply], rate: WritesPerSecond = 10) -> Run {
   Run { outcome: ran.result else "it never ended", heard }
 }
 
+fn describe(outcome: push.Outcome) -> Text {
+  match outcome {
+    :updated(sent) => "updated({sent.page_count})"
+    :up_to_date => "up to date"
+  }
+}
+
 fn push_over_http(rate: WritesPerSecond) -> Text {
   gateway = HttpGateway.new(web.site("http://127.0.0.1"), 16)
   with Http = client.new_pool(quiet: true), Pacing = Pace.new(rate) {
     with Gateway = gateway {
-      "{push.push("a", v1_to_v2(), Originals.open("state"))}" catch e {
+      describe(push.push("a", v1_to_v2(), Originals.open("state"))) catch e {
         match e {
           Problem(:unreadable(reason)) => "unreadable: {reason}"
           Problem(:unacknowledged(write) | :first_write_refused(write)) =>

@@ -8,6 +8,7 @@ import web
 import ./allowance { Allowance, WritesPerSecond }
 import ./gateway { Gateway }
 import ./http_gateway { HttpGateway }
+import ./job { Job, Result }
 import ./layout { Layout }
 import ./migration { Migration }
 import ./originals { Originals }
@@ -107,6 +108,10 @@ Options is cli.Cli {
   devices as "DEVICE"
 }
 
+fn Options.job(self) -> Job {
+  Job { action: if @undo { :undo(@force) } else { :push }, verify: @verify }
+}
+
 type DeviceCount = Int where it >= 1
 
 // An id is used in a URL and as a file's name, and some disks ignore case.
@@ -177,15 +182,7 @@ fn run(options: Options) -> u8 {
 
   with Http = client.new_pool(quiet: true), Pacing = Pace.new(options.rate) {
     with Gateway = HttpGateway.new(site, migration.from.image_size) {
-      run_all(
-        options.devices,
-        options.parallel,
-        migration,
-        originals,
-        is_undo: options.undo,
-        verify: options.verify,
-        force: options.force,
-      )
+      run_all(options.job(), options.devices, options.parallel, migration, originals)
     }
   }
 }
@@ -193,40 +190,29 @@ fn run(options: Options) -> u8 {
 // Prints each device's line as it finishes, and returns the exit code. It goes on if a line is
 // lost, since stopping would leave other devices half converted.
 fn run_all(
+  job: Job,
   devices: [Text],
   parallel: DeviceCount,
   migration: Migration,
   originals: Originals,
-  is_undo: Bool,
-  verify: Bool,
-  force: Bool,
 ) -> u8 {
   reports = tasks.map(devices, max_tasks: parallel, device => {
     // A device's line is made from how its own push or undo ended.
-    claim before summary.device_line(id, reported, says_verified) {
+    claim before summary.device_line(id, reported) {
       id == device and match reported {
-        :done(outcome) => push.push(device, verify: says_verified) returned outcome
-        :undone(outcome) => undo.undo(device, verify: says_verified) returned outcome
+        :pushed(outcome) => push.push(device) returned outcome
+        :undone(outcome) => undo.undo(device) returned outcome
         :failed(_) => push.push(device) failed or undo.undo(device) failed
       }
     }
 
-    result = {
-      if is_undo {
-        summary.Result.undone(undo.undo(device, migration, originals, verify, force))
-      } else {
-        summary.Result.done(push.push(device, migration, originals, verify))
-      }
-    } catch e {
-      :failed(e)
-    }
-
-    is_printed = print_line(summary.device_line(device, result, verify))
+    result = job.carry_out(device, migration, originals)
+    is_printed = print_line(summary.device_line(device, result))
     Report { result, is_printed }
   })
 
   results = reports.map(report => report.result)
-  if not print_line(summary.total_line(results, is_undo))
+  if not print_line(summary.total_line(job.action, results))
       or not reports.all(report => report.is_printed) {
     return io.report(3, "layout-push: some of the summary couldn't be written")
   }
@@ -234,7 +220,7 @@ fn run_all(
   if results.any(result => result is :failed(_)) { 1 } else { 0 }
 }
 
-data Report { result: summary.Result, is_printed: Bool }
+data Report { result: Result, is_printed: Bool }
 
 fn print_line(line: Str) -> Bool {
   io.write_stdout("{line}\n") catch _ { return false }

@@ -181,15 +181,8 @@ test "one lost line is reported, even if the later ones get through"
       Stdout, Console = FakeStdout.new() {
   for _ in 0..2 { Gateway.read_image.answer_next(:image(image_v2.bytes)) }
   Stdout.write_unbuffered.answer_next(:failed(:full))
-  expect run_all(
-    ["a", "b"],
-    1,
-    v1_to_v2(),
-    Originals.open("state"),
-    is_undo: false,
-    verify: false,
-    force: false,
-  ) == 3
+  job = Job { action: :push, verify: false }
+  expect run_all(job, ["a", "b"], 1, v1_to_v2(), Originals.open("state")) == 3
   expect Stdout.out == "b: already up to date\n0 updated, 2 already up to date, 0 failed\n".bytes
 }
 

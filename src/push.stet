@@ -6,10 +6,10 @@ import ./originals { Originals, report_left_behind }
 import ./pages
 import ./problem { Problem }
 import ./reading { is_settled_in, read_checked, reread_matches, was_read_in }
-import ./sending { has_not_begun, most_unverified_reads, send_changes }
+import ./sending { Sent, has_not_begun, most_unverified_reads, send_changes }
 import ./verifying { is_verified, verify_pages }
 
-pub type Outcome = updated(page_count: Int) | up_to_date
+pub type Outcome = updated(Sent) | up_to_date
 
 pub fn push(
   device: Str,
@@ -33,6 +33,8 @@ pub fn push(
   claim if succeeds and result is :updated(_) {
     Gateway.write_page(device, migration.to.marker_page()) returned :acknowledged
   }
+
+  claim if succeeds and result is :updated(sent) { send_changes returned sent }
 
   // The device and its file are read once each, apart from reading back, so all of these claims are
   // about the same images.
@@ -152,7 +154,7 @@ pub fn push(
   // synced, or may have been an undo.
   originals.save(device, original, migration.from)
 
-  page_count = send_changes(device, current, target, migration.to, verify) catch problem {
+  sent = send_changes(device, current, target, migration.to, verify) catch problem {
     // If the push never began, its file would make a later run take a change for this one's work.
     if saved is none and problem is :first_write_refused(_) and reread_matches(device, current) {
       originals.remove(device) catch e { report_left_behind(e) }
@@ -162,7 +164,7 @@ pub fn push(
   }
 
   originals.keep_as_backup(device) catch e { report_left_behind(e) }
-  :updated(page_count)
+  :updated(sent)
 }
 
 // Whether the device has a saved original with the old marker, and was read as exactly its

@@ -1,7 +1,7 @@
 import io
 import ./helpers {
-  Stop, expect_marker_last, marker_page, written_pages, disk_with_state_folder, FakeGateway,
-  image_v1, image_v2, layout_v1, v1_to_v2,
+  unverified, verified, Stop, expect_marker_last, marker_page, written_pages,
+  disk_with_state_folder, FakeGateway, image_v1, image_v2, layout_v1, v1_to_v2,
 }
 import ./layout { Hex }
 import ./originals { Saved }
@@ -18,7 +18,7 @@ fn save_original(image: [u8]) { Originals.open("state").save("a", image, v1_to_v
 fn save_without_footer(image: [u8]) { io.save("state/a.bin", image) }
 
 test "only the changed pages are written, and the marker page is last" {
-  expect push_v2() == :updated(3)
+  expect push_v2() == :updated(unverified(3))
   expect Gateway.image == image_v2.bytes
   expect written_pages() == [0, 3, marker_page]
   expect_marker_last()
@@ -50,7 +50,7 @@ test "the marker page is last whichever calls or answers are lost" {
 
 test "if no setting's bytes change, only the marker page is written" {
   Gateway.image = "xx..v1..namexx..".bytes
-  expect push_v2() == :updated(1)
+  expect push_v2() == :updated(unverified(1))
   expect written_pages() == [marker_page]
 }
 
@@ -86,7 +86,7 @@ fn push_halfway() {
 test "a push that stopped halfway is finished from the saved original" {
   push_halfway()
   expect saved_original() == copy image_v1.bytes
-  expect push_v2() == :updated(2)
+  expect push_v2() == :updated(unverified(2))
   expect Gateway.image == image_v2.bytes
   expect saved_original() is none
 }
@@ -127,7 +127,7 @@ test "a push isn't finished from a file that has been cut short" {
 test "a push is finished from a file that has just the image, as earlier versions saved" {
   push_halfway()
   save_without_footer(image_v1)
-  expect push_v2() == :updated(2)
+  expect push_v2() == :updated(unverified(2))
   expect Gateway.image == image_v2.bytes
 }
 
@@ -173,7 +173,7 @@ test "layouts with their marker elsewhere don't take an unfinished push for fini
   }
 
   expect push("a", other, Originals.open("state")) fails Problem.other_push_unfinished
-  expect push_v2() == :updated(2)
+  expect push_v2() == :updated(unverified(2))
   expect Gateway.image == image_v2.bytes
 }
 
@@ -213,11 +213,11 @@ test "an original becomes the backup if its device is exactly its conversion" {
 }
 
 test "a finished push's original replaces the backup, whatever the id's case" {
-  expect push_v2() == :updated(3)
+  expect push_v2() == :updated(unverified(3))
   expect io.read("state/a.bak").starts_with(image_v1)
 
   Gateway.image = "12..v1..bbbb34..".bytes
-  expect push("A", v1_to_v2(), Originals.open("state")) == :updated(3)
+  expect push("A", v1_to_v2(), Originals.open("state")) == :updated(unverified(3))
   expect io.list_names("state") == ["a.bak"]
   expect io.read("state/a.bak").starts_with("12..v1..bbbb34..")
 }
@@ -232,7 +232,7 @@ test "the backup stays until a push finishes, and makes no difference to one" {
   Gateway.image = image_v1.bytes
   push_halfway()
   expect io.read("state/a.bak") == backup.bytes
-  expect push_v2() == :updated(2)
+  expect push_v2() == :updated(unverified(2))
   expect Gateway.image == image_v2.bytes
 }
 
@@ -260,14 +260,15 @@ test "an original is kept if its marker is neither the device's nor the old one"
 test "a device is updated even if its original can't be made the backup" {
   originals = Originals.open("state")
   io.make_folders("state/a.bak")
-  expect push("a", v1_to_v2(), originals) == :updated(3)
+  expect push("a", v1_to_v2(), originals) == :updated(unverified(3))
   expect originals.load("a", v1_to_v2().from)?.image == copy image_v1.bytes
 }
 
 test "each device has its own original" {
   push_halfway()
   Gateway.image = "12..v1..bbbb34..".bytes
-  expect push(each("b", "a.bin", "aa"), v1_to_v2(), Originals.open("state")) == :updated(3)
+  expect push(each("b", "a.bin", "aa"), v1_to_v2(), Originals.open("state"))
+    == :updated(unverified(3))
   expect saved_original() == copy image_v1.bytes
 }
 
@@ -370,7 +371,7 @@ test "a push that goes on from the old marker ends an unfinished undo, even if i
     == Saved { image: image_v1.bytes, is_undoing: false }
 
   Gateway.bad_page = none
-  expect push_v2() == :updated(1)
+  expect push_v2() == :updated(unverified(1))
   expect Gateway.image == image_v2.bytes
 }
 
@@ -384,7 +385,7 @@ fn answer_reads(images: [Str]) {
 const all_but_marker = "Rr..v1..nameGg.."
 
 test "a sound device is read back before its marker page and after it" {
-  expect push_verified() == :updated(3)
+  expect push_verified() == :updated(verified(3))
   expect written_pages() == [0, 3, marker_page]
   expect Gateway.read_image.calls.map(call => call.result)
     == [:image(image_v1.bytes), :image(all_but_marker.bytes), :image(image_v2.bytes)]
@@ -393,7 +394,7 @@ test "a sound device is read back before its marker page and after it" {
 
 test "a device is read back once if only its marker page changes, and not at all if none does" {
   Gateway.image = "xx..v1..namexx..".bytes
-  expect push_verified() == :updated(1)
+  expect push_verified() == :updated(verified(1))
   expect Gateway.read_image.calls.size == 2
   expect push_verified() == :up_to_date
   expect Gateway.read_image.calls.size == 3
@@ -401,7 +402,7 @@ test "a device is read back once if only its marker page changes, and not at all
 
 test "nothing is read back without --verify" {
   Gateway.drops = [0]
-  expect push_v2() == :updated(3)
+  expect push_v2() == :updated(unverified(3))
   expect Gateway.read_image.calls.size == 1
 }
 
@@ -412,7 +413,7 @@ test "a device that doesn't keep a page gets no marker, and a later push finishe
   expect saved_original() == copy image_v1.bytes
 
   Gateway.drops = []
-  expect push_verified() == :updated(3)
+  expect push_verified() == :updated(verified(3))
   expect Gateway.image == image_v2.bytes
 }
 
@@ -432,7 +433,7 @@ test "a device that can't be read back gets no marker" {
 
 test "the marker page isn't compared until it has been written" {
   answer_reads([image_v1, "Rr..v?..nameGg..", image_v2])
-  expect push_verified() == :updated(3)
+  expect push_verified() == :updated(verified(3))
   expect written_pages() == [0, 3, marker_page]
 }
 
@@ -468,7 +469,7 @@ test "a page that goes wrong once the marker page has been sent fails the device
 
 test "wrong pages are sent again before the marker page, and count once" {
   Gateway.drops = [0, 3, 3, marker_page, marker_page]
-  expect push_verified() == :updated(3)
+  expect push_verified() == :updated(verified(3))
   expect written_pages() == [0, 3, 0, 3, 3, marker_page, marker_page, marker_page]
   expect Gateway.image == image_v2.bytes
 }
@@ -481,13 +482,13 @@ test "each page has three writes of its own, even if it was right at first" {
     "Rr..v1..name??..",
     "Rr..v1..name??..",
   ])
-  expect push_verified() == :updated(3)
+  expect push_verified() == :updated(verified(3))
   expect written_pages() == [0, 3, 0, 0, 3, 3, marker_page]
 }
 
 test "a garbled marker is sent again" {
   answer_reads([image_v1, all_but_marker, "Rr..??.MnameGg.."])
-  expect push_verified() == :updated(3)
+  expect push_verified() == :updated(verified(3))
   expect written_pages() == [0, 3, marker_page, marker_page]
 }
 

@@ -6,9 +6,18 @@ import ./problem { FailedWrite, Problem }
 import ./reading { read_back, read_checked }
 import ./verifying { has_page, is_undisturbed, is_verified, verify_pages }
 
-// Sends the pages of `target` that differ from `current`, and returns how many there were. Stops at
-// the first one that isn't acknowledged. With `verify`, it also fails unless the device kept them.
-pub fn send_changes(device: Str, current: [u8], target: [u8], layout: Layout, verify: Bool) -> Int {
+// How many different pages a device was sent, and whether its image was then read back right.
+pub data Sent { page_count: Int, is_verified: Bool }
+
+// Sends the pages of `target` that differ from `current`, and stops at the first one that isn't
+// acknowledged. With `verify`, it also fails unless the device kept them.
+pub fn send_changes(
+  device: Str,
+  current: [u8],
+  target: [u8],
+  layout: Layout,
+  verify: Bool,
+) -> Sent {
   require current.size == target.size
   spec changed = pages.changed(current, target, layout.page_size)
   spec marker_page = layout.marker.offset / layout.page_size
@@ -56,7 +65,7 @@ pub fn send_changes(device: Str, current: [u8], target: [u8], layout: Layout, ve
   // It succeeds only if every changed page was acknowledged, and fails only if one wasn't, or can't
   // be verified.
   claim if succeeds {
-    result == changed.size
+    result == Sent { page_count: changed.size, is_verified: verify }
       and every index in changed { Gateway.write_page(device, index) returned :acknowledged }
   }
 
@@ -125,7 +134,7 @@ pub fn send_changes(device: Str, current: [u8], target: [u8], layout: Layout, ve
     verify_pages(device, indices, indices.size, current, target, layout)
   }
 
-  indices.size
+  Sent { page_count: indices.size, is_verified: verify }
 }
 
 // `is_first` says that the device has had no write in this run. It decides whether a refusal is

@@ -1,23 +1,21 @@
 // The lines that tell the engineer how each device's push or undo went.
+import ./job { Action, Result }
 import ./problem { Problem }
-import ./push { Outcome }
-import ./undo
+import ./sending { Sent }
 
-pub type Result = done(Outcome) | undone(undo.Outcome) | failed(Problem)
-
-pub fn device_line(device: Str, result: Result, verify: Bool) -> Text {
+pub fn device_line(device: Str, result: Result) -> Text {
   match result {
-    :done(:updated(page_count)) => "{device}: updated, {describe_writes(page_count, verify)}"
-    :done(:up_to_date) => "{device}: already up to date"
-    :undone(:restored(page_count)) => "{device}: restored, {describe_writes(page_count, verify)}"
+    :pushed(:updated(sent)) => "{device}: updated, {describe_writes(sent)}"
+    :pushed(:up_to_date) => "{device}: already up to date"
+    :undone(:restored(sent)) => "{device}: restored, {describe_writes(sent)}"
     :undone(:nothing_to_undo(marker)) => "{device}: nothing to undo, its marker is {marker}"
     :failed(problem) => "{device}: FAILED: {describe(device, problem)}"
   }
 }
 
-fn describe_writes(page_count: Int, verify: Bool) -> Text {
-  written = "{page_count.with_noun("page", "pages")} written"
-  if verify { "{written}, verified" } else { written }
+fn describe_writes(sent: Sent) -> Text {
+  written = "{sent.page_count.with_noun("page", "pages")} written"
+  if sent.is_verified { "{written}, verified" } else { written }
 }
 
 fn describe(device: Str, problem: Problem) -> Text {
@@ -47,15 +45,19 @@ fn describe_size(actual: Int, expected: Int) -> Text {
   "its image has {actual} bytes, not {expected}"
 }
 
-pub fn total_line(results: [Result], is_undo: Bool) -> Text {
+// The results can't give the action, since they may all be failures.
+pub fn total_line(action: Action, results: [Result]) -> Text {
   failed = results.count(result => result is :failed(_))
-  if is_undo {
-    restored = results.count(result => result is :undone(:restored(_)))
-    untouched = results.count(result => result is :undone(:nothing_to_undo(_)))
-    return "{restored} restored, {untouched} with nothing to undo, {failed} failed"
+  match action {
+    :push => {
+      updated = results.count(result => result is :pushed(:updated(_)))
+      up_to_date = results.count(result => result is :pushed(:up_to_date))
+      "{updated} updated, {up_to_date} already up to date, {failed} failed"
+    }
+    :undo(_) => {
+      restored = results.count(result => result is :undone(:restored(_)))
+      untouched = results.count(result => result is :undone(:nothing_to_undo(_)))
+      "{restored} restored, {untouched} with nothing to undo, {failed} failed"
+    }
   }
-
-  updated = results.count(result => result is :done(:updated(_)))
-  up_to_date = results.count(result => result is :done(:up_to_date))
-  "{updated} updated, {up_to_date} already up to date, {failed} failed"
 }

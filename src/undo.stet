@@ -7,10 +7,10 @@ import ./originals { Originals, Saved, report_left_behind }
 import ./pages
 import ./problem { Problem }
 import ./reading { is_settled_in, read_checked, reread_matches, was_read_in }
-import ./sending { has_not_begun, most_unverified_reads, send_changes }
+import ./sending { Sent, has_not_begun, most_unverified_reads, send_changes }
 import ./verifying { is_verified, verify_pages }
 
-pub type Outcome = restored(page_count: Int) | nothing_to_undo(marker: Hex)
+pub type Outcome = restored(Sent) | nothing_to_undo(marker: Hex)
 
 // `migration` is the push's, so the device goes back to its `from`. It goes back to its saved
 // original, or to its backup if it has none. `force` lifts `:changed_since_push`, and no other
@@ -82,7 +82,7 @@ pub fn undo(
 
   claim if succeeds {
     match result {
-      :restored(page_count) => send_changes returned page_count
+      :restored(sent) => send_changes returned sent
       :nothing_to_undo(marker) => marker == migration.from.marker.value
         and (is_settled_in(device, migration.from) or is_as_saved(device, migration))
         and Gateway.write_page never called
@@ -170,7 +170,7 @@ pub fn undo(
     originals.begin_undo(device, original.image, migration.from)
   }
 
-  page_count = send_changes(device, current, original.image, migration.from, verify) catch problem {
+  sent = send_changes(device, current, original.image, migration.from, verify) catch problem {
     // If the undo never began, its file would make later pushes refuse the device.
     if is_from_backup and problem is :first_write_refused(_) and reread_matches(device, current) {
       originals.cancel_undo(device, original.image, migration.from) catch e {
@@ -182,7 +182,7 @@ pub fn undo(
   }
 
   originals.set_aside(device) catch e { report_left_behind(e) }
-  :restored(page_count)
+  :restored(sent)
 }
 
 // A push that got as far as the marker left exactly the conversion. One that didn't, or an undo

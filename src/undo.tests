@@ -1,7 +1,7 @@
 import io
 import ./helpers {
-  expect_marker_last, marker_page, written_pages, disk_with_state_folder, FakeGateway, image_v1,
-  image_v2, layout_v1, v1_to_v2,
+  unverified, verified, expect_marker_last, marker_page, written_pages, disk_with_state_folder,
+  FakeGateway, image_v1, image_v2, layout_v1, v1_to_v2,
 }
 import ./layout { Layout }
 import ./problem { FailedWrite }
@@ -29,7 +29,7 @@ fn expect_refused(problem: Problem) {
 test "a half-converted device is restored, even from a file that has just the image" {
   leave_push_unfinished("Rr..v1..nameRr..")
   if each(false, true) { io.save("state/a.bin", image_v1) }
-  expect undo_v2() == :restored(1)
+  expect undo_v2() == :restored(unverified(1))
   expect written_pages() == [0]
   expect Gateway.image == image_v1.bytes
   expect saved_original() is none
@@ -37,7 +37,7 @@ test "a half-converted device is restored, even from a file that has just the im
 
 test "a device whose push lost its last acknowledgment is restored, with the marker page last" {
   leave_push_unfinished(image_v2)
-  expect undo_v2() == :restored(3)
+  expect undo_v2() == :restored(unverified(3))
   expect written_pages() == [0, 3, marker_page]
   expect Gateway.image == image_v1.bytes
 }
@@ -89,7 +89,7 @@ test "an undo that stops is finished by the next, unless the device has changed"
   expect_refused(:changed_since_push)
 
   Gateway.image[8] = 'n'
-  expect undo_v2() == :restored(2)
+  expect undo_v2() == :restored(unverified(2))
   expect written_pages() == [0, 3, 3, marker_page]
   expect Gateway.image == image_v1.bytes
 }
@@ -114,7 +114,7 @@ test "nothing is written if the undo can't be recorded" {
 test "a device is restored even if its original can't be set aside" {
   leave_push_unfinished(image_v2)
   io.make_folders("state/a.undone")
-  expect undo_v2() == :restored(3)
+  expect undo_v2() == :restored(unverified(3))
   expect saved_original() is not none
 
   io.remove("state/a.undone")
@@ -137,7 +137,7 @@ fn leave_push_finished() {
 test "a device is restored from its backup, whatever the id's case, and the backup is set aside" {
   leave_push_finished()
   io.save("state/a.undone", "an earlier one")
-  expect undo(each("a", "A"), v1_to_v2(), Originals.open("state")) == :restored(3)
+  expect undo(each("a", "A"), v1_to_v2(), Originals.open("state")) == :restored(unverified(3))
   expect Gateway.image == image_v1.bytes
   expect io.list_names("state") == ["a.undone"] and io.read("state/a.undone").starts_with(image_v1)
 }
@@ -262,7 +262,7 @@ test "an undo fails if a marker page that it didn't send reads back changed" {
 test "an undo sends wrong pages again, with the marker page last" {
   leave_push_finished()
   Gateway.drops = [0, marker_page]
-  expect undo_verified() == :restored(3)
+  expect undo_verified() == :restored(verified(3))
   expect written_pages() == [0, 3, 0, marker_page, marker_page]
   expect Gateway.image == image_v1.bytes
 }
@@ -271,7 +271,7 @@ fn undo_forced() -> Outcome { undo("a", v1_to_v2(), Originals.open("state"), for
 
 test "a forced undo sends the marker page last, even if only a setting in it is damaged" {
   leave_push_unfinished("Rr..v1??nameRr.?")
-  expect undo_forced() == :restored(3)
+  expect undo_forced() == :restored(unverified(3))
   expect written_pages() == [0, 3, marker_page]
   expect Gateway.image == image_v1.bytes
 }
@@ -284,7 +284,7 @@ test "a forced undo that stops needs forcing again while any damage is left" {
 
   Gateway.bad_page = none
   expect_refused(:changed_since_push)
-  expect undo_forced() == :restored(2)
+  expect undo_forced() == :restored(unverified(2))
   expect Gateway.image == image_v1.bytes
 }
 
