@@ -5,7 +5,7 @@ import io
 import test_peers { Step, with_peers }
 import web { FakeHttp }
 import ./allowance { WritesPerSecond }
-import ./helpers { disk_with_state_folder, busiest_second, image_v1, v1_to_v2 }
+import ./helpers { busiest_second, disk_with_state_folder, image_v1, v1_to_v2 }
 import ./originals { Originals }
 import ./pacing { Pace }
 import ./problem { Problem }

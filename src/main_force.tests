@@ -4,8 +4,8 @@ import server/scenarios {
 }
 import ./helpers { PageIndex, Stop, busiest_second, pump_layout }
 import ./pumps {
-  cannot_connect, no_gateway, Erasure, Pumps, after_push, pump_command, before_push, expect_line,
-  hex, state_files, with_mode, with_pumps,
+  Erasure, Pumps, after_push, before_push, cannot_connect, expect_line, hex, no_gateway,
+  pump_command, state_files, with_mode, with_pumps,
 }
 
 with Peers = Pumps {}

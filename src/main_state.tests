@@ -4,7 +4,7 @@ import server/scenarios {
 }
 import ./helpers { pump_layout }
 import ./pumps {
-  LostAnswer, cannot_connect, no_gateway, Pumps, after_push, before_push, expect_line, hex,
+  LostAnswer, Pumps, after_push, before_push, cannot_connect, expect_line, hex, no_gateway,
   pump_command, state_files, with_pumps,
 }
 

@@ -4,7 +4,7 @@ import server/scenarios {
 }
 import ./helpers { PageIndex, busiest_second }
 import ./pumps {
-  image_in_file, cannot_connect, no_gateway, Pumps, after_push, before_push, expect_line, hex,
+  Pumps, after_push, before_push, cannot_connect, expect_line, hex, image_in_file, no_gateway,
   pump_command, state_files, with_pumps,
 }
 import ./runs { Run }

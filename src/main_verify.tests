@@ -4,7 +4,7 @@ import server/scenarios {
 }
 import ./helpers { busiest_second, pump_layout }
 import ./pumps {
-  cannot_connect, no_gateway, Erasure, Pumps, after_push, before_push, expect_line, hex,
+  Erasure, Pumps, after_push, before_push, cannot_connect, expect_line, hex, no_gateway,
   pump_command, state_files, with_mode, with_pumps,
 }
 

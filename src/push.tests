@@ -1,7 +1,7 @@
 import io
 import ./helpers {
-  unverified, verified, Stop, expect_marker_last, marker_page, written_pages,
-  disk_with_state_folder, FakeGateway, image_v1, image_v2, layout_v1, v1_to_v2,
+  FakeGateway, Stop, disk_with_state_folder, expect_marker_last, image_v1, image_v2, layout_v1,
+  marker_page, unverified, v1_to_v2, verified, written_pages,
 }
 import ./layout { Hex }
 import ./originals { Saved }

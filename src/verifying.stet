@@ -60,7 +60,7 @@ pub fn verify_pages(
   }
 
   // A page that's sent again is never taken for a first write.
-  claim never (fails Problem.first_write_refused(_))
+  claim never fails Problem.first_write_refused(_)
   claim if fails Problem.unacknowledged(write) { write.acknowledged_count > 0 }
 
   (page_size, marker_page) = (layout.page_size, layout.marker_page())
