@@ -15,7 +15,7 @@ README.md explains the terms, and lists the limits of these rules, which the own
 7. An undo writes only to a device that's exactly the conversion of its saved original or backup, so that a later change is never lost. If the device has the old marker, or its undo is unfinished, it's enough that each page is as in the original or the conversion. `--force` lifts that test and nothing else. Forced or not, a half-restored device is never called up to date, or converted as if it were whole.
 8. No other image replaces a saved original, and it stays if the device fails `--verify`. It goes in only three ways:
    - It becomes the backup once a push from it has had its marker page acknowledged, or its device has been read as exactly its conversion.
-   - It's set aside once an undo has had every page acknowledged, or has read the device as exactly that original. It then stays in the folder until a later undo of that device replaces it.
+   - It's set aside once an undo has had every page acknowledged, or has read the device as exactly that original. The image that an undo worked from stays in the folder until a later push or undo of that device replaces it.
    - It's deleted, or goes back to being the backup, exactly when the run that saved it never began: the device had no saved original, every try at its first write got a 4xx other than 408, and the image was then read unchanged. So such a run leaves the backup as it was.
 9. A run never makes its `--state` folder, and makes no call without it.
 
